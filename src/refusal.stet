@@ -1,0 +1,4 @@
+// Why a request was refused. The client gets "ERR" and the case's name.
+pub type Refusal =
+  | bad_command        // The line isn't a command, so the connection is closed.
+  | too_many_stations  // There's no room for another station.

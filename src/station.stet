@@ -1,0 +1,5 @@
+// One testing station. It belongs to no connection, so it carries on if its program reconnects.
+
+pub type Station { pub readonly opened: Moment }
+
+pub fn Station.new(opened: Moment) -> Station { Station { opened } }
