@@ -1,0 +1,29 @@
+// The word tables that the operator supplies, one for each language.
+import json { Json }
+import unicode
+
+// A line break in a table's words would break the transcript's lines.
+pub type Phrase = Text where is_phrase(it), "must be words with single spaces between them"
+
+pub data Scale { value: Int, word: Phrase }
+
+pub type Scales = List<Scale> where is_rising_from_hundred(it), "must rise from 100"
+
+pub data Language is Json {
+  numbers: [Phrase; 100],  // Many Indian languages have a word of its own for each of 0 to 99.
+  scales: Scales,
+  point: Phrase,
+  minus: Phrase,
+  symbols: Map<Text, Phrase> = Map(),          // characters that are always read, such as %
+  between_numbers: Map<Text, Phrase> = Map(),  // those that are read between two, as in 6/60
+  ordinals: Map<Text, Phrase> = Map(),         // numbers with an ending, such as 2nd
+}
+
+fn is_phrase(text: Str) -> Bool {
+  not text.is_empty() and unicode.words(text).join(" ") == text
+}
+
+fn is_rising_from_hundred(scales: [Scale]) -> Bool {
+  scales.first()?.value == 100
+    and every i in 1..scales.size { scales[i - 1].value < scales[i].value }
+}

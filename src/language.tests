@@ -1,0 +1,13 @@
+import ./supplied
+
+test "a table that would misread numbers is refused" {
+  (good, bad) = each(
+    (`"seven", `, ""),
+    (`"seven"`, `""`),
+    (`"seven"`, `"se\nven"`),
+    (`"value": 100,`, `"value": 0,`),
+    (`"value": 1000,`, `"value": 100,`),
+  )
+  damaged = supplied.words_json.replace(good, bad)
+  expect json.decode<Map<Text, Language>>(damaged) fails json.Error { .. }
+}

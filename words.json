@@ -1,0 +1,77 @@
+{
+  "en": {
+    "numbers": [
+      "zero", "one", "two", "three", "four",
+      "five", "six", "seven", "eight", "nine",
+      "ten", "eleven", "twelve", "thirteen", "fourteen",
+      "fifteen", "sixteen", "seventeen", "eighteen", "nineteen",
+      "twenty", "twenty-one", "twenty-two", "twenty-three", "twenty-four",
+      "twenty-five", "twenty-six", "twenty-seven", "twenty-eight", "twenty-nine",
+      "thirty", "thirty-one", "thirty-two", "thirty-three", "thirty-four",
+      "thirty-five", "thirty-six", "thirty-seven", "thirty-eight", "thirty-nine",
+      "forty", "forty-one", "forty-two", "forty-three", "forty-four",
+      "forty-five", "forty-six", "forty-seven", "forty-eight", "forty-nine",
+      "fifty", "fifty-one", "fifty-two", "fifty-three", "fifty-four",
+      "fifty-five", "fifty-six", "fifty-seven", "fifty-eight", "fifty-nine",
+      "sixty", "sixty-one", "sixty-two", "sixty-three", "sixty-four",
+      "sixty-five", "sixty-six", "sixty-seven", "sixty-eight", "sixty-nine",
+      "seventy", "seventy-one", "seventy-two", "seventy-three", "seventy-four",
+      "seventy-five", "seventy-six", "seventy-seven", "seventy-eight", "seventy-nine",
+      "eighty", "eighty-one", "eighty-two", "eighty-three", "eighty-four",
+      "eighty-five", "eighty-six", "eighty-seven", "eighty-eight", "eighty-nine",
+      "ninety", "ninety-one", "ninety-two", "ninety-three", "ninety-four",
+      "ninety-five", "ninety-six", "ninety-seven", "ninety-eight", "ninety-nine"
+    ],
+    "scales": [
+      {"value": 100, "word": "hundred"},
+      {"value": 1000, "word": "thousand"},
+      {"value": 100000, "word": "lakh"},
+      {"value": 10000000, "word": "crore"}
+    ],
+    "point": "point",
+    "minus": "minus",
+    "symbols": {"+": "plus", "%": "percent", "°": "degrees"},
+    "between_numbers": {"/": "by", "-": "to", "–": "to"},
+    "ordinals": {
+      "1st": "first", "2nd": "second", "3rd": "third", "4th": "fourth",
+      "5th": "fifth", "6th": "sixth", "7th": "seventh", "8th": "eighth",
+      "9th": "ninth", "10th": "tenth", "11th": "eleventh", "12th": "twelfth",
+      "13th": "thirteenth", "14th": "fourteenth", "15th": "fifteenth", "16th": "sixteenth",
+      "17th": "seventeenth", "18th": "eighteenth", "19th": "nineteenth", "20th": "twentieth"
+    }
+  },
+  "hi": {
+    "numbers": [
+      "शून्य", "एक", "दो", "तीन", "चार",
+      "पाँच", "छह", "सात", "आठ", "नौ",
+      "दस", "ग्यारह", "बारह", "तेरह", "चौदह",
+      "पंद्रह", "सोलह", "सत्रह", "अठारह", "उन्नीस",
+      "बीस", "इक्कीस", "बाईस", "तेईस", "चौबीस",
+      "पच्चीस", "छब्बीस", "सत्ताईस", "अट्ठाईस", "उनतीस",
+      "तीस", "इकतीस", "बत्तीस", "तैंतीस", "चौंतीस",
+      "पैंतीस", "छत्तीस", "सैंतीस", "अड़तीस", "उनतालीस",
+      "चालीस", "इकतालीस", "बयालीस", "तैंतालीस", "चौवालीस",
+      "पैंतालीस", "छियालीस", "सैंतालीस", "अड़तालीस", "उनचास",
+      "पचास", "इक्यावन", "बावन", "तिरपन", "चौवन",
+      "पचपन", "छप्पन", "सत्तावन", "अट्ठावन", "उनसठ",
+      "साठ", "इकसठ", "बासठ", "तिरसठ", "चौंसठ",
+      "पैंसठ", "छियासठ", "सड़सठ", "अड़सठ", "उनहत्तर",
+      "सत्तर", "इकहत्तर", "बहत्तर", "तिहत्तर", "चौहत्तर",
+      "पचहत्तर", "छिहत्तर", "सतहत्तर", "अठहत्तर", "उन्यासी",
+      "अस्सी", "इक्यासी", "बयासी", "तिरासी", "चौरासी",
+      "पचासी", "छियासी", "सत्तासी", "अट्ठासी", "नवासी",
+      "नब्बे", "इक्यानवे", "बानवे", "तिरानवे", "चौरानवे",
+      "पचानवे", "छियानवे", "सत्तानवे", "अट्ठानवे", "निन्यानवे"
+    ],
+    "scales": [
+      {"value": 100, "word": "सौ"},
+      {"value": 1000, "word": "हज़ार"},
+      {"value": 100000, "word": "लाख"},
+      {"value": 10000000, "word": "करोड़"}
+    ],
+    "point": "दशमलव",
+    "minus": "माइनस",
+    "symbols": {"+": "प्लस", "%": "प्रतिशत", "°": "डिग्री"},
+    "between_numbers": {"/": "बटा", "-": "से", "–": "से"}
+  }
+}
