@@ -1,0 +1,106 @@
+// Turns a written sentence into the words that the voice says.
+import unicode
+import ./language { Language }
+import ./numbers { Number }
+
+// A part of a written word. For example, "(6/60)" has five.
+type Piece =
+  | letters(Text)
+  | number(Number)
+  | ordinal(words: Text)
+  | sign(words: Text)
+  | punctuation(Text)
+
+pub fn read_aloud(sentence: Str, language: Language) -> Text {
+  var spoken = "", follows_number = false
+  for word in unicode.words(sentence) {
+    chars = word.char_list()
+
+    // Without the comma, "100 5" would be heard as 105.
+    if follows_number and unicode.is_digit(chars[0]) { spoken.add(",") }
+    if not spoken.is_empty() { spoken.add(" ") }
+    spoken.add(read_word(word, language))
+    follows_number = unicode.is_digit(chars[chars.size - 1])
+  }
+
+  spoken
+}
+
+// Punctuation stays beside a word, so that it takes none of the voice's time.
+fn read_word(word: Str, language: Language) -> Text {
+  pieces = split_pieces(word, language)
+  if pieces.all(piece => piece is :letters(_) | :punctuation(_)) { return word }
+  var spoken = "", needs_space = false
+  for piece in pieces {
+    words: Text = match piece {
+      :letters(text) | :ordinal(text) | :sign(text) => text
+      :number(number) => number.words(language)
+      :punctuation(mark) => {
+        spoken.add(mark)
+        continue
+      }
+    }
+
+    if needs_space { spoken.add(" ") }
+    spoken.add(words)
+    needs_space = true
+  }
+
+  spoken
+}
+
+fn split_pieces(word: Str, language: Language) -> List<Piece> {
+  var pieces = List<Piece>(), rest = word
+  while not rest.is_empty() {
+    (piece, after) = next_piece(rest, pieces, language)
+    pieces.push(piece)
+    rest = after
+  }
+
+  pieces
+}
+
+// Returns the piece that a nonempty text begins with, and the text after it.
+fn next_piece(text: Str, before: [Piece], language: Language) -> (Piece, Str) {
+  from text
+
+  // The dots in "No.5" and "wait...5" aren't decimal points.
+  is_stop = text.starts_with(".") and before is [.., :letters(_) | :punctuation(".")]
+  if not is_stop and numbers.split_number(text) is some((number, rest)) {
+    (_, after_ending) = unicode.split_prefix_where(rest, is_letter_or_mark)
+    with_ending = unicode.lower(text[..text.size - after_ending.size])
+    ordinal = language.ordinals.get(with_ending) else return (:number(number), rest)
+    return (:ordinal(ordinal), after_ending)
+  }
+
+  (letters, after_letters) = unicode.split_prefix_where(text, is_letter_or_mark)
+  if not letters.is_empty() { return (:letters(letters), after_letters) }
+
+  (_, size) = text.bytes.decode_char(0) else panic("the text is empty")
+  (sign, after_sign) = (text[..size], text[size..])
+  name = name_sign(sign, before, after_sign, language) else return (:punctuation(sign), after_sign)
+  (:sign(name), after_sign)
+}
+
+// What a sign is called depends on its neighbors, as with the hyphens in "-2", "2-3" and "B-2".
+fn name_sign(sign: Str, before: [Piece], after: Str, language: Language) -> Text? {
+  if sign == "−" { return language.minus }
+  if numbers.split_number(after) is not none {
+    match before {
+      [.., :number(_) | :ordinal(_)] | [.., :number(_), :sign(_)] => {
+        if language.between_numbers.get(sign) is some(name) { return name }
+      }
+      [.., :letters(_) | :punctuation("-" | ")" | "]")] => {}
+      else => if sign is "-" | "–" { return language.minus }
+    }
+  }
+
+  language.symbols.get(sign)
+}
+
+// Indian scripts write vowels as marks, and shape their letters with invisible joiners.
+fn is_letter_or_mark(c: Char) -> Bool {
+  unicode.is_letter(c)
+    or unicode.category(c) is :nonspacing_mark | :spacing_mark
+    or c is '\u{200c}' | '\u{200d}'
+}
