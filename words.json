@@ -30,6 +30,7 @@
     ],
     "point": "point",
     "minus": "minus",
+    "abbreviations": ["Dr.", "Mr.", "Mrs.", "Ms.", "Prof.", "Smt.", "Rs.", "e.g.", "i.e."],
     "symbols": {"+": "plus", "%": "percent", "°": "degrees"},
     "between_numbers": {"/": "by", "-": "to", "–": "to"},
     "ordinals": {
@@ -71,6 +72,7 @@
     ],
     "point": "दशमलव",
     "minus": "माइनस",
+    "abbreviations": ["डॉ.", "प्रो.", "कु.", "रु."],
     "symbols": {"+": "प्लस", "%": "प्रतिशत", "°": "डिग्री"},
     "between_numbers": {"/": "बटा", "-": "से", "–": "से"}
   }

@@ -17,6 +17,7 @@ pub data Language is Json {
   symbols: Map<Text, Phrase> = Map(),          // characters that are always read, such as %
   between_numbers: Map<Text, Phrase> = Map(),  // those that are read between two, as in 6/60
   ordinals: Map<Text, Phrase> = Map(),         // numbers with an ending, such as 2nd
+  abbreviations: List<Text> = [],              // words whose dot ends no sentence, such as Dr.
 }
 
 fn is_phrase(text: Str) -> Bool {

@@ -1,0 +1,30 @@
+import ./supplied { english, hindi }
+
+fn divided(text: Str) -> Text {
+  split(text, english.abbreviations + hindi.abbreviations).join("|")
+}
+
+test "a sentence ends at a stop, even inside quotes" {
+  expect divided("Sit. Ready? Go!") == "Sit.|Ready?|Go!"
+  expect divided(`Say "yes." Find the E. Or say no. Go`) == `Say "yes."|Find the E.|Or say no.|Go`
+}
+
+test "a danda ends a sentence however it's spaced" {
+  expect divided("बैठिए। देखिए ।पढ़िए।रुकिए॥") == "बैठिए।|देखिए।|पढ़िए।|रुकिए॥"
+}
+
+test "decimals and abbreviations don't end a sentence" {
+  expect divided("Ask (Dr. Rao) for 2.5 ml. डॉ. राव आएँगे।")
+    == "Ask (Dr. Rao) for 2.5 ml.|डॉ. राव आएँगे।"
+}
+
+test "a blank line ends a sentence, and a line break doesn't" {
+  expect divided("Part one\n \nCover your\n  left\teye.\n") == "Part one|Cover your left eye."
+  expect split(" \n\n", []).is_empty()
+}
+
+test "nothing but spacing is lost or added" (text: Text) {
+  sentences = split(text, english.abbreviations)
+  expect unicode.words(sentences.join(" ")).join("") == unicode.words(text).join("")
+  expect sentences.all(sentence => not sentence.is_blank() and not sentence.has('\n'))
+}
