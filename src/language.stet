@@ -20,6 +20,23 @@ pub data Language is Json {
   abbreviations: List<Text> = [],              // words whose dot ends no sentence, such as Dr.
 }
 
+// The tables by their language tags, such as "hi".
+pub type Languages = Map<Text, Language>
+
+// Returns the tag of the first wanted language that has a table. "hi-IN" falls back to "hi".
+pub fn negotiate(wanted: [Text], languages: Languages) -> Text? {
+  tags = languages.keys()
+  for tag in wanted {
+    for candidate in [tag[..], tag.cut('-').0] {
+      if tags.first_where(each => each.equals_no_case_ascii(candidate)) is some(found) {
+        return found
+      }
+    }
+  }
+
+  none
+}
+
 fn is_phrase(text: Str) -> Bool {
   not text.is_empty() and unicode.words(text).join(" ") == text
 }
