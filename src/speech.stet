@@ -1,4 +1,7 @@
-// How a program wants its messages to be spoken.
+// Prepares a message for the voice, in the way that its sender wants it spoken.
+import ./language { Languages }
+import ./reading
+import ./sentences
 
 const slowest_rate = 60
 const fastest_rate = 300
@@ -8,3 +11,17 @@ pub type Rate = Int where slowest_rate <= it <= fastest_rate
 
 // Returns the nearest rate that the voice has.
 pub fn negotiate_rate(wanted: Int) -> Rate { wanted.clamp(slowest_rate, fastest_rate) }
+
+// `language` is the tag of a word table.
+pub data Style { language: Text, rate: Rate }
+
+// One sentence, ready to be spoken.
+pub data Utterance { words: Text, duration_ms: Size }
+
+pub fn prepare(text: Str, style: Style, languages: Languages) -> List<Utterance> {
+  words_table = languages.get(style.language) else panic("the language was negotiated")
+  sentences.split(text, words_table.abbreviations).map(sentence => {
+    words = reading.read_aloud(sentence, words_table)
+    Utterance { words, duration_ms: (words.words().count() * 60_000).ceil_div(style.rate) }
+  })
+}

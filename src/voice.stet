@@ -1,0 +1,172 @@
+// A station's simulated voice, and the queues that it speaks from. It has no clock: `advance` tells
+// it the time, in milliseconds. Each change returns the entries that it adds to the transcript.
+import ./speech { Utterance }
+
+pub type Kind = urgent | instruction | progress
+
+// Sentence `number` of the `count` that a message has.
+pub data Sentence { message: Int, number: Int, count: Int, utterance: Frozen<Utterance> }
+
+pub type Event = spoken(Kind, Sentence) | cut(Kind, Sentence) | replaced(message: Int)
+
+pub data Entry { start: Int, end: Int, event: Event }
+
+// The voice is saying the first sentence in this kind's queue.
+pub data Turn { kind: Kind, start: Int }
+
+// A sentence stays in its queue until it has been heard to its end. So one that's cut off is simply
+// begun again when its turn comes.
+pub data Queues {
+  urgent: List<Sentence> = [],
+  instructions: List<Sentence> = [],
+  progress: List<Sentence> = [],
+}
+
+pub fn Queues.of_kind(self, kind: Kind) -> [Sentence] {
+  match kind {
+    :urgent => @urgent
+    :instruction => @instructions
+    :progress => @progress
+  }
+}
+
+fn Queues.next_kind(self) -> Kind? {
+  if not @urgent.is_empty() { return :urgent }
+  if not @instructions.is_empty() { return :instruction }
+  if @progress.is_empty() { none } else { :progress }
+}
+
+fn Queues.next_turn(self, start: Int) -> Turn? { Turn { kind: try @next_kind(), start } }
+
+fn Queues.end_of(self, turn: Turn) -> Int {
+  turn.start + @of_kind(turn.kind)[0].utterance.duration_ms
+}
+
+fn Queues.remove_first(edit self, kind: Kind) -> Sentence {
+  match kind {
+    :urgent => @urgent.remove(0)
+    :instruction => @instructions.remove(0)
+    :progress => @progress.remove(0)
+  }
+}
+
+// Stops a sentence partway. If a newer update was only waiting for it to end, it's dropped.
+fn Queues.cut(edit self, turn: Turn, now: Int) -> List<Entry> {
+  sentence = @of_kind(turn.kind)[0]
+  var entries: List<Entry> = [
+    Entry { start: turn.start, end: now, event: :cut(turn.kind, sentence) },
+  ]
+  if turn.kind is :progress and @progress.last()?.message != sentence.message {
+    entries.push(instant(now, :replaced(@progress.remove(0).message)))
+  }
+
+  entries
+}
+
+fn instant(now: Int, event: Event) -> Entry { Entry { start: now, end: now, event } }
+
+pub type Voice {
+  pub readonly queues: Queues = Queues {},
+  pub readonly turn: Turn? = none,
+  pub readonly now: Int = 0,
+}
+  claim if @turn is some(turn) {
+    not @queues.of_kind(turn.kind).is_empty() and turn.start <= @now
+  }
+
+  // **Urgent notices.** Whenever there is one, the voice is saying the oldest.
+  claim if not @queues.urgent.is_empty() { @turn?.kind == :urgent }
+
+  // The voice is never quiet while it has something to say.
+  claim if @turn is none {
+    @queues.instructions.is_empty() and @queues.progress.is_empty()
+  }
+
+pub fn Voice.new() -> Voice { Voice {} }
+
+// The sentences of one kind that the entries show as heard to their ends.
+spec fn heard(entries: [Entry], kind: Kind) -> [Sentence] {
+  last = entries.last() else return []
+  earlier = heard(entries[..entries.size - 1], kind)
+  if last.event is :spoken(its_kind, sentence) and its_kind == kind {
+    earlier + [sentence]
+  } else {
+    earlier
+  }
+}
+
+// Speaks until the given time.
+pub fn Voice.advance(edit self, now: Int) -> List<Entry> {
+  require now >= @now
+
+  // **Nothing is dropped.** A sentence leaves its queue only by being heard, and in its order.
+  claim heard(result, :instruction) + @queues.instructions == old @queues.instructions
+  claim heard(result, :urgent) + @queues.urgent == old @queues.urgent
+
+  // **Whole sentences.** Each takes its full time, even if it was cut off before.
+  claim every entry in result { is_whole(entry) and entry.end <= now }
+
+  // **One at a time.** Each begins as the one before it ends.
+  claim every i in 1..result.size { result[i].start == result[i - 1].end }
+
+  var entries = List<Entry>()
+  while @turn is some(turn) and @queues.end_of(turn) <= now {
+    invariant heard(entries, :instruction) + @queues.instructions == old @queues.instructions
+    invariant heard(entries, :urgent) + @queues.urgent == old @queues.urgent
+    invariant if entries.last() is some(last) and @turn is some(next) { next.start == last.end }
+
+    end = @queues.end_of(turn)
+    sentence = @queues.remove_first(turn.kind)
+    entries.push(Entry { start: turn.start, end, event: :spoken(turn.kind, sentence) })
+    @turn = @queues.next_turn(end)
+  }
+
+  @now = now
+  entries
+}
+
+spec fn is_whole(entry: Entry) -> Bool {
+  entry.event is :spoken(_, sentence) and entry.end - entry.start == sentence.utterance.duration_ms
+}
+
+// Queues the sentences of one message.
+pub fn Voice.add(edit self, kind: Kind, message: [Sentence]) -> List<Entry> {
+  claim @queues.instructions
+    == old @queues.instructions + if kind is :instruction { message } else { [] }
+  claim @queues.urgent == old @queues.urgent + if kind is :urgent { message } else { [] }
+
+  // **Progress.** Of older updates, only the sentence that's being spoken is left.
+  spec under_way = if old @turn?.kind == :progress { 1 } else { 0 }
+  claim if kind is :progress {
+    @queues.progress == (old @queues.progress)[..under_way] + message
+  }
+
+  // Only an urgent notice interrupts, and it never interrupts another.
+  claim if old @turn is some(turn) and (kind is not :urgent or turn.kind is :urgent) {
+    @turn == turn
+  }
+
+  var entries = List<Entry>()
+  match kind {
+    :urgent => {
+      @queues.urgent.extend(message)
+      if @turn is some(turn) and turn.kind is not :urgent {
+        entries = @queues.cut(turn, @now)
+        @turn = none
+      }
+    }
+    :instruction => @queues.instructions.extend(message)
+    :progress => {
+      kept = if @turn?.kind == :progress { 1 } else { 0 }
+      if @queues.progress.get(kept) is some(unspoken) {
+        entries.push(instant(@now, :replaced(unspoken.message)))
+      }
+
+      @queues.progress.truncate(kept)
+      @queues.progress.extend(message)
+    }
+  }
+
+  if @turn is none { @turn = @queues.next_turn(@now) }
+  entries
+}

@@ -1,0 +1,57 @@
+// A message whose sentences take a second each.
+fn message(id: Int, count: Size) -> List<Sentence> {
+  utterance = Frozen.of(Utterance { words: "word", duration_ms: 1000 })
+  List.filled_by(count, i => Sentence { message: id, number: i + 1, count, utterance })
+}
+
+// Lists each sentence that the voice goes on to finish, as "message.number@start".
+fn Voice.play_out(edit self) -> Text {
+  finished = @advance(@now + 1_000_000).filter_map(entry => {
+    :spoken(_, sentence) = entry.event else return none
+    "{sentence.message}.{sentence.number}@{entry.start}"
+  })
+
+  finished.join(" ")
+}
+
+test "an interrupted instruction resumes from the start of its unfinished sentence" {
+  var voice = Voice()
+  _ = voice.add(:instruction, message(1, 3))
+  _ = voice.advance(1999)
+  cut = Entry { start: 1000, end: 1999, event: :cut(:instruction, message(1, 3)[1]) }
+  expect voice.add(:urgent, message(2, 1)) == [cut]
+  expect voice.add(:urgent, message(3, 1)).is_empty()
+  expect voice.play_out() == "2.1@1999 3.1@2999 1.2@3999 1.3@4999"
+}
+
+test "a sentence that ends just as a notice arrives isn't said again" {
+  var voice = Voice()
+  _ = voice.add(:instruction, message(1, 2))
+  _ = voice.advance(1000)
+  _ = voice.add(:urgent, message(2, 1))
+  expect voice.play_out() == "2.1@1000 1.2@2000"
+}
+
+test "an instruction overtakes an update between its sentences" {
+  var voice = Voice()
+  _ = voice.add(:progress, message(1, 2))
+  _ = voice.add(:instruction, message(2, 1))
+  expect voice.play_out() == "1.1@0 2.1@1000 1.2@2000"
+}
+
+test "an update replaces all of an older one but the sentence under way" {
+  var voice = Voice()
+  _ = voice.add(:progress, message(1, 2))
+  expect voice.add(:progress, message(2, 1)) == [instant(0, :replaced(1))]
+  expect voice.add(:progress, message(3, 1)) == [instant(0, :replaced(2))]
+  expect voice.play_out() == "1.1@0 3.1@1000"
+}
+
+test "an interrupted update resumes only if it's still the newest" {
+  var voice = Voice()
+  has_newer = each(false, true)
+  _ = voice.add(:progress, message(1, 1))
+  if has_newer { _ = voice.add(:progress, message(2, 1)) }
+  _ = voice.add(:urgent, message(3, 1))
+  expect voice.play_out() == if has_newer { "3.1@0 2.1@1000" } else { "3.1@0 1.1@1000" }
+}
