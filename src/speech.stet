@@ -25,3 +25,9 @@ pub fn prepare(text: Str, style: Style, languages: Languages) -> List<Utterance>
     Utterance { words, duration_ms: (words.words().count() * 60_000).ceil_div(style.rate) }
   })
 }
+
+// Returns the words that the voice has finished after this long. Each takes the same time.
+pub fn Utterance.words_within(self, elapsed_ms: Int) -> Text {
+  words = @words.words().list()
+  words.first_items(words.size * elapsed_ms / @duration_ms).join(" ")
+}

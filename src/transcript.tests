@@ -1,0 +1,46 @@
+import ./speech { Utterance }
+
+fn sentence() -> Sentence {
+  utterance = Frozen.of(Utterance { words: "Cover one eye.", duration_ms: 1500 })
+  Sentence { message: 7, number: 2, count: 3, utterance }
+}
+
+fn replacements(count: Size) -> List<Entry> {
+  List.filled(count, Entry { start: 0, end: 0, event: :replaced(1) })
+}
+
+test "a sentence that was cut off shows only the words that were finished" {
+  var transcript = Transcript()
+  transcript.record([
+    Entry { start: 0, end: 499, event: :cut(:instruction, sentence()) },
+    Entry { start: 1000, end: 2000, event: :cut(:instruction, sentence()) },
+    Entry { start: 3000, end: 4500, event: :spoken(:instruction, sentence()) },
+  ])
+  expect transcript.page(none).lines == [
+    "1 0 499 cut instruction 7 2/3\n",
+    "2 1000 2000 cut instruction 7 2/3 Cover one\n",
+    "3 3000 4500 spoken instruction 7 2/3 Cover one eye.\n",
+  ]
+}
+
+test "pages give every line once" {
+  var transcript = Transcript(), lines = List<Text>()
+  transcript.record(replacements(3000))
+  expect transcript.page(none).remaining > 0
+  while lines.size < 3000 {
+    page = transcript.page(lines.size + 1)
+    lines += page.lines
+    expect page.remaining == 3000 - lines.size
+  }
+
+  expect lines == List.filled_by(3000, i => "{i + 1} 0 0 replaced progress 1\n")
+  expect transcript.page(9000) == Page { lines: [], remaining: 0 }
+}
+
+test "a full transcript discards its oldest lines, and says so" {
+  var transcript = Transcript()
+  transcript.record(replacements(5), max_bytes: 60)
+  expect transcript.page(none).lines
+    == ["4 0 0 replaced progress 1\n", "5 0 0 replaced progress 1\n"]
+  expect transcript.page(3) fails :discarded
+}
