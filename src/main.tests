@@ -1,6 +1,10 @@
 // These tests run the real main on a simulated network and clock.
-import server/scenarios { checkpoint, send_sigterm, wait, write_bytes }
+import tasks
+import server/scenarios { checkpoint, close, send_sigterm, wait, write_bytes }
 import ./supplied
+
+// At this rate, each word takes a second.
+const hello = "HELLO booth en 60\n"
 
 fn with_server(scenario: fn()) {
   scenarios.run(
@@ -11,18 +15,23 @@ fn with_server(scenario: fn()) {
   )
 }
 
-// Sends text on the named connection, which stays open, and returns the reply. That takes 100 ms,
+// Sends text on the named connection, which stays open, and returns the reply. That takes 105 ms,
 // or a second if there's no reply.
 fn send(connection: Str, text: Str) -> Text {
   write_bytes(connection, text, 1s).bytes().utf8_lossy()
 }
 
+// Returns the booth's transcript, without the reply's first line.
+fn read_transcript() -> List<Text> {
+  send("reader", hello + "TRANSCRIPT\n").lines()[2..].map(line => copy line)
+}
+
 test "a second program joins the station that the first opened" with scenarios {
   with_server(() => {
-    first = send("a", "HELLO booth en 60\n")
+    first = send("a", hello)
     expect first.starts_with("OK language=en rate=60 opened=")
     wait(5s)
-    expect send("b", "HELLO booth en 60\n") == first
+    expect send("b", hello) == first
     expect send("c", "HELLO other en 60\n") != first
   })
 }
@@ -40,7 +49,7 @@ test "a program gets its first language that has a table, and the nearest rate" 
 
 test "only a program that has said HELLO may stay quiet" with scenarios {
   with_server(() => {
-    _ = send("a", "HELLO booth en 60\n")
+    _ = send("a", hello)
     _ = send("b", "LANGUAGES\n")
     wait(5m)
     expect send("a", "LANGUAGES\n") == "OK en hi\n"
@@ -68,11 +77,89 @@ test "a full server still lets programs join its stations" with scenarios {
 
 test "a shutdown tells an idle program, and doesn't wait for it" with scenarios {
   with_server(() => {
-    _ = send("a", "HELLO booth en 60\n")
+    _ = send("a", hello)
     since = checkpoint()
     send_sigterm()
     expect since.exit_codes() == [0]
     expect checkpoint().at - since.at < 1000
     expect send("a", "") == "BYE stopping\n"
+  })
+}
+
+test "another program's notice interrupts an instruction, which then resumes" with scenarios {
+  with_server(() => {
+    reply = send("a", hello + "INSTRUCTION\nSit down. Read\nline 3.\n.\n")
+    expect reply.ends_with("\nOK message=1 sentences=2\n")
+    wait(3395ms)
+    _ = send("b", "HELLO booth hi 120\nURGENT\n2 मिनट रुकिए।\n.\n")
+    expect send("a", "STATUS\n").starts_with("OK now=3605 speaking=urgent urgent=1 instruction=1 ")
+    wait(10s)
+    expect read_transcript() == [
+      "1 0 2000 spoken instruction 1 1/2 Sit down.",
+      "2 2000 3500 cut instruction 1 2/2 Read",
+      "3 3500 5000 spoken urgent 2 1/1 दो मिनट रुकिए।",
+      "4 5000 8000 spoken instruction 1 2/2 Read line three.",
+    ]
+    expect send("a", "TRANSCRIPT 4\n").starts_with("OK lines=1 remaining=0\n4 5000 ")
+  })
+}
+
+test "a lost connection loses only the message that it hadn't finished sending" with scenarios {
+  with_server(() => {
+    _ = send(
+      "a",
+      hello + "INSTRUCTION\nSit.\n.\nPROGRESS\nOld\n.\nPROGRESS\n..5\n.\nURGENT\nHalf\n",
+    )
+    close("a")
+    wait(10s)
+    expect read_transcript() == [
+      "1 0 0 replaced progress 2",
+      "2 0 1000 spoken instruction 1 1/1 Sit.",
+      "3 1000 3000 spoken progress 3 1/1 point five",
+    ]
+  })
+}
+
+test "a refused message is read to its end, and none of it is spoken" with scenarios {
+  with_server(() => {
+    expect send("a", "URGENT\nQUIT\n.\nSTATUS\n") == "ERR no_station\nERR no_station\n"
+    _ = send("a", hello)
+    expect send("a", "URGENT\n \n.\n") == "ERR empty\n"
+    expect send("a", "URGENT\na\rb\nQUIT\n.\n") == "ERR bad_text\n"
+    expect write_bytes("a", concat(["URGENT\n", [255], "\n.\n"]), 1s).bytes() == "ERR bad_text\n"
+    expect send("a", "URGENT\n{"x".repeat(9000)}\nQUIT\n.\n") == "ERR too_long\n"
+    expect send("a", "URGENT\n{"QUIT\n".repeat(2000)}.\n") == "ERR too_long\n"
+    wait(10s)
+    expect read_transcript().is_empty()
+  })
+}
+
+test "a full queue refuses an instruction, but not an urgent notice" with scenarios {
+  with_server(() => {
+    longest = "INSTRUCTION\n{"a. ".repeat(2500)}\n.\n"
+    expect send("a", hello + longest + longest).ends_with("OK message=2 sentences=2500\n")
+    expect send("a", "INSTRUCTION\nSit.\n.\n") == "ERR queue_full\n"
+    expect send("a", "URGENT\nStop.\n.\n") == "OK message=3 sentences=1\n"
+    wait(2s)
+    expect send("a", "INSTRUCTION\nSit.\n.\n") == "OK message=4 sentences=1\n"
+  })
+}
+
+test "programs that send at once are each heard whole, in the order accepted" with scenarios {
+  with_server(() => {
+    names = ["Asha", "Bina", "Chand"]
+    replies = simulate(only: [], () => tasks.map(names, name => {
+      send(name, hello + "INSTRUCTION\n{name}.\n{name}!\n.\n")
+    }))
+
+    wait(10s)
+    lines = read_transcript()
+    expect lines.size == 6
+    for message in 1..=3 {
+      sender = replies.find_where(reply => reply.contains("message={message} "))
+        else panic("nobody got this number")
+      expect lines[2 * message - 2].ends_with("spoken instruction {message} 1/2 {names[sender]}.")
+      expect lines[2 * message - 1].ends_with("spoken instruction {message} 2/2 {names[sender]}!")
+    }
   })
 }

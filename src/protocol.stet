@@ -1,26 +1,57 @@
 // Parses the lines that station programs send.
+import unicode
+import ./voice { Kind }
 
 const max_name_size = 64
 
 pub data Hello { station: Text, languages: List<Text>, rate: Int }
 
-pub type Command = languages | hello(Hello) | quit
+// A command that takes one line, and needs a station.
+pub type Request = transcript(first: Size?) | status
+
+pub type Command =
+  | languages
+  | hello(Hello)
+  | message(Kind)  // The lines of its text come next.
+  | request(Request)
+  | quit
 
 pub fn parse_command(line: [u8]) -> Command? {
   match (try line.utf8()).words().list() {
     ["LANGUAGES"] => :languages
     ["HELLO", station, languages, rate] => :hello(try parse_hello(station, languages, rate))
+    ["INSTRUCTION"] => :message(:instruction)
+    ["PROGRESS"] => :message(:progress)
+    ["URGENT"] => :message(:urgent)
+    ["TRANSCRIPT"] => :request(:transcript(none))
+    ["TRANSCRIPT", first] => :request(:transcript(try parse_positive(first)))
+    ["STATUS"] => :request(:status)
     ["QUIT"] => :quit
     else => none
   }
 }
 
 fn parse_hello(station: Str, languages: Str, rate_text: Str) -> Hello? {
-  rate = try rate_text.to_int()
-  if rate <= 0 or not is_station_name(station) { return none }
+  rate = try parse_positive(rate_text)
+  if not is_station_name(station) { return none }
   Hello { station, languages: languages.split(',').map(tag => copy tag), rate }
+}
+
+fn parse_positive(text: Str) -> Size? {
+  number = try text.to_int()
+  if number > 0 { Size.of(number) } else { none }
 }
 
 fn is_station_name(name: Str) -> Bool {
   name.size <= max_name_size and name.bytes.all(byte => byte is 'a'..='z' | '0'..='9' | '-' | '_')
+}
+
+// A control character could forge or hide a line of the transcript.
+pub fn parse_text(bytes: [u8]) -> Text? {
+  text = try bytes.utf8()
+  for c in text.chars {
+    if unicode.category(c) is :control and c is not '\n' | '\t' { return none }
+  }
+
+  text
 }

@@ -9,7 +9,9 @@ pub shared port Shared = SharedState<State>
 
 pub type State { stations: Table<Text, Station> = Table() }
 
-fn State.visit_tables(edit self, edit visitor: Visitor) { @stations.visit(edit visitor) }
+fn State.visit_tables(edit self, edit visitor: Visitor) {
+  @stations.visit_with_rows(edit visitor, Station.visit_tables)
+}
 
 pub fn new() -> SharedState<State> { shared_state.new(State {}, State.visit_tables) }
 
@@ -19,7 +21,16 @@ pub fn open_station(name: Str) -> Moment {
     if state.stations.get(name) is some(station) { return station.opened }
     if state.stations.size() >= max_stations { fail Refusal.too_many_stations }
     opened = Clock.now()
-    state.stations.put(name, Station(opened))
+    state.stations.put(name, Station(opened, Clock.monotonic()))
     opened
+  })
+}
+
+// This is the only way to a station, so no request can see one whose voice is behind the clock.
+pub fn change_station<R: Owned>(name: Str, act: pure fn(edit Station) -> R fails Refusal) -> R {
+  shared_state.change(Shared, (state, _) => {
+    edit station = state.stations.get_to_edit(name) else fail Refusal.no_station
+    station.catch_up(Clock.monotonic())
+    act(edit station)
   })
 }

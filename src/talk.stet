@@ -3,53 +3,83 @@ import net
 import tasks
 import server/listener
 import ./language { Languages }
-import ./protocol { Hello }
+import ./protocol { Command }
 import ./refusal { Refusal }
-import ./speech { Rate }
-import ./state
+import ./session { Session }
 
 const max_command_size = 1024
+const max_message_size = 8192
 
 pub const options: listener.Options = listener.Options {
   shutdown_timeout: 4s,
   read_timeout: 60s,  // This still applies once HELLO has lifted the idle timeout.
+  request_read_timeout: 2m,
   files_per_connection: 0,
+  memory_per_connection: 128 << 10,
   limits: tasks.Limits { cpu: :per_slice(10s), memory: 32 << 20 },
 }
 
-// What a connection agreed on in its latest HELLO.
-data Session { station: Text, language: Text, rate: Rate }
-
 pub fn handle_connection(edit connection: listener.Connection, languages: Languages) {
-  var session: Session? = none
+  var current: Session? = none
   loop {
-    // A station's program may have nothing to say for the whole of a long test.
-    if session is not none { connection.idle_timeout = forever }
     connection.mark_idle()
     line = connection.read_line(max_command_size)
 
     // Close after a bad line, or the text of a mistyped message would be run as commands.
     command = protocol.parse_command(line) else return connection.send(refused(:bad_command))
-    reply = {
-      match command {
-        :languages => "OK {languages.keys().join(" ")}\n"
-        :hello(hello) => greet(edit session, hello, languages)
-        :quit => return connection.send("OK\n")
-      }
-    } catch Refusal(reason) {
+    reply = answer(edit connection, edit current, command, languages) catch Refusal(reason) {
       refused(reason)
     }
 
     connection.send(reply)
+    if command is :quit { return }
   }
 }
 
-fn greet(edit session: Session?, hello: Hello, languages: Languages) -> Text {
-  tag = language.negotiate(hello.languages, languages) else fail Refusal.no_language
-  rate = speech.negotiate_rate(hello.rate)
-  opened = state.open_station(hello.station)
-  session = Session { station: hello.station, language: tag, rate }
-  "OK language={tag} rate={rate} opened={opened}\n"
+fn answer(
+  edit connection: listener.Connection,
+  edit current: Session?,
+  command: Command,
+  languages: Languages,
+) -> Text {
+  match command {
+    :languages => "OK {languages.keys().join(" ")}\n"
+    :hello(hello) => {
+      (agreed, reply) = session.negotiate(hello, languages)
+      current = agreed
+
+      // A station's program may have nothing to say for the whole of a long test.
+      connection.idle_timeout = forever
+      reply
+    }
+    :message(kind) => {
+      text = read_message(edit connection)
+      (current else fail Refusal.no_station).say(kind, text, languages)
+    }
+    :request(request) => (current else fail Refusal.no_station).answer(request)
+    :quit => "OK\n"
+  }
+}
+
+// Reads up to a line that's only a dot, even if the message is refused, so that none of its lines
+// is taken for a command. As in SMTP, a sender doubles the dot that begins any other line.
+fn read_message(edit connection: listener.Connection) -> Text {
+  var bytes = List<u8>(), is_too_long = false
+  loop {
+    line = connection.read_line(max_message_size) catch :too_long {
+      connection.skip_line()
+      is_too_long = true
+      continue
+    }
+
+    if line == "." { break }
+    content = if line.starts_with("..") { line[1..] } else { line[..] }
+    if bytes.size + content.size + 1 > max_message_size { is_too_long = true }
+    if not is_too_long { bytes += concat([content, "\n"]) }
+  }
+
+  if is_too_long { fail Refusal.too_long }
+  protocol.parse_text(bytes) else fail Refusal.bad_text
 }
 
 fn refused(reason: Refusal) -> Text { "ERR {reason.name}\n" }

@@ -1,0 +1,45 @@
+// Carries out a program's requests at its station, and words the replies.
+import server/config
+import ./language { Languages }
+import ./protocol { Hello, Request }
+import ./refusal { Refusal }
+import ./speech { Style }
+import ./state
+import ./voice { Kind, Voice }
+
+// What a connection agreed on in its latest HELLO.
+pub type Session { station: Text, style: Style }
+
+// Returns the new session, and the reply that gives its terms.
+pub fn negotiate(hello: Hello, languages: Languages) -> (Session, Text) {
+  tag = language.negotiate(hello.languages, languages) else fail Refusal.no_language
+  style = Style { language: tag, rate: speech.negotiate_rate(hello.rate) }
+  opened = state.open_station(hello.station)
+  reply = "OK language={tag} rate={style.rate} opened={opened}\n"
+  (Session { station: hello.station, style }, reply)
+}
+
+pub fn Session.say(self, kind: Kind, text: Str, languages: Languages) -> Text {
+  // The last of the memory is kept for urgent notices.
+  if kind is not :urgent and not config.has_memory_for_growth() { fail Refusal.no_memory }
+  utterances = speech.prepare(text, @style, languages)
+  message = state.change_station(@station, station => station.say(kind, utterances))
+  "OK message={message} sentences={utterances.size}\n"
+}
+
+pub fn Session.answer(self, request: Request) -> Text {
+  match request {
+    :transcript(first) => {
+      page = state.change_station(@station, station => station.transcript.page(first))
+      "OK lines={page.lines.size} remaining={page.remaining}\n{page.lines.join("")}"
+    }
+    :status => state.change_station(@station, station => status_reply(station.voice))
+  }
+}
+
+fn status_reply(voice: Voice) -> Text {
+  queues = voice.queues
+  "OK now={voice.now} speaking={voice.turn?.kind.name else "nothing"}"
+    + " urgent={queues.urgent.size} instruction={queues.instructions.size}"
+    + " progress={queues.progress.size}\n"
+}
