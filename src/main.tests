@@ -125,6 +125,7 @@ test "a refused message is read to its end, and none of it is spoken" with scena
     expect send("a", "URGENT\nQUIT\n.\nSTATUS\n") == "ERR no_station\nERR no_station\n"
     _ = send("a", hello)
     expect send("a", "URGENT\n \n.\n") == "ERR empty\n"
+    expect send("a", "URGENT\n\u{feff}\n.\n") == "ERR empty\n"
     expect send("a", "URGENT\na\rb\nQUIT\n.\n") == "ERR bad_text\n"
     expect write_bytes("a", concat(["URGENT\n", [255], "\n.\n"]), 1s).bytes() == "ERR bad_text\n"
     expect send("a", "URGENT\n{"x".repeat(9000)}\nQUIT\n.\n") == "ERR too_long\n"

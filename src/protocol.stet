@@ -53,5 +53,5 @@ pub fn parse_text(bytes: [u8]) -> Text? {
     if unicode.category(c) is :control and c is not '\n' | '\t' { return none }
   }
 
-  text
+  text.trim_prefix("\u{feff}")  // Text that comes from a file may begin with a byte order mark.
 }

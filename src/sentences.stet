@@ -5,8 +5,9 @@ import unicode
 // may wrap its text anywhere.
 pub fn split(text: Str, abbreviations: [Text]) -> List<Text> {
   var sentences = List<Text>(), is_open = false
-  for line in space_dandas(text).lines() {
-    words = unicode.words(line)
+  for line in space_dandas(text).split('\n') {
+    // A word of zero-width characters would take the voice's time, and say nothing.
+    words = unicode.words(line).filter(word => not word.is_blank())
     if words.is_empty() { is_open = false }
     for word in words {
       if sentences.is_empty() or not (is_open or is_stray_stop(word)) {

@@ -25,6 +25,10 @@ test "a blank line ends a sentence, and a line break doesn't" {
 
 test "nothing but spacing is lost or added" (text: Text) {
   sentences = split(text, english.abbreviations)
-  expect unicode.words(sentences.join(" ")).join("") == unicode.words(text).join("")
+  visible_words = unicode.words(text).filter(word => not word.is_blank())
+  expect unicode.words(sentences.join(" ")).join("") == visible_words.join("")
   expect sentences.all(sentence => not sentence.is_blank() and not sentence.has('\n'))
 }
+
+expect split("\u{feff}", []).is_empty()
+expect divided("Sit. \u{200b}") == "Sit."
