@@ -15,10 +15,15 @@ fn with_server(scenario: fn()) {
   )
 }
 
-// Sends text on the named connection, which stays open, and returns the reply. That takes 105 ms,
-// or a second if there's no reply.
+// Sends text on the named connection, which stays open, and returns the reply.
 fn send(connection: Str, text: Str) -> Text {
   write_bytes(connection, text, 1s).bytes().utf8_lossy()
+}
+
+// Sends text, and returns the station's time as it arrives, since the network's delay varies.
+fn send_timed(connection: Str, text: Str) -> Int {
+  status = send(connection, text + "STATUS\n").cut_text("now=").1 else panic("there's no status")
+  status.cut(' ').0.to_int() else panic("the time isn't a number")
 }
 
 // Returns the booth's transcript, without the reply's first line.
@@ -90,17 +95,17 @@ test "another program's notice interrupts an instruction, which then resumes" wi
   with_server(() => {
     reply = send("a", hello + "INSTRUCTION\nSit down. Read\nline 3.\n.\n")
     expect reply.ends_with("\nOK message=1 sentences=2\n")
-    wait(3395ms)
-    _ = send("b", "HELLO booth hi 120\nURGENT\n2 मिनट रुकिए।\n.\n")
-    expect send("a", "STATUS\n").starts_with("OK now=3605 speaking=urgent urgent=1 instruction=1 ")
+    wait(3400ms)
+    at = send_timed("b", "HELLO booth hi 120\nURGENT\n2 मिनट रुकिए।\n.\n")
+    expect send("a", "STATUS\n").contains("speaking=urgent urgent=1 instruction=1 ")
     wait(10s)
     expect read_transcript() == [
       "1 0 2000 spoken instruction 1 1/2 Sit down.",
-      "2 2000 3500 cut instruction 1 2/2 Read",
-      "3 3500 5000 spoken urgent 2 1/1 दो मिनट रुकिए।",
-      "4 5000 8000 spoken instruction 1 2/2 Read line three.",
+      "2 2000 {at} cut instruction 1 2/2 Read",
+      "3 {at} {at + 1500} spoken urgent 2 1/1 दो मिनट रुकिए।",
+      "4 {at + 1500} {at + 4500} spoken instruction 1 2/2 Read line three.",
     ]
-    expect send("a", "TRANSCRIPT 4\n").starts_with("OK lines=1 remaining=0\n4 5000 ")
+    expect send("a", "TRANSCRIPT 4\n").starts_with("OK lines=1 remaining=0\n4 {at + 1500} ")
   })
 }
 
@@ -162,5 +167,41 @@ test "programs that send at once are each heard whole, in the order accepted" wi
       expect lines[2 * message - 2].ends_with("spoken instruction {message} 1/2 {names[sender]}.")
       expect lines[2 * message - 1].ends_with("spoken instruction {message} 2/2 {names[sender]}!")
     }
+  })
+}
+
+test "a silent period outlasts a RESUME and its own program, at its station only" with scenarios {
+  with_server(() => {
+    _ = send("a", hello + "INSTRUCTION\nLook straight ahead.\n.\n")
+    wait(1400ms)
+    silenced = send_timed("a", "SILENCE ON\n")
+    wait(400ms)
+    paused = send_timed("b", hello + "PAUSE\nRESUME\nURGENT\nWait.\n.\n")
+    close("a")
+    wait(1m)
+    expect send("b", "STATUS\n").ends_with("instruction=1 progress=0 pause=off silence=on\n")
+    elsewhere = send("c", "HELLO other en 60\nINSTRUCTION\nSit.\n.\nSTATUS\n")
+    expect elsewhere.contains("speaking=instruction")
+    expect read_transcript() == [
+      "1 0 {silenced} cut instruction 1 1/1 Look",
+      "2 {silenced} {silenced} silence on",
+      "3 {paused} {paused} pause on",
+      "4 {paused} {paused} pause off",
+      "5 {paused} {paused + 1000} spoken urgent 2 1/1 Wait.",
+    ]
+    expect send("b", "SILENCE OFF\nSTATUS\n").contains("speaking=instruction")
+  })
+}
+
+test "an instruction that races a silent period is held, whichever comes first" with scenarios {
+  with_server(() => {
+    requests = ["INSTRUCTION\nLook at the chart.\n.\n", "SILENCE ON\n", "URGENT\nWait.\n.\n"]
+    _ = simulate(only: [], () => tasks.map_index(3, i => send("program-{i}", hello + requests[i])))
+    wait(10s)
+    expect read_transcript().count(line => line.contains("spoken urgent")) == 1
+    expect read_transcript().count(line => line.contains("spoken instruction")) == 0
+    _ = send("program-1", "SILENCE OFF\n")
+    wait(10s)
+    expect read_transcript().count(line => line.contains("spoken instruction")) == 1
   })
 }

@@ -1,13 +1,13 @@
 // Parses the lines that station programs send.
 import unicode
-import ./voice { Kind }
+import ./voice { Hold, Kind }
 
 const max_name_size = 64
 
 pub data Hello { station: Text, languages: List<Text>, rate: Int }
 
 // A command that takes one line, and needs a station.
-pub type Request = transcript(first: Size?) | status
+pub type Request = hold(Hold, is_on: Bool) | transcript(first: Size?) | status
 
 pub type Command =
   | languages
@@ -23,6 +23,9 @@ pub fn parse_command(line: [u8]) -> Command? {
     ["INSTRUCTION"] => :message(:instruction)
     ["PROGRESS"] => :message(:progress)
     ["URGENT"] => :message(:urgent)
+    ["PAUSE"] => :request(:hold(:pause, true))
+    ["RESUME"] => :request(:hold(:pause, false))
+    ["SILENCE", switch] => :request(:hold(:silence, try parse_switch(switch)))
     ["TRANSCRIPT"] => :request(:transcript(none))
     ["TRANSCRIPT", first] => :request(:transcript(try parse_positive(first)))
     ["STATUS"] => :request(:status)
@@ -35,6 +38,12 @@ fn parse_hello(station: Str, languages: Str, rate_text: Str) -> Hello? {
   rate = try parse_positive(rate_text)
   if not is_station_name(station) { return none }
   Hello { station, languages: languages.split(',').map(tag => copy tag), rate }
+}
+
+table parse_switch(word: Str) -> Bool? {
+  "ON"  => true
+  "OFF" => false
+  else  => none
 }
 
 fn parse_positive(text: Str) -> Size? {

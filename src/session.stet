@@ -5,6 +5,7 @@ import ./protocol { Hello, Request }
 import ./refusal { Refusal }
 import ./speech { Style }
 import ./state
+import ./transcript { on_or_off }
 import ./voice { Kind, Voice }
 
 // What a connection agreed on in its latest HELLO.
@@ -29,6 +30,10 @@ pub fn Session.say(self, kind: Kind, text: Str, languages: Languages) -> Text {
 
 pub fn Session.answer(self, request: Request) -> Text {
   match request {
+    :hold(hold, is_on) => {
+      state.change_station(@station, station => station.set_hold(hold, is_on))
+      "OK\n"
+    }
     :transcript(first) => {
       page = state.change_station(@station, station => station.transcript.page(first))
       "OK lines={page.lines.size} remaining={page.remaining}\n{page.lines.join("")}"
@@ -41,5 +46,6 @@ fn status_reply(voice: Voice) -> Text {
   queues = voice.queues
   "OK now={voice.now} speaking={voice.turn?.kind.name else "nothing"}"
     + " urgent={queues.urgent.size} instruction={queues.instructions.size}"
-    + " progress={queues.progress.size}\n"
+    + " progress={queues.progress.size}"
+    + " pause={on_or_off(voice.is_paused)} silence={on_or_off(voice.is_silent)}\n"
 }

@@ -3,7 +3,7 @@ import shared_state { Visitor }
 import ./refusal { Refusal }
 import ./speech { Utterance }
 import ./transcript { Transcript }
-import ./voice { Kind, Sentence, Voice }
+import ./voice { Hold, Kind, Sentence, Voice }
 
 // Each kind has this much room to itself, so instructions can't crowd out an urgent notice.
 const max_waiting_sentences = 5000
@@ -35,6 +35,10 @@ pub fn Station.say(edit self, kind: Kind, utterances: [Utterance]) -> Int {
   message = @admit(kind, utterances)
   @transcript.record(@voice.add(kind, message))
   @message_count
+}
+
+pub fn Station.set_hold(edit self, hold: Hold, is_on: Bool) {
+  @transcript.record(@voice.set_hold(hold, is_on))
 }
 
 // Numbers a message's sentences, if there's room for all of them.

@@ -58,9 +58,14 @@ fn describe(entry: Entry) -> Text {
       "cut {label(kind, sentence)} {heard}".trim_end()
     }
     :replaced(message) => "replaced progress {message}"
+    :hold(hold, is_on) => "{hold.name} {on_or_off(is_on)}"
   }
 }
 
 fn label(kind: Kind, sentence: Sentence) -> Text {
   "{kind.name} {sentence.message} {sentence.number}/{sentence.count}"
+}
+
+pub fn on_or_off(is_on: Bool) -> Str {
+  if is_on { "on" } else { "off" }
 }

@@ -7,7 +7,14 @@ pub type Kind = urgent | instruction | progress
 // Sentence `number` of the `count` that a message has.
 pub data Sentence { message: Int, number: Int, count: Int, utterance: Frozen<Utterance> }
 
-pub type Event = spoken(Kind, Sentence) | cut(Kind, Sentence) | replaced(message: Int)
+// A reason to say nothing but urgent notices. Ending one leaves the other in force.
+pub type Hold = pause | silence
+
+pub type Event =
+  | spoken(Kind, Sentence)
+  | cut(Kind, Sentence)
+  | replaced(message: Int)
+  | hold(Hold, is_on: Bool)
 
 pub data Entry { start: Int, end: Int, event: Event }
 
@@ -30,13 +37,16 @@ pub fn Queues.of_kind(self, kind: Kind) -> [Sentence] {
   }
 }
 
-fn Queues.next_kind(self) -> Kind? {
+fn Queues.next_kind(self, is_held: Bool) -> Kind? {
   if not @urgent.is_empty() { return :urgent }
+  if is_held { return none }
   if not @instructions.is_empty() { return :instruction }
   if @progress.is_empty() { none } else { :progress }
 }
 
-fn Queues.next_turn(self, start: Int) -> Turn? { Turn { kind: try @next_kind(), start } }
+fn Queues.next_turn(self, start: Int, is_held: Bool) -> Turn? {
+  Turn { kind: try @next_kind(is_held), start }
+}
 
 fn Queues.end_of(self, turn: Turn) -> Int {
   turn.start + @of_kind(turn.kind)[0].utterance.duration_ms
@@ -69,6 +79,8 @@ pub type Voice {
   pub readonly queues: Queues = Queues {},
   pub readonly turn: Turn? = none,
   pub readonly now: Int = 0,
+  pub readonly is_paused: Bool = false,
+  pub readonly is_silent: Bool = false,
 }
   claim if @turn is some(turn) {
     not @queues.of_kind(turn.kind).is_empty() and turn.start <= @now
@@ -77,12 +89,17 @@ pub type Voice {
   // **Urgent notices.** Whenever there is one, the voice is saying the oldest.
   claim if not @queues.urgent.is_empty() { @turn?.kind == :urgent }
 
-  // The voice is never quiet while it has something to say.
-  claim if @turn is none {
+  // **Silence.** Nothing else is ever being spoken during a pause or a silent period.
+  claim if @is_paused or @is_silent { @turn is none or @turn?.kind == :urgent }
+
+  // At other times, the voice is never quiet while it has something to say.
+  claim if @turn is none and not (@is_paused or @is_silent) {
     @queues.instructions.is_empty() and @queues.progress.is_empty()
   }
 
 pub fn Voice.new() -> Voice { Voice {} }
+
+fn Voice.is_held(self) -> Bool { @is_paused or @is_silent }
 
 // The sentences of one kind that the entries show as heard to their ends.
 spec fn heard(entries: [Entry], kind: Kind) -> [Sentence] {
@@ -103,12 +120,19 @@ pub fn Voice.advance(edit self, now: Int) -> List<Entry> {
   claim heard(result, :instruction) + @queues.instructions == old @queues.instructions
   claim heard(result, :urgent) + @queues.urgent == old @queues.urgent
 
+  // **Silence.** Time doesn't end a hold, and only urgent notices are heard during one.
+  claim @is_paused == old @is_paused and @is_silent == old @is_silent
+  claim if @is_paused or @is_silent {
+    every entry in result { entry.event is :spoken(:urgent, _) }
+  }
+
   // **Whole sentences.** Each takes its full time, even if it was cut off before.
   claim every entry in result { is_whole(entry) and entry.end <= now }
 
   // **One at a time.** Each begins as the one before it ends.
   claim every i in 1..result.size { result[i].start == result[i - 1].end }
 
+  is_held = @is_held()
   var entries = List<Entry>()
   while @turn is some(turn) and @queues.end_of(turn) <= now {
     invariant heard(entries, :instruction) + @queues.instructions == old @queues.instructions
@@ -118,7 +142,7 @@ pub fn Voice.advance(edit self, now: Int) -> List<Entry> {
     end = @queues.end_of(turn)
     sentence = @queues.remove_first(turn.kind)
     entries.push(Entry { start: turn.start, end, event: :spoken(turn.kind, sentence) })
-    @turn = @queues.next_turn(end)
+    @turn = @queues.next_turn(end, is_held)
   }
 
   @now = now
@@ -134,6 +158,7 @@ pub fn Voice.add(edit self, kind: Kind, message: [Sentence]) -> List<Entry> {
   claim @queues.instructions
     == old @queues.instructions + if kind is :instruction { message } else { [] }
   claim @queues.urgent == old @queues.urgent + if kind is :urgent { message } else { [] }
+  claim @is_paused == old @is_paused and @is_silent == old @is_silent
 
   // **Progress.** Of older updates, only the sentence that's being spoken is left.
   spec under_way = if old @turn?.kind == :progress { 1 } else { 0 }
@@ -146,6 +171,7 @@ pub fn Voice.add(edit self, kind: Kind, message: [Sentence]) -> List<Entry> {
     @turn == turn
   }
 
+  is_held = @is_held()
   var entries = List<Entry>()
   match kind {
     :urgent => {
@@ -167,6 +193,27 @@ pub fn Voice.add(edit self, kind: Kind, message: [Sentence]) -> List<Entry> {
     }
   }
 
-  if @turn is none { @turn = @queues.next_turn(@now) }
+  if @turn is none { @turn = @queues.next_turn(@now, is_held) }
   entries
+}
+
+// Begins or ends a hold, at once.
+pub fn Voice.set_hold(edit self, hold: Hold, is_on: Bool) -> List<Entry> {
+  claim @is_paused == if hold is :pause { is_on } else { old @is_paused }
+  claim @is_silent == if hold is :silence { is_on } else { old @is_silent }
+  claim @queues.instructions == old @queues.instructions and @queues.urgent == old @queues.urgent
+  claim if old @turn?.kind == :urgent { @turn == old @turn }
+
+  edit flag = if hold is :pause { @is_paused } else { @is_silent }
+  if flag == is_on { return [] }
+  flag = is_on
+
+  var entries = List<Entry>()
+  if @turn is some(turn) and turn.kind is not :urgent {
+    entries = @queues.cut(turn, @now)
+    @turn = none
+  }
+
+  if @turn is none { @turn = @queues.next_turn(@now, @is_paused or @is_silent) }
+  entries + [instant(@now, :hold(hold, is_on))]
 }

@@ -55,3 +55,24 @@ test "an interrupted update resumes only if it's still the newest" {
   _ = voice.add(:urgent, message(3, 1))
   expect voice.play_out() == if has_newer { "3.1@0 2.1@1000" } else { "3.1@0 1.1@1000" }
 }
+
+test "a hold stops a sentence at once, and lets only urgent notices through" {
+  var voice = Voice()
+  hold = each(Hold.all)
+  _ = voice.add(:instruction, message(1, 2))
+  _ = voice.advance(1500)
+  _ = voice.set_hold(hold, true)
+  _ = voice.add(:progress, message(2, 1))
+  _ = voice.add(:urgent, message(3, 1))
+  expect voice.play_out() == "3.1@1500"
+  _ = voice.set_hold(hold, false)
+  expect voice.play_out() == "1.2@1001500 2.1@1002500"
+}
+
+test "ending a hold that isn't in force interrupts nothing" {
+  var voice = Voice()
+  _ = voice.add(:instruction, message(1, 1))
+  _ = voice.advance(500)
+  expect voice.set_hold(each(Hold.all), false).is_empty()
+  expect voice.play_out() == "1.1@0"
+}
