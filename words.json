@@ -73,6 +73,12 @@
     "point": "दशमलव",
     "minus": "माइनस",
     "abbreviations": ["डॉ.", "प्रो.", "कु.", "रु."],
+    "letters": {
+      "A": "ए", "B": "बी", "C": "सी", "D": "डी", "E": "ई", "F": "एफ़", "G": "जी",
+      "H": "एच", "I": "आई", "J": "जे", "K": "के", "L": "एल", "M": "एम", "N": "एन",
+      "O": "ओ", "P": "पी", "Q": "क्यू", "R": "आर", "S": "एस", "T": "टी", "U": "यू",
+      "V": "वी", "W": "डब्ल्यू", "X": "एक्स", "Y": "वाई", "Z": "ज़ेड"
+    },
     "symbols": {"+": "प्लस", "%": "प्रतिशत", "°": "डिग्री"},
     "between_numbers": {"/": "बटा", "-": "से", "–": "से"}
   }

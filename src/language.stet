@@ -18,6 +18,7 @@ pub data Language is Json {
   between_numbers: Map<Text, Phrase> = Map(),  // those that are read between two, as in 6/60
   ordinals: Map<Text, Phrase> = Map(),         // numbers with an ending, such as 2nd
   abbreviations: List<Text> = [],              // words whose dot ends no sentence, such as Dr.
+  letters: Map<Text, Phrase> = Map(),          // names for spelling, by the capital letter
 }
 
 // The tables by their language tags, such as "hi".

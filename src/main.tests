@@ -205,3 +205,16 @@ test "an instruction that races a silent period is held, whichever comes first" 
     expect read_transcript().count(line => line.contains("spoken instruction")) == 1
   })
 }
+
+test "messages that are sent in spelling mode are spelled, unless they're urgent" with scenarios {
+  with_server(() => {
+    spelled = "SPELL ON\nURGENT\nGo.\n.\nINSTRUCTION\nB12\n.\n"
+    _ = send("a", hello + spelled + "SPELL OFF\nPROGRESS\nB12\n.\n")
+    wait(10s)
+    expect read_transcript() == [
+      "1 0 1000 spoken urgent 1 1/1 Go.",
+      "2 1000 4000 spoken instruction 2 1/1 B one two",
+      "3 4000 6000 spoken progress 3 1/1 B twelve",
+    ]
+  })
+}

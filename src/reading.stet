@@ -11,15 +11,19 @@ type Piece =
   | sign(words: Text)
   | punctuation(Text)
 
-pub fn read_aloud(sentence: Str, language: Language) -> Text {
+pub type Mode = words | spelling
+
+pub fn read_aloud(sentence: Str, language: Language, mode: Mode = :words) -> Text {
   var spoken = "", follows_number = false
   for word in unicode.words(sentence) {
     chars = word.char_list()
+    if not spoken.is_empty() {
+      // Without a comma, spelled words would run together, and "100 5" would be heard as 105.
+      needs_comma = mode is :spelling or (follows_number and unicode.is_digit(chars[0]))
+      spoken.add(if needs_comma and not spoken.ends_with(",") { ", " } else { " " })
+    }
 
-    // Without the comma, "100 5" would be heard as 105.
-    if follows_number and unicode.is_digit(chars[0]) { spoken.add(",") }
-    if not spoken.is_empty() { spoken.add(" ") }
-    spoken.add(read_word(word, language))
+    spoken.add(read_word(word, language, mode))
     follows_number = unicode.is_digit(chars[chars.size - 1])
   }
 
@@ -27,12 +31,14 @@ pub fn read_aloud(sentence: Str, language: Language) -> Text {
 }
 
 // Punctuation stays beside a word, so that it takes none of the voice's time.
-fn read_word(word: Str, language: Language) -> Text {
-  pieces = split_pieces(word, language)
-  if pieces.all(piece => piece is :letters(_) | :punctuation(_)) { return word }
+fn read_word(word: Str, language: Language, mode: Mode) -> Text {
+  pieces = split_pieces(word, language, mode)
+  if mode is :words and pieces.all(piece => piece is :letters(_) | :punctuation(_)) { return word }
   var spoken = "", needs_space = false
   for piece in pieces {
     words: Text = match piece {
+      :letters(text) if mode is :spelling => spell(text, language)
+      :number(number) if mode is :spelling => number.digit_words(language)
       :letters(text) | :ordinal(text) | :sign(text) => text
       :number(number) => number.words(language)
       :punctuation(mark) => {
@@ -49,10 +55,18 @@ fn read_word(word: Str, language: Language) -> Text {
   spoken
 }
 
-fn split_pieces(word: Str, language: Language) -> List<Piece> {
+// An Indian script is spelled by its syllables, since a vowel sign can't be said alone.
+fn spell(letters: Str, language: Language) -> Text {
+  capitals = unicode.upper(letters)
+  unicode.graphemes(capitals).map(letter => name_letter(letter, language)).join(" ")
+}
+
+fn name_letter(letter: Str, language: Language) -> Text { language.letters.get(letter) else letter }
+
+fn split_pieces(word: Str, language: Language, mode: Mode) -> List<Piece> {
   var pieces = List<Piece>(), rest = word
   while not rest.is_empty() {
-    (piece, after) = next_piece(rest, pieces, language)
+    (piece, after) = next_piece(rest, pieces, language, mode)
     pieces.push(piece)
     rest = after
   }
@@ -61,12 +75,13 @@ fn split_pieces(word: Str, language: Language) -> List<Piece> {
 }
 
 // Returns the piece that a nonempty text begins with, and the text after it.
-fn next_piece(text: Str, before: [Piece], language: Language) -> (Piece, Str) {
+fn next_piece(text: Str, before: [Piece], language: Language, mode: Mode) -> (Piece, Str) {
   from text
 
   // The dots in "No.5" and "wait...5" aren't decimal points.
   is_stop = text.starts_with(".") and before is [.., :letters(_) | :punctuation(".")]
   if not is_stop and numbers.split_number(text) is some((number, rest)) {
+    if mode is :spelling { return (:number(number), rest) }
     (_, after_ending) = unicode.split_prefix_where(rest, is_letter_or_mark)
     with_ending = unicode.lower(text[..text.size - after_ending.size])
     ordinal = language.ordinals.get(with_ending) else return (:number(number), rest)

@@ -20,6 +20,12 @@ test "numbers and signs are read as their neighbors suggest" {
 
 expect read_aloud("पंक्ति ३ को 45° पर पढ़िए।", hindi) == "पंक्ति तीन को पैंतालीस डिग्री पर पढ़िए।"
 
-test "no digit is left for the voice to guess at" (text: Text) {
-  expect not read_aloud(text, english).char_list().any(unicode.is_digit)
+test "no digit is left for the voice to guess at" (text: Text, mode: Mode) {
+  expect not read_aloud(text, english, mode).char_list().any(unicode.is_digit)
+}
+
+test "spelling names each letter and digit, and keeps a number's sign and point" {
+  expect read_aloud("Code, b12 2nd.", english, :spelling) == "C O D E, B one two, two N D."
+  expect read_aloud("-12.5%", english, :spelling) == "minus one two point five percent"
+  expect read_aloud("Ez 40 परीक्षा।", hindi, :spelling) == "ई ज़ेड, चार शून्य, प री क्षा।"
 }

@@ -23,15 +23,22 @@ pub fn negotiate(hello: Hello, languages: Languages) -> (Session, Text) {
 pub fn Session.say(self, kind: Kind, text: Str, languages: Languages) -> Text {
   // The last of the memory is kept for urgent notices.
   if kind is not :urgent and not config.has_memory_for_growth() { fail Refusal.no_memory }
-  utterances = speech.prepare(text, @style, languages)
+
+  // A notice to leave the room mustn't come a letter at a time.
+  style = if kind is :urgent { Style { ..@style, mode: :words } } else { @style }
+  utterances = speech.prepare(text, style, languages)
   message = state.change_station(@station, station => station.say(kind, utterances))
   "OK message={message} sentences={utterances.size}\n"
 }
 
-pub fn Session.answer(self, request: Request) -> Text {
+pub fn Session.answer(edit self, request: Request) -> Text {
   match request {
     :hold(hold, is_on) => {
       state.change_station(@station, station => station.set_hold(hold, is_on))
+      "OK\n"
+    }
+    :spell(is_on) => {
+      @style.mode = if is_on { :spelling } else { :words }
       "OK\n"
     }
     :transcript(first) => {

@@ -13,7 +13,7 @@ pub type Rate = Int where slowest_rate <= it <= fastest_rate
 pub fn negotiate_rate(wanted: Int) -> Rate { wanted.clamp(slowest_rate, fastest_rate) }
 
 // `language` is the tag of a word table.
-pub data Style { language: Text, rate: Rate }
+pub data Style { language: Text, rate: Rate, mode: reading.Mode = :words }
 
 // One sentence, ready to be spoken.
 pub data Utterance { words: Text, duration_ms: Size }
@@ -21,7 +21,7 @@ pub data Utterance { words: Text, duration_ms: Size }
 pub fn prepare(text: Str, style: Style, languages: Languages) -> List<Utterance> {
   words_table = languages.get(style.language) else panic("the language was negotiated")
   sentences.split(text, words_table.abbreviations).map(sentence => {
-    words = reading.read_aloud(sentence, words_table)
+    words = reading.read_aloud(sentence, words_table, style.mode)
     Utterance { words, duration_ms: (words.words().count() * 60_000).ceil_div(style.rate) }
   })
 }

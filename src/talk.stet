@@ -56,7 +56,10 @@ fn answer(
       text = read_message(edit connection)
       (current else fail Refusal.no_station).say(kind, text, languages)
     }
-    :request(request) => (current else fail Refusal.no_station).answer(request)
+    :request(request) => {
+      edit joined = current else fail Refusal.no_station
+      joined.answer(request)
+    }
     :quit => "OK\n"
   }
 }
