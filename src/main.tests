@@ -218,3 +218,42 @@ test "messages that are sent in spelling mode are spelled, unless they're urgent
     ]
   })
 }
+
+test "repeats follow the instruction under way, ahead of later ones" with scenarios {
+  with_server(() => {
+    instructions = "INSTRUCTION\nSit. Go.\n.\nINSTRUCTION\nRest.\n.\n"
+    reply = send("a", hello + instructions + "REPEAT\nSPELL ON\nREPEAT\n")
+    expect reply.ends_with("OK message=4 sentences=2\n")
+    wait(20s)
+    expect read_transcript() == [
+      "1 0 0 repeat instruction 1 as 3",
+      "2 0 0 repeat instruction 1 as 4",
+      "3 0 1000 spoken instruction 1 1/2 Sit.",
+      "4 1000 2000 spoken instruction 1 2/2 Go.",
+      "5 2000 3000 spoken instruction 3 1/2 Sit.",
+      "6 3000 4000 spoken instruction 3 2/2 Go.",
+      "7 4000 7000 spoken instruction 4 1/2 S I T.",
+      "8 7000 9000 spoken instruction 4 2/2 G O.",
+      "9 9000 10000 spoken instruction 2 1/1 Rest.",
+    ]
+  })
+}
+
+test "a repeat keeps its language, takes the new rate, and waits out a silence" with scenarios {
+  with_server(() => {
+    _ = send("a", "HELLO booth hi 300\nINSTRUCTION\nपंक्ति 3\n.\nPROGRESS\n50%\n.\n")
+    wait(5s)
+    _ = send("b", hello + "SILENCE ON\nREPEAT\n")
+    wait(5s)
+    at = send_timed("b", "SILENCE OFF\n")
+    wait(5s)
+    expect read_transcript()[5..] == ["6 {at} {at + 2000} spoken instruction 3 1/1 पंक्ति तीन"]
+  })
+}
+
+test "only an instruction that has begun can be repeated" with scenarios {
+  with_server(() => {
+    reply = send("a", hello + "URGENT\nWait.\n.\nINSTRUCTION\nSit.\n.\nREPEAT\n")
+    expect reply.ends_with("\nERR nothing_to_repeat\n")
+  })
+}

@@ -7,7 +7,12 @@ const max_name_size = 64
 pub data Hello { station: Text, languages: List<Text>, rate: Int }
 
 // A command that takes one line, and needs a station.
-pub type Request = hold(Hold, is_on: Bool) | spell(is_on: Bool) | transcript(first: Size?) | status
+pub type Request =
+  | hold(Hold, is_on: Bool)
+  | repeat
+  | spell(is_on: Bool)
+  | transcript(first: Size?)
+  | status
 
 pub type Command =
   | languages
@@ -26,6 +31,7 @@ pub fn parse_command(line: [u8]) -> Command? {
     ["PAUSE"] => :request(:hold(:pause, true))
     ["RESUME"] => :request(:hold(:pause, false))
     ["SILENCE", switch] => :request(:hold(:silence, try parse_switch(switch)))
+    ["REPEAT"] => :request(:repeat)
     ["SPELL", switch] => :request(:spell(try parse_switch(switch)))
     ["TRANSCRIPT"] => :request(:transcript(none))
     ["TRANSCRIPT", first] => :request(:transcript(try parse_positive(first)))

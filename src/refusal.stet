@@ -10,3 +10,4 @@ pub type Refusal =
   | bad_text           // The message isn't UTF-8, or has a control character.
   | queue_full         // Too much of this kind is waiting at the station.
   | no_memory          // The server is short of memory.
+  | nothing_to_repeat  // No instruction has begun at the station.

@@ -5,6 +5,7 @@ import ./protocol { Hello, Request }
 import ./refusal { Refusal }
 import ./speech { Style }
 import ./state
+import ./station { Receipt }
 import ./transcript { on_or_off }
 import ./voice { Kind, Voice }
 
@@ -21,18 +22,16 @@ pub fn negotiate(hello: Hello, languages: Languages) -> (Session, Text) {
 }
 
 pub fn Session.say(self, kind: Kind, text: Str, languages: Languages) -> Text {
-  // The last of the memory is kept for urgent notices.
-  if kind is not :urgent and not config.has_memory_for_growth() { fail Refusal.no_memory }
-
-  // A notice to leave the room mustn't come a letter at a time.
-  style = if kind is :urgent { Style { ..@style, mode: :words } } else { @style }
-  utterances = speech.prepare(text, style, languages)
-  message = state.change_station(@station, station => station.say(kind, utterances))
-  "OK message={message} sentences={utterances.size}\n"
+  if kind is not :urgent { check_memory() }  // The last of the memory is kept for urgent notices.
+  accepted(state.change_station(@station, station => station.say(kind, text, @style, languages)))
 }
 
-pub fn Session.answer(edit self, request: Request) -> Text {
+pub fn Session.answer(edit self, request: Request, languages: Languages) -> Text {
   match request {
+    :repeat => {
+      check_memory()
+      accepted(state.change_station(@station, station => station.repeat(@style, languages)))
+    }
     :hold(hold, is_on) => {
       state.change_station(@station, station => station.set_hold(hold, is_on))
       "OK\n"
@@ -47,6 +46,14 @@ pub fn Session.answer(edit self, request: Request) -> Text {
     }
     :status => state.change_station(@station, station => status_reply(station.voice))
   }
+}
+
+fn check_memory() {
+  if not config.has_memory_for_growth() { fail Refusal.no_memory }
+}
+
+fn accepted(receipt: Receipt) -> Text {
+  "OK message={receipt.message} sentences={receipt.sentences}\n"
 }
 
 fn status_reply(voice: Voice) -> Text {

@@ -1,9 +1,10 @@
 // One testing station. It belongs to no connection, so it carries on if its program reconnects.
 import shared_state { Visitor }
+import ./language { Languages }
 import ./refusal { Refusal }
-import ./speech { Utterance }
+import ./speech { Style, Utterance }
 import ./transcript { Transcript }
-import ./voice { Hold, Kind, Sentence, Voice }
+import ./voice { Entry, Hold, Kind, Sentence, Source, Voice }
 
 // Each kind has this much room to itself, so instructions can't crowd out an urgent notice.
 const max_waiting_sentences = 5000
@@ -15,7 +16,11 @@ pub type Station {
   pub readonly transcript: Transcript = Transcript(),
   time_zero: MonotonicTime,
   message_count: Int = 0,
+  last_recorded_instruction: Frozen<Source>? = none,
 }
+
+// An accepted message's number, and how many sentences it has.
+pub data Receipt { message: Int, sentences: Size }
 
 pub fn Station.new(opened: Moment, now: MonotonicTime) -> Station {
   Station { opened, time_zero: now }
@@ -27,39 +32,89 @@ pub fn Station.visit_tables(edit self, edit visitor: Visitor) {
 
 // The voice needs no timer, since what it said between two requests can be worked out exactly.
 pub fn Station.catch_up(edit self, now: MonotonicTime) {
-  @transcript.record(@voice.advance((now - @time_zero).ms()))
+  entries = @voice.advance((now - @time_zero).ms())
+  @record(entries)
 }
 
-// Queues a message, and returns its number.
-pub fn Station.say(edit self, kind: Kind, utterances: [Utterance]) -> Int {
-  message = @admit(kind, utterances)
-  @transcript.record(@voice.add(kind, message))
-  @message_count
+pub fn Station.say(
+  edit self,
+  kind: Kind,
+  text: Str,
+  style: Style,
+  languages: Languages,
+) -> Receipt {
+  source = Frozen.of(Source { message: @message_count + 1, text, language: style.language })
+
+  // A notice to leave the room mustn't come a letter at a time.
+  its_style = if kind is :urgent { Style { ..style, mode: :words } } else { style }
+  message = @admit(kind, source, speech.prepare(text, its_style, languages))
+  entries = @voice.add(kind, message)
+  @record(entries)
+  Receipt { message: @message_count, sentences: message.size }
+}
+
+// Queues the instruction that was begun last. It keeps its language, but takes the style's rate and
+// mode, so that it can be heard more slowly or spelled.
+pub fn Station.repeat(edit self, style: Style, languages: Languages) -> Receipt {
+  source = @latest_instruction() else fail Refusal.nothing_to_repeat
+  utterances = speech.prepare(source.text, Style { ..style, language: source.language }, languages)
+  message = @admit(:instruction, source, utterances)
+  entries = @voice.add_repeat(message)
+  @record(entries)
+  Receipt { message: @message_count, sentences: message.size }
+}
+
+fn Station.latest_instruction(self) -> Frozen<Source>? {
+  if @voice.turn?.kind == :instruction { return @voice.queues.instructions[0].source }
+  @last_recorded_instruction
 }
 
 pub fn Station.set_hold(edit self, hold: Hold, is_on: Bool) {
-  @transcript.record(@voice.set_hold(hold, is_on))
+  entries = @voice.set_hold(hold, is_on)
+  @record(entries)
+}
+
+fn Station.record(edit self, entries: [Entry]) {
+  @transcript.record(entries)
+  for entry in entries {
+    if entry.event is :spoken(:instruction, sentence) | :cut(:instruction, sentence) {
+      @last_recorded_instruction = sentence.source
+    }
+  }
 }
 
 // Numbers a message's sentences, if there's room for all of them.
-fn Station.admit(edit self, kind: Kind, utterances: [Utterance]) -> List<Sentence> {
+fn Station.admit(
+  edit self,
+  kind: Kind,
+  source: Frozen<Source>,
+  utterances: [Utterance],
+) -> List<Sentence> {
   if utterances.is_empty() { fail Refusal.empty }
+  message = List.filled_by(utterances.size, i => Sentence {
+    message: @message_count + 1,
+    number: i + 1,
+    count: utterances.size,
+    utterance: Frozen.of(utterances[i]),
+    source,
+  })
 
   // An update makes its own room, by replacing the one before it.
-  if kind is not :progress and not has_room(@voice.queues.of_kind(kind), utterances) {
+  if kind is not :progress and not has_room(@voice.queues.of_kind(kind), message) {
     fail Refusal.queue_full
   }
 
   @message_count += 1
-  List.filled_by(utterances.size, i => Sentence {
-    message: @message_count,
-    number: i + 1,
-    count: utterances.size,
-    utterance: Frozen.of(utterances[i]),
-  })
+  message
 }
 
-fn has_room(waiting: [Sentence], added: [Utterance]) -> Bool {
-  bytes = waiting.sum(each => each.utterance.words.size) + added.sum(each => each.words.size)
-  waiting.size + added.size <= max_waiting_sentences and bytes <= max_waiting_bytes
+fn has_room(waiting: [Sentence], added: [Sentence]) -> Bool {
+  waiting.size + added.size <= max_waiting_sentences
+    and waiting.sum(bytes_held) + added.sum(bytes_held) <= max_waiting_bytes
+}
+
+// A message's source is held until its last sentence has been spoken.
+fn bytes_held(sentence: Sentence) -> Int {
+  is_last = sentence.number == sentence.count
+  sentence.utterance.words.size + if is_last { sentence.source.text.size } else { 0 }
 }

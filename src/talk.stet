@@ -58,7 +58,7 @@ fn answer(
     }
     :request(request) => {
       edit joined = current else fail Refusal.no_station
-      joined.answer(request)
+      joined.answer(request, languages)
     }
     :quit => "OK\n"
   }

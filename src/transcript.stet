@@ -58,6 +58,7 @@ fn describe(entry: Entry) -> Text {
       "cut {label(kind, sentence)} {heard}".trim_end()
     }
     :replaced(message) => "replaced progress {message}"
+    :repeat(message, original) => "repeat instruction {original} as {message}"
     :hold(hold, is_on) => "{hold.name} {on_or_off(is_on)}"
   }
 }

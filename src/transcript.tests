@@ -2,7 +2,8 @@ import ./speech { Utterance }
 
 fn sentence() -> Sentence {
   utterance = Frozen.of(Utterance { words: "Cover one eye.", duration_ms: 1500 })
-  Sentence { message: 7, number: 2, count: 3, utterance }
+  source = Frozen.of(voice.Source { message: 7, text: "Sit. Cover 1 eye. Read.", language: "en" })
+  Sentence { message: 7, number: 2, count: 3, utterance, source }
 }
 
 fn replacements(count: Size) -> List<Entry> {

@@ -4,8 +4,17 @@ import ./speech { Utterance }
 
 pub type Kind = urgent | instruction | progress
 
+// A message as it was sent, which its repeats share.
+pub data Source { message: Int, text: Text, language: Text }
+
 // Sentence `number` of the `count` that a message has.
-pub data Sentence { message: Int, number: Int, count: Int, utterance: Frozen<Utterance> }
+pub data Sentence {
+  message: Int,
+  number: Int,
+  count: Int,
+  utterance: Frozen<Utterance>,
+  source: Frozen<Source>,
+}
 
 // A reason to say nothing but urgent notices. Ending one leaves the other in force.
 pub type Hold = pause | silence
@@ -14,6 +23,7 @@ pub type Event =
   | spoken(Kind, Sentence)
   | cut(Kind, Sentence)
   | replaced(message: Int)
+  | repeat(message: Int, original: Int)
   | hold(Hold, is_on: Bool)
 
 pub data Entry { start: Int, end: Int, event: Event }
@@ -195,6 +205,28 @@ pub fn Voice.add(edit self, kind: Kind, message: [Sentence]) -> List<Entry> {
 
   if @turn is none { @turn = @queues.next_turn(@now, is_held) }
   entries
+}
+
+// Queues a repeat behind what's left of its original, and ahead of the instructions after that.
+pub fn Voice.add_repeat(edit self, repeat: [Sentence]) -> List<Entry> {
+  require not repeat.is_empty()
+  spec before = old @queues.instructions
+  spec place = place_for_repeat(before, repeat[0].source.message)
+  claim @queues.instructions == before[..place] + repeat + before[place..]
+  claim @queues.urgent == old @queues.urgent and @queues.progress == old @queues.progress
+  claim @is_paused == old @is_paused and @is_silent == old @is_silent
+  claim if old @turn is some(turn) { @turn == turn }
+
+  original = repeat[0].source.message
+  later = @queues.instructions.split_off(place_for_repeat(@queues.instructions, original))
+  @queues.instructions.extend(repeat)
+  @queues.instructions.append(later)
+  if @turn is none { @turn = @queues.next_turn(@now, @is_paused or @is_silent) }
+  [instant(@now, :repeat(repeat[0].message, original))]
+}
+
+fn place_for_repeat(instructions: [Sentence], original: Int) -> Size {
+  instructions.find_where(sentence => sentence.source.message != original) else instructions.size
 }
 
 // Begins or ends a hold, at once.

@@ -1,7 +1,8 @@
 // A message whose sentences take a second each.
 fn message(id: Int, count: Size) -> List<Sentence> {
   utterance = Frozen.of(Utterance { words: "word", duration_ms: 1000 })
-  List.filled_by(count, i => Sentence { message: id, number: i + 1, count, utterance })
+  source = Frozen.of(Source { message: id, text: "word", language: "en" })
+  List.filled_by(count, i => Sentence { message: id, number: i + 1, count, utterance, source })
 }
 
 // Lists each sentence that the voice goes on to finish, as "message.number@start".
