@@ -1,6 +1,6 @@
 // These tests run the real main on a simulated network and clock.
 import tasks
-import server/scenarios { checkpoint, close, send_sigterm, wait, write_bytes }
+import server/scenarios { checkpoint, close, send_sigterm, wait, write_bytes, write_bytes_until }
 import ./supplied
 
 // At this rate, each word takes a second.
@@ -255,5 +255,31 @@ test "only an instruction that has begun can be repeated" with scenarios {
   with_server(() => {
     reply = send("a", hello + "URGENT\nWait.\n.\nINSTRUCTION\nSit.\n.\nREPEAT\n")
     expect reply.ends_with("\nERR nothing_to_repeat\n")
+  })
+}
+
+test "WAIT answers as the last sentence ends" with scenarios {
+  with_server(() => {
+    _ = send("a", hello + "INSTRUCTION\nSit down. Look ahead.\n.\n")
+    reply = write_bytes_until("a", "WAIT\n", 10s, sofar => sofar.bytes().ends_with("\n"))
+    expect reply.bytes().starts_with("OK now=4000 speaking=nothing urgent=0 instruction=0 ")
+  })
+}
+
+test "WAIT answers at a pause, and shows what is still unspoken" with scenarios {
+  with_server(() => {
+    expect send("a", hello + "INSTRUCTION\nSit down. Look ahead.\n.\nWAIT\n").count("OK") == 2
+    at = send_timed("b", hello + "PAUSE\n")
+    expect send("a", "").starts_with("OK now={at} speaking=nothing urgent=0 instruction=2 ")
+  })
+}
+
+test "a shutdown ends a WAIT" with scenarios {
+  with_server(() => {
+    _ = send("a", hello + "INSTRUCTION\n{"word ".repeat(100)}\n.\nWAIT\n")
+    since = checkpoint()
+    send_sigterm()
+    expect since.exit_codes() == [0]
+    expect send("a", "") == "BYE stopping\n"
   })
 }

@@ -6,7 +6,7 @@ const max_name_size = 64
 
 pub data Hello { station: Text, languages: List<Text>, rate: Int }
 
-// A command that takes one line, and needs a station.
+// A command that takes one line, and that a station answers at once.
 pub type Request =
   | hold(Hold, is_on: Bool)
   | repeat
@@ -19,6 +19,7 @@ pub type Command =
   | hello(Hello)
   | message(Kind)  // The lines of its text come next.
   | request(Request)
+  | wait
   | quit
 
 pub fn parse_command(line: [u8]) -> Command? {
@@ -36,6 +37,7 @@ pub fn parse_command(line: [u8]) -> Command? {
     ["TRANSCRIPT"] => :request(:transcript(none))
     ["TRANSCRIPT", first] => :request(:transcript(try parse_positive(first)))
     ["STATUS"] => :request(:status)
+    ["WAIT"] => :wait
     ["QUIT"] => :quit
     else => none
   }

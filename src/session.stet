@@ -1,5 +1,6 @@
 // Carries out a program's requests at its station, and words the replies.
 import server/config
+import server/listener
 import ./language { Languages }
 import ./protocol { Hello, Request }
 import ./refusal { Refusal }
@@ -7,7 +8,9 @@ import ./speech { Style }
 import ./state
 import ./station { Receipt }
 import ./transcript { on_or_off }
-import ./voice { Kind, Voice }
+import ./voice { Kind, Turn, Voice }
+
+const shutdown_check_interval = 1s
 
 // What a connection agreed on in its latest HELLO.
 pub type Session { station: Text, style: Style }
@@ -46,6 +49,32 @@ pub fn Session.answer(edit self, request: Request, languages: Languages) -> Text
     }
     :status => state.change_station(@station, station => status_reply(station.voice))
   }
+}
+
+// Replies with the status once the voice has nothing that it may say.
+pub fn Session.wait_for_quiet(self, edit connection: listener.Connection) -> Text {
+  connection.flush()
+  loop {
+    (status, speaking) = state.change_station(
+      @station,
+      station => (status_reply(station.voice), turn_and_time_left(station.voice)),
+    )
+    (turn, time_left) = speaking else return status
+    connection.mark_idle()
+    if listener.is_draining() { fail listener.EndReason.draining }
+
+    // A program that has closed only its sending side still gets its replies.
+    _ = connection.wait_for(
+      state.changes_to(@station),
+      min(time_left, shutdown_check_interval),
+      () => state.has_ended(@station, turn),
+    )
+  }
+}
+
+fn turn_and_time_left(voice: Voice) -> (Turn, Duration)? {
+  turn = try voice.turn
+  (turn, Duration.from_ms(voice.queues.end_of(turn) - voice.now))
 }
 
 fn check_memory() {

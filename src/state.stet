@@ -1,9 +1,12 @@
 // The open stations, which all connections share.
 import shared_state { SharedState, Table, Visitor }
+import tasks
 import ./refusal { Refusal }
 import ./station { Station }
+import ./voice { Turn }
 
 const max_stations = 256
+const station_changed = tasks.Notify.new()
 
 pub shared port Shared = SharedState<State>
 
@@ -26,11 +29,19 @@ pub fn open_station(name: Str) -> Moment {
   })
 }
 
-// This is the only way to a station, so no request can see one whose voice is behind the clock.
+// Every request at a station comes through here, so none sees one whose voice is behind the clock.
 pub fn change_station<R: Owned>(name: Str, act: pure fn(edit Station) -> R fails Refusal) -> R {
-  shared_state.change(Shared, (state, _) => {
+  shared_state.change(Shared, (state, tx) => {
     edit station = state.stations.get_to_edit(name) else fail Refusal.no_station
     station.catch_up(Clock.monotonic())
+    tx.wake_all(changes_to(name))
     act(edit station)
   })
+}
+
+pub fn changes_to(name: Str) -> tasks.Notify { station_changed.derive_from_text(name) }
+
+// Whether a change has ended this turn of the station's voice.
+pub fn has_ended(name: Str, turn: Turn) -> Bool {
+  shared_state.read(Shared, state => state.stations.get(name)?.voice.turn != turn)
 }

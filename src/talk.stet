@@ -60,6 +60,7 @@ fn answer(
       edit joined = current else fail Refusal.no_station
       joined.answer(request, languages)
     }
+    :wait => (current else fail Refusal.no_station).wait_for_quiet(edit connection)
     :quit => "OK\n"
   }
 }

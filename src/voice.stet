@@ -58,7 +58,7 @@ fn Queues.next_turn(self, start: Int, is_held: Bool) -> Turn? {
   Turn { kind: try @next_kind(is_held), start }
 }
 
-fn Queues.end_of(self, turn: Turn) -> Int {
+pub fn Queues.end_of(self, turn: Turn) -> Int {
   turn.start + @of_kind(turn.kind)[0].utterance.duration_ms
 }
 
