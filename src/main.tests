@@ -77,6 +77,7 @@ test "a full server still lets programs join its stations" with scenarios {
     expect send("a", hellos).count("OK ") == 256
     expect send("a", "HELLO another en 60\n") == "ERR too_many_stations\n"
     expect send("b", "HELLO booth-7 en 60\n").starts_with("OK ")
+    expect send("b", "CLOSE\nHELLO another en 60\n").starts_with("OK\nOK ")
   })
 }
 
@@ -281,5 +282,18 @@ test "a shutdown ends a WAIT" with scenarios {
     send_sigterm()
     expect since.exit_codes() == [0]
     expect send("a", "") == "BYE stopping\n"
+  })
+}
+
+test "a station closes only when all is said, and then opens afresh" with scenarios {
+  with_server(() => {
+    _ = send("a", hello + "INSTRUCTION\nSit.\n.\n")
+    _ = send("b", hello)
+    expect send("a", "CLOSE\nPAUSE\nCLOSE\nRESUME\n") == "ERR busy\nOK\nERR busy\nOK\n"
+    wait(5s)
+    expect send("a", "SILENCE ON\nCLOSE\nSILENCE OFF\nCLOSE\n") == "OK\nERR busy\nOK\nOK\n"
+    expect send("b", "STATUS\n") == "ERR no_station\n"
+    expect send("a", hello + "REPEAT\n").ends_with("ERR nothing_to_repeat\n")
+    expect send("b", "TRANSCRIPT\n") == "OK lines=0 remaining=0\n"
   })
 }

@@ -12,6 +12,7 @@ pub type Request =
   | repeat
   | spell(is_on: Bool)
   | transcript(first: Size?)
+  | close
   | status
 
 pub type Command =
@@ -37,6 +38,7 @@ pub fn parse_command(line: [u8]) -> Command? {
     ["TRANSCRIPT"] => :request(:transcript(none))
     ["TRANSCRIPT", first] => :request(:transcript(try parse_positive(first)))
     ["STATUS"] => :request(:status)
+    ["CLOSE"] => :request(:close)
     ["WAIT"] => :wait
     ["QUIT"] => :quit
     else => none

@@ -4,10 +4,11 @@ pub type Refusal =
   | too_many_stations  // There's no room for another station.
   | no_language        // None of the languages has a word table.
   | discarded          // That line of the transcript is no longer kept.
-  | no_station         // The connection has to say HELLO first.
+  | no_station         // The connection hasn't said HELLO, or its station has closed.
   | empty              // The message has no words.
   | too_long           // The message is over the size limit.
   | bad_text           // The message isn't UTF-8, or has a control character.
   | queue_full         // Too much of this kind is waiting at the station.
   | no_memory          // The server is short of memory.
   | nothing_to_repeat  // No instruction has begun at the station.
+  | busy               // The station can't close while it's speaking, paused or in a silent period.

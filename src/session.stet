@@ -47,6 +47,10 @@ pub fn Session.answer(edit self, request: Request, languages: Languages) -> Text
       page = state.change_station(@station, station => station.transcript.page(first))
       "OK lines={page.lines.size} remaining={page.remaining}\n{page.lines.join("")}"
     }
+    :close => {
+      state.close_station(@station)
+      "OK\n"
+    }
     :status => state.change_station(@station, station => status_reply(station.voice))
   }
 }

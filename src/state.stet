@@ -29,11 +29,23 @@ pub fn open_station(name: Str) -> Moment {
   })
 }
 
-// Every request at a station comes through here, so none sees one whose voice is behind the clock.
+// Every request finds its station here, so that none sees a voice that's behind the clock.
+fn State.caught_up(edit self, name: Str) -> edit Station fails Refusal {
+  edit station = @stations.get_to_edit(name) else fail Refusal.no_station
+  station.catch_up(Clock.monotonic())
+  station
+}
+
+pub fn close_station(name: Str) {
+  shared_state.change(Shared, (state, _) => {
+    if not state.caught_up(name).can_close() { fail Refusal.busy }
+    state.stations.remove(name)
+  })
+}
+
 pub fn change_station<R: Owned>(name: Str, act: pure fn(edit Station) -> R fails Refusal) -> R {
   shared_state.change(Shared, (state, tx) => {
-    edit station = state.stations.get_to_edit(name) else fail Refusal.no_station
-    station.catch_up(Clock.monotonic())
+    edit station = state.caught_up(name)
     tx.wake_all(changes_to(name))
     act(edit station)
   })

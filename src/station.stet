@@ -74,6 +74,15 @@ pub fn Station.set_hold(edit self, hold: Hold, is_on: Bool) {
   @record(entries)
 }
 
+// Closing a station mustn't be a way to drop a message, or to get around a silent period.
+pub fn Station.can_close(self) -> Bool {
+  claim if result {
+    @voice.queues.instructions.is_empty() and @voice.queues.urgent.is_empty()
+  }
+
+  @voice.turn is none and not @voice.is_paused and not @voice.is_silent
+}
+
 fn Station.record(edit self, entries: [Entry]) {
   @transcript.record(entries)
   for entry in entries {
