@@ -70,6 +70,7 @@ fn name_digits(digits: [Digit], language: Language) -> List<Text> {
   digits.map(digit => language.numbers[digit])
 }
 
+// allow(may-not-terminate): every scale is at least 100, so each call has a smaller value.
 fn whole_words(value: Int, language: Language) -> Text {
   scale =
     language.scales.last_where(each => each.value <= value) else return language.numbers[value]

@@ -3,7 +3,7 @@ import shared_state { Queue, Visitor }
 import ./refusal { Refusal }
 import ./voice { Entry, Kind, Sentence }
 
-// This holds more than a day of unbroken speech. Past it the oldest lines go, since a full
+// This holds about a day of unbroken speech. Past it the oldest lines go, since a full
 // transcript mustn't keep an urgent notice from being spoken.
 const max_transcript_bytes = 8 << 20
 

@@ -129,6 +129,10 @@ pub fn Voice.advance(edit self, now: Int) -> List<Entry> {
   // **Nothing is dropped.** A sentence leaves its queue only by being heard, and in its order.
   claim heard(result, :instruction) + @queues.instructions == old @queues.instructions
   claim heard(result, :urgent) + @queues.urgent == old @queues.urgent
+  claim heard(result, :progress) + @queues.progress == old @queues.progress
+
+  // The voice keeps up, so a sentence whose time is over has been heard.
+  claim @now == now and if @turn is some(turn) { now < @queues.end_of(turn) }
 
   // **Silence.** Time doesn't end a hold, and only urgent notices are heard during one.
   claim @is_paused == old @is_paused and @is_silent == old @is_silent
@@ -140,6 +144,13 @@ pub fn Voice.advance(edit self, now: Int) -> List<Entry> {
   claim every entry in result { is_whole(entry) and entry.end <= now }
 
   // **One at a time.** Each begins as the one before it ends.
+  claim if not result.is_empty() { result[0].start == old @turn?.start }
+  claim if result.last() is some(last) {
+    @turn is none or @turn?.start == last.end
+  } else {
+    @turn == old @turn
+  }
+
   claim every i in 1..result.size { result[i].start == result[i - 1].end }
 
   is_held = @is_held()
@@ -147,6 +158,13 @@ pub fn Voice.advance(edit self, now: Int) -> List<Entry> {
   while @turn is some(turn) and @queues.end_of(turn) <= now {
     invariant heard(entries, :instruction) + @queues.instructions == old @queues.instructions
     invariant heard(entries, :urgent) + @queues.urgent == old @queues.urgent
+    invariant heard(entries, :progress) + @queues.progress == old @queues.progress
+    invariant if entries.is_empty() {
+      @turn == old @turn
+    } else {
+      entries[0].start == old @turn?.start
+    }
+
     invariant if entries.last() is some(last) and @turn is some(next) { next.start == last.end }
 
     end = @queues.end_of(turn)
@@ -165,6 +183,7 @@ spec fn is_whole(entry: Entry) -> Bool {
 
 // Queues the sentences of one message.
 pub fn Voice.add(edit self, kind: Kind, message: [Sentence]) -> List<Entry> {
+  require not message.is_empty()
   claim @queues.instructions
     == old @queues.instructions + if kind is :instruction { message } else { [] }
   claim @queues.urgent == old @queues.urgent + if kind is :urgent { message } else { [] }
@@ -175,6 +194,9 @@ pub fn Voice.add(edit self, kind: Kind, message: [Sentence]) -> List<Entry> {
   claim if kind is :progress {
     @queues.progress == (old @queues.progress)[..under_way] + message
   }
+
+  // A sentence gets no credit for time that has already passed.
+  claim @now == old @now and (@turn == old @turn or @turn?.start == @now)
 
   // Only an urgent notice interrupts, and it never interrupts another.
   claim if old @turn is some(turn) and (kind is not :urgent or turn.kind is :urgent) {
@@ -235,6 +257,7 @@ pub fn Voice.set_hold(edit self, hold: Hold, is_on: Bool) -> List<Entry> {
   claim @is_silent == if hold is :silence { is_on } else { old @is_silent }
   claim @queues.instructions == old @queues.instructions and @queues.urgent == old @queues.urgent
   claim if old @turn?.kind == :urgent { @turn == old @turn }
+  claim @now == old @now and (@turn is none or @turn == old @turn or @turn?.start == @now)
 
   edit flag = if hold is :pause { @is_paused } else { @is_silent }
   if flag == is_on { return [] }
