@@ -10,9 +10,10 @@ pub type Digit = Int where 0 <= it <= 9
 // The digits before and after a number's decimal point.
 pub data Number { whole: List<Digit>, fraction: List<Digit> }
 
-// Returns the number that the text begins with, and the text after it.
-pub fn split_number(text: Str) -> (Number, Str)? {
-  (whole, rest) = split_whole(text)
+// Returns the number that the text begins with, and the text after it. In a list, a comma always
+// ends it.
+pub fn split_number(text: Str, is_in_list: Bool = false) -> (Number, Str)? {
+  (whole, rest) = if is_in_list { split_digits(text) } else { split_whole(text) }
   if rest.strip_prefix(".") is some(after_point) {
     (fraction, after_fraction) = split_digits(after_point)
     if not fraction.is_empty() { return (Number { whole, fraction }, after_fraction) }
@@ -25,7 +26,7 @@ pub fn split_number(text: Str) -> (Number, Str)? {
 fn split_whole(text: Str) -> (List<Digit>, Str) {
   (first, after_first) = split_digits(text)
   var groups: List<List<Digit>> = [first], rest = after_first
-  while groups.size <= max_whole_digits and rest.strip_prefix(",") is some(after_comma) {
+  while rest.strip_prefix(",") is some(after_comma) {
     (group, after_group) = split_digits(after_comma)
     if group.is_empty() { break }
     groups.push(group)

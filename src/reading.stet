@@ -80,7 +80,8 @@ fn next_piece(text: Str, before: [Piece], language: Language, mode: Mode) -> (Pi
 
   // The dots in "No.5" and "wait...5" aren't decimal points.
   is_stop = text.starts_with(".") and before is [.., :letters(_) | :punctuation(".")]
-  if not is_stop and numbers.split_number(text) is some((number, rest)) {
+  is_in_list = before is [.., :number(_), :punctuation(",")]
+  if not is_stop and numbers.split_number(text, is_in_list) is some((number, rest)) {
     if mode is :spelling { return (:number(number), rest) }
     (_, after_ending) = unicode.split_prefix_where(rest, is_letter_or_mark)
     with_ending = unicode.lower(text[..text.size - after_ending.size])
