@@ -1,10 +1,11 @@
 # Notes
 
 ## Open questions
-- **Does "never dropped" have to outlast a restart of the server?** The spec speaks of no storage, so queues and transcripts are in memory. They outlast a lost connection, but not the process.
+- **Does "never dropped" have to outlast a restart of the server?** The spec speaks of no storage, so queues and transcripts are in memory. They outlast a lost connection, but not the process. A program can tell by the `opened` time that HELLO returns.
 - **Does a pause hold back urgent notices?** The spec doesn't say. Here it doesn't, since a participant who can't see has no other way to get one.
 - **Is a half-spoken progress update "unspoken"?** Here the sentence under way is finished, and the rest is replaced.
 - **Who may connect?** The spec has no sign-in, so anyone who can reach the address can use any station.
+- **Who supplies the word tables?** Here the operator does, in a file. No native speaker has checked the Hindi one.
 
 ## Rules that always hold
 1. I hear every instruction that the server accepted, whole and in the order sent.
@@ -14,3 +15,18 @@
 5. Once there's a newer progress update, I never hear a sentence of an older one begin.
 6. The number that I hear is the number that was written.
 7. The transcript says what I heard and when, and never has two sentences at once.
+
+## Other rules
+- An urgent notice, a pause or a silent period cuts a sentence off at once. An instruction lets an update finish its sentence, and the rest of the update comes afterward.
+- An update that's cut off resumes as an instruction does, unless a newer one has come.
+- A silent period has no time limit, and outlasts the connection that began it.
+- A repeat comes after what's left of its original, and before later instructions. It keeps the original's language.
+- HELLO turns spelling off, and doesn't change what's already queued. A tag such as `hi-IN` falls back to `hi`.
+- A connection may be quiet for a minute before HELLO, and for any time after it.
+- A connection whose station was closed can use it again once anyone reopens it.
+- Every word takes the same time, and so does a spelled letter. There's no gap between sentences.
+- A sentence ends at a blank line, at a danda, or at a word that ends in a stop and isn't one of the table's abbreviations. A single line break is a space.
+- Digits of any script are read. Fractions, numbers with a leading zero and those of over 18 digits are read digit by digit.
+- Commas are part of a number where they group it as in 1,00,000 or 100,000. So a list such as 100, 200 needs its spaces.
+- A sign or an ordinal that isn't in the table is left as written, apart from its digits. Dates and times of day get no reading of their own.
+- Indian scripts are spelled by syllable.

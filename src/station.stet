@@ -6,7 +6,8 @@ import ./speech { Style, Utterance }
 import ./transcript { Transcript }
 import ./voice { Entry, Hold, Kind, Sentence, Source, Voice }
 
-// Each kind has this much room to itself, so instructions can't crowd out an urgent notice.
+// Each kind has this much room to itself, so instructions can't crowd out an urgent notice. Every
+// request copies its station's queues, which at these sizes takes about 100 microseconds.
 const max_waiting_sentences = 5000
 const max_waiting_bytes = 1 << 20
 
