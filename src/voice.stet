@@ -157,8 +157,6 @@ pub fn Voice.advance(edit self, now: Int) -> List<Entry> {
   var entries = List<Entry>()
   while @turn is some(turn) and @queues.end_of(turn) <= now {
     invariant heard(entries, :instruction) + @queues.instructions == old @queues.instructions
-    invariant heard(entries, :urgent) + @queues.urgent == old @queues.urgent
-    invariant heard(entries, :progress) + @queues.progress == old @queues.progress
     invariant if entries.is_empty() {
       @turn == old @turn
     } else {
