@@ -1,12 +1,5 @@
 # Notes
 
-## Open questions
-- **Does "never dropped" have to outlast a restart of the server?** The spec speaks of no storage, so queues and transcripts are in memory. They outlast a lost connection, but not the process. A program can tell by the `opened` time that HELLO returns.
-- **Does a pause hold back urgent notices?** The spec doesn't say. Here it doesn't, since a participant who can't see has no other way to get one.
-- **Is a half-spoken progress update "unspoken"?** Here the sentence under way is finished, and the rest is replaced.
-- **Who may connect?** The spec has no sign-in, so anyone who can reach the address can use any station.
-- **Who supplies the word tables?** Here the operator does, in a file. No native speaker has checked the Hindi one.
-
 ## Rules that always hold
 1. I hear every instruction that the server accepted, whole and in the order sent.
 2. If my instruction is interrupted, it goes on from the start of the sentence that I didn't hear to its end.
@@ -17,6 +10,11 @@
 7. The transcript says what I heard and when, and never has two sentences at once.
 
 ## Other rules
+- Queues and transcripts outlast a lost connection, but not a restart of the server. A program can tell by the `opened` time that HELLO returns.
+- Anyone who can reach the address can use any station.
+- The operator supplies the word tables, in a file. No native speaker has checked the Hindi one.
+- A pause doesn't hold back urgent notices, since a participant who can't see has no other way to get one.
+- When a newer update replaces a half-spoken one, the sentence under way is finished, and the rest is replaced.
 - An urgent notice, a pause or a silent period cuts a sentence off at once. An instruction lets an update finish its sentence, and the rest of the update comes afterward.
 - An update that's cut off resumes as an instruction does, unless a newer one has come.
 - A silent period has no time limit, and outlasts the connection that began it.
