@@ -1,9 +1,10 @@
 // Splits a message into sentences.
 import unicode
+import ./language { Language }
 
 // A sentence ends at a stop or a blank line. A single line break is only a space, since a program
 // may wrap its text anywhere.
-pub fn split(text: Str, abbreviations: [Text]) -> List<Text> {
+pub fn split(text: Str, language: Language) -> List<Text> {
   var sentences = List<Text>(), is_open = false
   for line in space_dandas(text).split('\n') {
     // A word of zero-width characters would take the voice's time, and say nothing.
@@ -16,7 +17,7 @@ pub fn split(text: Str, abbreviations: [Text]) -> List<Text> {
         sentences[sentences.size - 1].add(if is_stray_stop(word) { word } else { " {word}" })
       }
 
-      is_open = not ends_sentence(word, abbreviations)
+      is_open = not ends_sentence(word, language.abbreviations)
     }
   }
 
