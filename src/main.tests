@@ -110,6 +110,21 @@ test "another program's notice interrupts an instruction, which then resumes" wi
   })
 }
 
+test "an instruction that's cut after No. resumes from its sentence's start" with scenarios {
+  with_server(() => {
+    reply = send("a", hello + "INSTRUCTION\nGo to Room No. 5 now.\n.\n")
+    expect reply.ends_with("\nOK message=1 sentences=1\n")
+    wait(4500ms)
+    at = send_timed("a", "URGENT\nWait.\n.\n")
+    wait(10s)
+    expect read_transcript() == [
+      "1 0 {at} cut instruction 1 1/1 Go to Room No.",
+      "2 {at} {at + 1000} spoken urgent 2 1/1 Wait.",
+      "3 {at + 1000} {at + 7000} spoken instruction 1 1/1 Go to Room No. five now.",
+    ]
+  })
+}
+
 test "a lost connection loses only the message that it hadn't finished sending" with scenarios {
   with_server(() => {
     _ = send(

@@ -17,6 +17,42 @@ test "decimals and abbreviations don't end a sentence" {
     == "Ask (Dr. Rao) for 2.5 ml.|डॉ. राव आएँगे।"
 }
 
+test "a dot ends no sentence before a lowercase letter" {
+  expect divided("Come at 10 a.m.\ntomorrow. Stand 3 m. from the chart.")
+    == "Come at 10 a.m. tomorrow.|Stand 3 m. from the chart."
+  expect divided(`Say "yes." then wait... and sit.`) == `Say "yes." then wait... and sit.`
+}
+
+test "No. ends no sentence before a digit" {
+  language = each(english, hindi)
+  expect divided("Go to Room No. 5 now.", language) == "Go to Room No. 5 now."
+  expect divided("कमरा (No.\n५) में जाइए।", language) == "कमरा (No. ५) में जाइए।"
+}
+
+test "initials after a title end no sentence" {
+  expect divided("Dr. A. K. Sharma will see you. Sit down.")
+    == "Dr. A. K. Sharma will see you.|Sit down."
+  expect divided("डॉ. ए. के. शर्मा आएँगे।", hindi) == "डॉ. ए. के. शर्मा आएँगे।"
+
+  // Keyboards write ज़ and É as one character or as two.
+  expect split(each("डॉ. \u{95b}\u{0947}ड. खान", "डॉ. ज\u{93c}\u{0947}ड. खान"), hindi).size == 1
+  expect split(each("Dr. \u{c9}. Roy", "Dr. E\u{301}. Roy"), english).size == 1
+}
+
+test "other dots end a sentence" {
+  expect divided("Find the E. Say No. Trial 3 of 40. 75% done.")
+    == "Find the E.|Say No.|Trial 3 of 40.|75% done."
+  expect divided("Room No.\n\n5 is next.") == "Room No.|5 is next."
+  expect divided("A. K. Sharma") == "A.|K.|Sharma"
+  expect divided("Dr. A.K. Sharma") == "Dr. A.K.|Sharma"
+}
+
+test "a dot that stands alone doesn't reopen a sentence that has ended" {
+  expect divided("Wait ... then go") == "Wait... then go"
+  expect divided("Ready? ... then go") == "Ready?...|then go"
+  expect divided("Part one\n\n... then go") == "Part one...|then go"
+}
+
 test "a blank line ends a sentence, and a line break doesn't" {
   expect divided("Part one\n \nCover your\n  left\teye.\n") == "Part one|Cover your left eye."
   expect split(" \n\n", english).is_empty()
