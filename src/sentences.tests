@@ -67,3 +67,71 @@ test "nothing but spacing is lost or added" (text: Text) {
 
 expect split("\u{feff}", english).is_empty()
 expect divided("Sit. \u{200b}") == "Sit."
+
+// A word of each kind that the rules tell apart, labeled by hand.
+type Start = lowercase | digit | other
+type End = open | stop | dot | abbreviation | initial | number_label
+
+table Word        | text: Str | start: Start | end: End {
+  capitalized     | "Room"    | :other       | :open
+  lowercase       | "écran"   | :lowercase   | :open
+  caseless        | "कमरा"    | :other       | :open
+  number          | "५"       | :digit       | :open
+  question        | "ready?"  | :lowercase   | :stop
+  danda           | "बैठिए।"   | :other       | :stop
+  unit            | "m."      | :lowercase   | :dot
+  quoted          | `"no."`   | :lowercase   | :dot
+  last_number     | "40."     | :digit       | :dot
+  capitals        | "OK."     | :other       | :dot
+  syllable        | "है."      | :other       | :dot
+  title           | "डॉ."     | :other       | :abbreviation
+  bracketed_title | "(प्रो."   | :other       | :abbreviation
+  capital         | "K."      | :other       | :initial
+  letter_name     | "के."      | :other       | :initial
+  number_label    | "No."     | :other       | :number_label
+}
+
+table Gap    | text: Str {
+  space      | " "
+  line_break | "\n"
+  blank_line | "\n \n"
+}
+
+// Each word comes with the gap after it.
+fn expect_marked_sentences(message: [(Word, Gap)]) {
+  var expected = List<Text>(), first = 0
+  for at, (word, gap) in message {
+    next = if gap is :blank_line { none } else { message.get(at + 1).map(each => each.0.start) }
+    before_initials = message[first..at].last_where(each => each.0.end is not :initial)
+    goes_on = next is not none and match word.end {
+      :open | :abbreviation => true
+      :stop => false
+      :dot => next == :lowercase
+      :number_label => next != :other
+      :initial => next == :lowercase or before_initials.map(each => each.0.end) == :abbreviation
+    }
+
+    if not goes_on {
+      expected.push(message[first..at + 1].map(each => each.0.text).join(" "))
+      first = at + 1
+    }
+  }
+
+  text = message.map(((word, gap)) => word.text + gap.text).join("")
+  expect split(text, hindi) == expected
+}
+
+test "a message's words stay in order, in the sentences that the rules mark" (
+  message: List<(Word, Gap)>,
+) {
+  expect_marked_sentences(message)
+}
+
+test "any three words are split as the rules say" {
+  spaced = Word.all.flat_map(word => Gap.all.map(gap => (word, gap)))
+  for first in spaced {
+    for second in spaced {
+      for third in Word.all { expect_marked_sentences([first, second, (third, :space)]) }
+    }
+  }
+}
