@@ -8,6 +8,7 @@
 5. Once there's a newer progress update, I never hear a sentence of an older one begin.
 6. The number that I hear is the number that was written.
 7. The transcript says what I heard and when, and never has two sentences at once.
+8. Splitting my message into sentences loses, adds and reorders no word.
 
 ## Other rules
 - Queues and transcripts outlast a lost connection, but not a restart of the server. A program can tell by the `opened` time that HELLO returns.
@@ -24,6 +25,9 @@
 - A connection whose station was closed can use it again once anyone reopens it.
 - Every word takes the same time, and so does a spelled letter. There's no gap between sentences.
 - A sentence ends at a blank line, at a danda, or at a word that ends in a stop and isn't one of the table's abbreviations. A single line break is a space.
+- A word's final dot ends no sentence if the next word begins with a lowercase letter, or if the word is in the table's `before_numbers`, as "No." is, and the next begins with a digit.
+- Nor does an initial's, straight after an abbreviation or another such initial. An initial is one capital letter, or the table's name for one, and a dot.
+- These rules look past the quotes and brackets around a word, but never past a blank line. A stop that stands alone joins the word before it, and doesn't reopen a sentence that has ended.
 - Digits of any script are read. Fractions, numbers with a leading zero and those of over 18 digits are read digit by digit.
 - Commas are part of a number where they group it as in 1,00,000 or 100,000. So a list such as 100, 200 needs its spaces.
 - A sign or an ordinal that isn't in the table is left as written, apart from its digits. Dates and times of day get no reading of their own.

@@ -59,6 +59,11 @@ A message can have 8 KiB, and there can be 256 stations. At each, 5,000 sentence
 ## Word tables
 words.json has English and Hindi, both in lakhs and crores. To add a language, add an entry with its words for 0 to 99, its scales, and its words for "point" and "minus". src/language.stet describes the optional fields. The server doesn't start if a table is malformed.
 
+## Where text is misread
+"Go to Room No. 5 now.", "Dr. A. K. Sharma will see you." and "Come at 10 a.m. tomorrow." are one sentence each. But text can't always settle what's meant, and the server follows the rules in NOTES.md without guessing further:
+- A sentence that begins in lowercase after a dot joins the one before.
+- Initials with no title still split, as in "A. K. Sharma". So do initials with no space between them, as in "Dr. A.K. Sharma".
+
 ## What's proved
 These are about one station's voice (src/voice.stet), for the sentences and times that it's given.
 - An instruction's or an urgent notice's sentence leaves its queue only by being spoken to its end, in the queue's order. New ones go to the back, and a repeat removes and reorders none.

@@ -31,6 +31,7 @@
     "point": "point",
     "minus": "minus",
     "abbreviations": ["Dr.", "Mr.", "Mrs.", "Ms.", "Prof.", "Smt.", "Rs.", "e.g.", "i.e."],
+    "before_numbers": ["No."],
     "symbols": {"+": "plus", "%": "percent", "°": "degrees"},
     "between_numbers": {"/": "by", "-": "to", "–": "to"},
     "ordinals": {
@@ -93,6 +94,7 @@
     "point": "दशमलव",
     "minus": "माइनस",
     "abbreviations": ["डॉ.", "प्रो.", "कु.", "रु."],
+    "before_numbers": ["No."],
     "letters": {
       "A": "ए", "B": "बी", "C": "सी", "D": "डी", "E": "ई", "F": "एफ़", "G": "जी",
       "H": "एच", "I": "आई", "J": "जे", "K": "के", "L": "एल", "M": "एम", "N": "एन",

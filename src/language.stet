@@ -18,6 +18,7 @@ pub data Language is Json {
   between_numbers: Map<Text, Phrase> = Map(),  // those that are read between two, as in 6/60
   ordinals: Map<Text, Phrase> = Map(),         // numbers with an ending, such as 2nd
   abbreviations: List<Text> = [],              // words whose dot ends no sentence, such as Dr.
+  before_numbers: List<Text> = [],             // the same, but only before a digit, such as No.
   letters: Map<Text, Phrase> = Map(),          // names for spelling, by the capital letter
 }
 

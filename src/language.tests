@@ -11,3 +11,9 @@ test "a table that would misread numbers is refused" {
   damaged = supplied.words_json.replace(good, bad)
   expect json.decode<Map<Text, Language>>(damaged) fails json.Error { .. }
 }
+
+test "a table needn't list the words that come before numbers" {
+  older = supplied.words_json.replace(`"before_numbers": ["No."],`, "")
+  tables = json.decode<Map<Text, Language>>(older)
+  expect tables.get("en") == Language { ..supplied.english, before_numbers: [] }
+}

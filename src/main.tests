@@ -158,7 +158,7 @@ test "a refused message is read to its end, and none of it is spoken" with scena
 
 test "a full queue refuses an instruction, but not an urgent notice" with scenarios {
   with_server(() => {
-    longest = "INSTRUCTION\n{"a. ".repeat(2500)}\n.\n"
+    longest = "INSTRUCTION\n{"A. ".repeat(2500)}\n.\n"
     expect send("a", hello + longest + longest).ends_with("OK message=2 sentences=2500\n")
     expect send("a", "INSTRUCTION\nSit.\n.\n") == "ERR queue_full\n"
     expect send("a", "URGENT\nStop.\n.\n") == "OK message=3 sentences=1\n"

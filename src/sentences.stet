@@ -2,26 +2,45 @@
 import unicode
 import ./language { Language }
 
-// A sentence ends at a stop or a blank line. A single line break is only a space, since a program
-// may wrap its text anywhere.
+// A sentence ends at a stop or a blank line.
 pub fn split(text: Str, language: Language) -> List<Text> {
-  var sentences = List<Text>(), is_open = false
-  for line in space_dandas(text).split('\n') {
-    // A word of zero-width characters would take the voice's time, and say nothing.
-    words = unicode.words(line).filter(word => not word.is_blank())
-    if words.is_empty() { is_open = false }
-    for word in words {
+  var sentences = List<Text>()
+  spaced = space_dandas(text)
+  for words in words_by_paragraph(spaced) {
+    var is_open = false, is_abbreviated = false
+    for at, word in words {
       if sentences.is_empty() or not (is_open or is_stray_stop(word)) {
         sentences.push(word)
+        is_open = true
       } else {
         sentences[sentences.size - 1].add(if is_stray_stop(word) { word } else { " {word}" })
       }
 
-      is_open = not ends_sentence(word, language.abbreviations)
+      // An initial counts only after an abbreviation or another such initial, as in Dr. A. K. Rao.
+      bare = unquoted(word)
+      is_abbreviated =
+        language.abbreviations.has(bare) or (is_abbreviated and is_initial(bare, language))
+      if not is_abbreviated and ends_sentence(bare, words.get(at + 1), language) { is_open = false }
     }
   }
 
   sentences
+}
+
+// A single line break is only a space, since a program may wrap its text anywhere.
+fn words_by_paragraph(text: Str) -> List<List<Str>> {
+  var paragraphs: List<List<Str>> = [[]]
+  for line in text.split('\n') {
+    // A word of zero-width characters would take the voice's time, and say nothing.
+    words = unicode.words(line).filter(word => not word.is_blank())
+    if words.is_empty() {
+      paragraphs.push([])
+    } else {
+      paragraphs[paragraphs.size - 1].append(words)
+    }
+  }
+
+  paragraphs
 }
 
 // Unlike a dot, a danda ends a sentence even if no space follows it.
@@ -36,12 +55,27 @@ fn space_dandas(text: Str) -> Text {
   spaced
 }
 
-fn ends_sentence(word: Str, abbreviations: [Text]) -> Bool {
-  bare = unicode.trim_where(word, is_quote_or_bracket)
-  bare.char_list().last() is some(last)
-    and is_stop(last)
-    and not abbreviations.any(abbreviation => abbreviation == bare)
+fn ends_sentence(word: Str, next_word: Str?, language: Language) -> Bool {
+  if word.ends_with(".") and next_word is some(next) and unquoted(next).char_list() is [first, ..] {
+    if unicode.category(first) is :lowercase_letter { return false }
+    if unicode.is_digit(first) and language.before_numbers.has(word) { return false }
+  }
+
+  word.char_list().last() is some(last) and is_stop(last)
 }
+
+// Keyboards differ in whether a letter such as É or ज़ is one character or two.
+fn is_initial(word: Str, language: Language) -> Bool {
+  letter = word.strip_suffix(".") else return false
+  composed = unicode.nfc(letter)
+  is_capital(composed) or language.letters.any((_, name) => unicode.nfc(name) == composed)
+}
+
+fn is_capital(text: Str) -> Bool {
+  text.char_list() is [c] and unicode.category(c) is :uppercase_letter
+}
+
+fn unquoted(word: Str) -> Str { unicode.trim_where(word, is_quote_or_bracket) }
 
 // Hindi is often typed with a space before the danda.
 fn is_stray_stop(word: Str) -> Bool { word.char_list().all(is_stop) }

@@ -29,6 +29,11 @@ test "No. ends no sentence before a digit" {
   expect divided("कमरा (No.\n५) में जाइए।", language) == "कमरा (No. ५) में जाइए।"
 }
 
+test "the table says which words come before a number" {
+  expect divided("No. 5 has Fig. 2", Language { ..english, before_numbers: ["Fig."] })
+    == "No.|5 has Fig. 2"
+}
+
 test "initials after a title end no sentence" {
   expect divided("Dr. A. K. Sharma will see you. Sit down.")
     == "Dr. A. K. Sharma will see you.|Sit down."

@@ -34,15 +34,16 @@ fn send_largest_messages(edit connection: Connection) {
   ask(edit connection, "HELLO one-too-many hi 60\n", "ERR too_many_stations")
   for switch in ["ON", "OFF"] {
     ask(edit connection, "SPELL {switch}\n", "OK")
-    for pattern in ["a. ", "%", "9", "99,", "9-", "999999999999999999 "] {
+    for pattern in ["A. ", "a. ", "%", "9", "99,", "9-", "999999999999999999 "] {
       ask(edit connection, "PROGRESS\n{pattern.repeat(8191)[..8191]}\n.\n", "OK message=")
     }
   }
 
+  ask(edit connection, "PROGRESS\nडॉ. {"यू. ".repeat(1022)}\n.\n", "OK message=")
   ask(edit connection, "PROGRESS\n{"x".repeat(8192)}\n.\n", "ERR too_long")
   for kind in ["INSTRUCTION", "URGENT"] {
     for expected in ["OK ", "OK ", "ERR queue_full"] {
-      ask(edit connection, "{kind}\n{"a. ".repeat(2500)}\n.\n", expected)
+      ask(edit connection, "{kind}\n{"A. ".repeat(2500)}\n.\n", expected)
     }
   }
 }
