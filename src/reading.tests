@@ -22,6 +22,43 @@ test "numbers and signs are read as their neighbors suggest" {
 
 expect read_aloud("पंक्ति ३ को 45° पर पढ़िए।", hindi) == "पंक्ति तीन को पैंतालीस डिग्री पर पढ़िए।"
 
+test "a date or a code isn't read as a range" {
+  (written, spoken) = each(
+    ("Come on 15-01-2027.", "Come on fifteen, zero one, two thousand twenty-seven."),
+    ("20/1/2027", "twenty, one, two thousand twenty-seven"),
+    ("P-017-2", "P- zero one seven, two"),
+    ("1/2/27-3/2/27", "one, two, twenty-seven to three, two, twenty-seven"),
+    ("-1-2-3rd", "minus one, two, third"),
+  )
+  expect read_aloud(written, english) == spoken
+}
+
+test "a date's numbers are kept apart in Hindi, and when they're spelled" {
+  expect read_aloud("20/1/2027", hindi) == "बीस, एक, दो हज़ार सत्ताईस"
+  expect read_aloud("15-01-27", english, :spelling) == "one five, zero one, two seven"
+}
+
+test "a code's signs aren't spoken even if the table always reads them" {
+  language = Language { ..english, symbols: Map.of_pairs([("/", "slash")]) }
+  expect read_aloud("P/7/2 P/7", language) == "P/ seven, two P slash seven"
+}
+
+test "a range that's much like a date is still a range" {
+  (written, spoken) = each(
+    ("6/60-6/18", "six by sixty to six by eighteen"),
+    ("-2-3", "minus two to three"),
+    ("5-6-year-old", "five to six- year- old"),
+    ("1st-2nd-3rd", "first to second to third"),
+    ("5%-6-7", "five percent to six to seven"),
+    ("1-2-.5", "one to two to point five"),
+    (
+      "98765-43210",
+      "ninety-eight thousand seven hundred sixty-five to forty-three thousand two hundred ten",
+    ),
+  )
+  expect read_aloud(written, english) == spoken
+}
+
 test "no digit is left for the voice to guess at" (text: Text, mode: Mode) {
   expect not read_aloud(text, english, mode).char_list().any(unicode.is_digit)
 }
