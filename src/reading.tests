@@ -68,3 +68,60 @@ test "spelling names each letter and digit, and keeps a number's sign and point"
   expect read_aloud("-12.5%", english, :spelling) == "minus one two point five percent"
   expect read_aloud("Ez 40 परीक्षा।", hindi, :spelling) == "ई ज़ेड, चार शून्य, प री क्षा।"
 }
+
+table Part   | text: Str | is_number: Bool {
+  letter     | "P"       | false
+  syllable   | "पी"      | false
+  digit      | "5"       | true
+  code       | "017"     | true
+  devanagari | "२०"      | true
+  decimal    | "2.5"     | true
+  grouped    | "1,000"   | true
+}
+
+table Joint          | text: Str  | can_separate: Bool {
+  hyphen             | "-"        | true
+  unbreakable_hyphen | "\u{2011}" | true
+  en_dash            | "–"        | true
+  em_dash            | "—"        | true
+  slash              | "/"        | true
+  colon              | ":"        | false
+}
+
+// A word has only two kinds of joint, so that the same one often comes twice in a row.
+test "each number in a word is heard as it is alone, and the right sign or a comma divides them" (
+  first: Part,
+  rest: List<(Bool, Part)>,
+  usual: Joint,
+  other: Joint,
+  mode: Mode,
+) {
+  parts = [first] + rest.map(each => each.1)
+  joints = rest.map(each => if each.0 { other } else { usual })
+  is_enclosed = List.filled_by(parts.size, at => {
+    0 < at < joints.size
+      and parts[at].is_number
+      and parts[at + 1].is_number
+      and joints[at - 1] == joints[at]
+      and joints[at].can_separate
+  })
+
+  for language in [english, hindi] {
+    var written: Text = first.text, expected = read_aloud(first.text, language, mode)
+    for at, joint in joints {
+      heard: Text = if not (parts[at].is_number and parts[at + 1].is_number) {
+        joint.text
+      } else if is_enclosed[at] or is_enclosed[at + 1] {
+        ","
+      } else {
+        language.between_numbers.get(joint.text).map(name => " {name}") else joint.text
+      }
+
+      written.add(joint.text + parts[at + 1].text)
+      expected.add("{heard} {read_aloud(parts[at + 1].text, language, mode)}")
+    }
+
+    is_plain_word = mode is :words and parts.all(part => not part.is_number)
+    expect read_aloud(written, language, mode) == if is_plain_word { written } else { expected }
+  }
+}
