@@ -60,9 +60,11 @@ A message can have 8 KiB, and there can be 256 stations. At each, 5,000 sentence
 words.json has English and Hindi, both in lakhs and crores. To add a language, add an entry with its words for 0 to 99, its scales, and its words for "point" and "minus". src/language.stet describes the optional fields. The server doesn't start if a table is malformed.
 
 ## Where text is misread
-"Go to Room No. 5 now.", "Dr. A. K. Sharma will see you." and "Come at 10 a.m. tomorrow." are one sentence each. But text can't always settle what's meant, and the server follows the rules in NOTES.md without guessing further:
+"Go to Room No. 5 now.", "Dr. A. K. Sharma will see you." and "Come at 10 a.m. tomorrow." are one sentence each. The numbers in 15-01-2027 and P-017-2 are read with commas between them. But text can't always settle what's meant, and the server follows the rules in NOTES.md without guessing further:
 - A sentence that begins in lowercase after a dot joins the one before.
 - Initials with no title still split, as in "A. K. Sharma". So do initials with no space between them, as in "Dr. A.K. Sharma".
+- A phone number such as 98765-43210 is read as a range.
+- The dots in a date such as 15.01.2027 are read as decimal points.
 
 ## What's proved
 These are about one station's voice (src/voice.stet), for the sentences and times that it's given.
@@ -73,7 +75,7 @@ These are about one station's voice (src/voice.stet), for the sentences and time
 - When a progress update arrives, all that's left of older ones is a sentence that's under way.
 - The voice is never quiet while it has something that it may say.
 
-The rest is only tested. That includes splitting sentences, reading numbers, spelling, which instruction is repeated and when, dropping an outdated update that's cut off, the transcript's text and times, the limits, and that each command reaches the voice. A station is compared with a word-by-word model on generated sessions, and generated numbers are read back from their words.
+The rest is only tested. That includes splitting sentences, reading numbers, spelling, which instruction is repeated and when, dropping an outdated update that's cut off, the transcript's text and times, the limits, and that each command reaches the voice. A station is compared with a word-by-word model on generated sessions, and generated numbers are read back from their words. Where sentences end, and what is heard between numbers, are tested on text that's generated from each kind of word and sign.
 
 ## The source
 - **main**, **talk**, **protocol** and **session** start the server, and read, parse and answer requests.

@@ -9,6 +9,7 @@ type Piece =
   | number(Number)
   | ordinal(words: Text)
   | sign(words: Text)
+  | separator(Text)  // an unspoken sign in a date or a code
   | punctuation(Text)
 
 pub type Mode = words | spelling
@@ -35,12 +36,16 @@ fn read_word(word: Str, language: Language, mode: Mode) -> Text {
   pieces = split_pieces(word, language, mode)
   if mode is :words and pieces.all(piece => piece is :letters(_) | :punctuation(_)) { return word }
   var spoken = "", needs_space = false
-  for piece in pieces {
+  for at, piece in pieces {
     words: Text = match piece {
       :letters(text) if mode is :spelling => spell(text, language)
       :number(number) if mode is :spelling => number.digit_words(language)
       :letters(text) | :ordinal(text) | :sign(text) => text
       :number(number) => number.words(language)
+      :separator(mark) => {
+        spoken.add(if pieces[..at] is [.., :letters(_)] { mark } else { "," })
+        continue
+      }
       :punctuation(mark) => {
         spoken.add(mark)
         continue
@@ -94,8 +99,28 @@ fn next_piece(text: Str, before: [Piece], language: Language, mode: Mode) -> (Pi
 
   (_, size) = text.bytes.decode_char(0) else panic("the text is empty")
   (sign, after_sign) = (text[..size], text[size..])
+  if is_separator(sign, before, after_sign) { return (:separator(sign), after_sign) }
   name = name_sign(sign, before, after_sign, language) else return (:punctuation(sign), after_sign)
   (:sign(name), after_sign)
+}
+
+// A date or a code has the same sign on both sides of a number, with a letter or a digit before the
+// first and a digit after the second, as in 15-01-2027 and P-017-2.
+fn is_separator(sign: Str, before: [Piece], after: Str) -> Bool {
+  if not sign.char_list().all(is_dash_or_slash) { return false }
+  is_second = before is [.., :separator(first), :number(_)] and first == sign
+  if is_second and starts_with_digit(after) { return true }
+
+  before is [.., :letters(_) | :number(_) | :ordinal(_)]
+    and numbers.split_number(after) is some((_, after_number))
+    and after_number.strip_prefix(sign) is some(after_second)
+    and starts_with_digit(after_second)
+}
+
+fn is_dash_or_slash(c: Char) -> Bool { c == '/' or unicode.category(c) is :dash_punctuation }
+
+fn starts_with_digit(text: Str) -> Bool {
+  text.bytes.decode_char(0) is some((c, _)) and unicode.is_digit(c)
 }
 
 // What a sign is called depends on its neighbors, as with the hyphens in "-2", "2-3" and "B-2".
