@@ -12,6 +12,7 @@ test "numbers and signs are read as their neighbors suggest" {
     ("The 1st-3RD", "The first to third"),
     ("No.5 and...5", "No. five and... five"),
     ("100 5", "one hundred, five"),
+    ("100 .5", "one hundred, point five"),
     ("5,5,100", "five, five, one hundred"),
     ("21st or 90th", "twenty-first or ninetieth"),
     ("20,5", "twenty, five"),
