@@ -126,3 +126,10 @@ test "each number in a word is heard as it is alone, and the right sign or a com
     expect read_aloud(written, language, mode) == if is_plain_word { written } else { expected }
   }
 }
+
+test "any two numbers with a space between them are heard apart" {
+  forms = ["100", "5", "017", "२०", "1,000", "2.5", ".5", ".५"]
+  (first, second) = (each(forms), each(forms))
+  expect read_aloud("{first} {second}", english)
+    == "{read_aloud(first, english)}, {read_aloud(second, english)}"
+}
