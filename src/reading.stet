@@ -20,7 +20,7 @@ pub fn read_aloud(sentence: Str, language: Language, mode: Mode = :words) -> Tex
     chars = word.char_list()
     if not spoken.is_empty() {
       // Without a comma, spelled words would run together, and "100 5" would be heard as 105.
-      needs_comma = mode is :spelling or (follows_number and unicode.is_digit(chars[0]))
+      needs_comma = mode is :spelling or (follows_number and numbers.split_number(word) is not none)
       spoken.add(if needs_comma and not spoken.ends_with(",") { ", " } else { " " })
     }
 
