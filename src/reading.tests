@@ -133,3 +133,10 @@ test "any two numbers with a space between them are heard apart" {
   expect read_aloud("{first} {second}", english)
     == "{read_aloud(first, english)}, {read_aloud(second, english)}"
 }
+
+// The word is far longer than a message, so that work which grows as its square runs out of time.
+test "a long run of numbers isn't scanned again at each sign" {
+  (sign, heard) = each((",", ","), ("-", ","), ("/", ","), (":", ":"))
+  count = 30_000
+  expect read_aloud("9{sign}".repeat(count) + "9", english) == "nine{heard} ".repeat(count) + "nine"
+}
