@@ -25,6 +25,8 @@ pub fn split_number(text: Str, is_in_list: Bool = false) -> (Number, Str)? {
 // Commas belong to a number only if they group it as in 1,00,000 or 100,000. So 1,2,3 is a list.
 fn split_whole(text: Str) -> (List<Digit>, Str) {
   (first, after_first) = split_digits(text)
+  if first.is_empty() { return (first, text) }  // Otherwise each comma of a list would rescan it.
+
   var groups: List<List<Digit>> = [first], rest = after_first
   while rest.strip_prefix(",") is some(after_comma) {
     (group, after_group) = split_digits(after_comma)

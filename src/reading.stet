@@ -20,7 +20,7 @@ pub fn read_aloud(sentence: Str, language: Language, mode: Mode = :words) -> Tex
     chars = word.char_list()
     if not spoken.is_empty() {
       // Without a comma, spelled words would run together, and "100 5" would be heard as 105.
-      needs_comma = mode is :spelling or (follows_number and numbers.split_number(word) is not none)
+      needs_comma = mode is :spelling or (follows_number and starts_with_number(word))
       spoken.add(if needs_comma and not spoken.ends_with(",") { ", " } else { " " })
     }
 
@@ -119,6 +119,8 @@ fn is_separator(sign: Str, before: [Piece], after: Str) -> Bool {
 
 fn is_dash_or_slash(c: Char) -> Bool { c == '/' or unicode.category(c) is :dash_punctuation }
 
+fn starts_with_number(text: Str) -> Bool { starts_with_digit(text.trim_prefix(".")) }
+
 fn starts_with_digit(text: Str) -> Bool {
   text.bytes.decode_char(0) is some((c, _)) and unicode.is_digit(c)
 }
@@ -126,7 +128,7 @@ fn starts_with_digit(text: Str) -> Bool {
 // What a sign is called depends on its neighbors, as with the hyphens in "-2", "2-3" and "B-2".
 fn name_sign(sign: Str, before: [Piece], after: Str, language: Language) -> Text? {
   if sign == "−" { return language.minus }
-  if numbers.split_number(after) is not none {
+  if starts_with_number(after) {
     match before {
       [.., :number(_) | :ordinal(_)] | [.., :number(_), :sign(_)] => {
         if language.between_numbers.get(sign) is some(name) { return name }
