@@ -77,9 +77,9 @@ pub fn Station.set_hold(edit self, hold: Hold, is_on: Bool) {
 
 // Closing a station mustn't be a way to drop a message, or to get around a silent period.
 pub fn Station.can_close(self) -> Bool {
-  claim if result {
-    @voice.queues.instructions.is_empty() and @voice.queues.urgent.is_empty()
-  }
+  spec queues = @voice.queues
+  spec is_all_said = (queues.urgent + queues.instructions + queues.progress).is_empty()
+  claim result == (is_all_said and not @voice.is_paused and not @voice.is_silent)
 
   @voice.turn is none and not @voice.is_paused and not @voice.is_silent
 }
