@@ -19,6 +19,8 @@ pub type Station {
   message_count: Int = 0,
   last_recorded_instruction: Frozen<Source>? = none,
 }
+  // Messages are numbered as they arrive, so the voice can tell a newer update by its number.
+  claim @voice.newest_update <= @message_count
 
 // An accepted message's number, and how many sentences it has.
 pub data Receipt { message: Int, sentences: Size }

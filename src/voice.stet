@@ -91,6 +91,7 @@ pub type Voice {
   pub readonly now: Int = 0,
   pub readonly is_paused: Bool = false,
   pub readonly is_silent: Bool = false,
+  pub readonly newest_update: ProofOnly<Int> = proof_only(0),  // the number of its message
 }
   claim if @turn is some(turn) {
     not @queues.of_kind(turn.kind).is_empty() and turn.start <= @now
@@ -107,9 +108,35 @@ pub type Voice {
     @queues.instructions.is_empty() and @queues.progress.is_empty()
   }
 
+  // **Progress.** Only the newest update is ever waiting. An older one may have a sentence under
+  // way, but the voice never begins one.
+  claim every i, sentence in @queues.progress {
+    if i == 0 and @turn?.kind == :progress {
+      sentence.message <= @newest_update
+    } else {
+      sentence.message == @newest_update
+    }
+  }
+
+  claim every method {
+    if @turn != old @turn { not @has_outdated_sentence() }
+  }
+
+  // An outdated sentence has the newest update behind it, which is how `cut` can tell.
+  claim if @queues.progress.last() is some(last) { last.message == @newest_update }
+
 pub fn Voice.new() -> Voice { Voice {} }
 
 fn Voice.is_held(self) -> Bool { @is_paused or @is_silent }
+
+spec fn Voice.has_outdated_sentence(self) -> Bool {
+  @queues.progress.first() is some(first) and first.message != @newest_update
+}
+
+// The updates that are left to say if the voice is interrupted now.
+spec fn Voice.progress_after_cut(self) -> [Sentence] {
+  if @has_outdated_sentence() { @queues.progress[1..] } else { @queues.progress }
+}
 
 // The sentences of one kind that the entries show as heard to their ends.
 spec fn heard(entries: [Entry], kind: Kind) -> [Sentence] {
@@ -139,6 +166,14 @@ pub fn Voice.advance(edit self, now: Int) -> List<Entry> {
   claim if @is_paused or @is_silent {
     every entry in result { entry.event is :spoken(:urgent, _) }
   }
+
+  // **Progress.** Each sentence that it begins on the way is from the newest update.
+  claim @newest_update == old @newest_update
+  claim every i in 1..result.size {
+    if result[i].event is :spoken(:progress, sentence) { sentence.message == @newest_update }
+  }
+
+  claim if not result.is_empty() { not @has_outdated_sentence() }
 
   // **Whole sentences.** Each takes its full time, even if it was cut off before.
   claim every entry in result { is_whole(entry) and entry.end <= now }
@@ -182,6 +217,11 @@ spec fn is_whole(entry: Entry) -> Bool {
 // Queues the sentences of one message.
 pub fn Voice.add(edit self, kind: Kind, message: [Sentence]) -> List<Entry> {
   require not message.is_empty()
+  proved require if kind is :progress {
+    message[0].message > @newest_update
+      and every sentence in message { sentence.message == message[0].message }
+  }
+
   claim @queues.instructions
     == old @queues.instructions + if kind is :instruction { message } else { [] }
   claim @queues.urgent == old @queues.urgent + if kind is :urgent { message } else { [] }
@@ -189,8 +229,11 @@ pub fn Voice.add(edit self, kind: Kind, message: [Sentence]) -> List<Entry> {
 
   // **Progress.** Of older updates, only the sentence that's being spoken is left.
   spec under_way = if old @turn?.kind == :progress { 1 } else { 0 }
-  claim if kind is :progress {
-    @queues.progress == (old @queues.progress)[..under_way] + message
+  claim @newest_update == if kind is :progress { message[0].message } else { old @newest_update }
+  claim @queues.progress == match kind {
+    :progress => (old @queues.progress)[..under_way] + message
+    :urgent => (old self).progress_after_cut()
+    :instruction => old @queues.progress
   }
 
   // A sentence gets no credit for time that has already passed.
@@ -220,6 +263,7 @@ pub fn Voice.add(edit self, kind: Kind, message: [Sentence]) -> List<Entry> {
 
       @queues.progress.truncate(kept)
       @queues.progress.extend(message)
+      @newest_update = proof_only(message[0].message)
     }
   }
 
@@ -234,6 +278,7 @@ pub fn Voice.add_repeat(edit self, repeat: [Sentence]) -> List<Entry> {
   spec place = place_for_repeat(before, repeat[0].source.message)
   claim @queues.instructions == before[..place] + repeat + before[place..]
   claim @queues.urgent == old @queues.urgent and @queues.progress == old @queues.progress
+  claim @newest_update == old @newest_update
   claim @is_paused == old @is_paused and @is_silent == old @is_silent
   claim if old @turn is some(turn) { @turn == turn }
 
@@ -254,6 +299,9 @@ pub fn Voice.set_hold(edit self, hold: Hold, is_on: Bool) -> List<Entry> {
   claim @is_paused == if hold is :pause { is_on } else { old @is_paused }
   claim @is_silent == if hold is :silence { is_on } else { old @is_silent }
   claim @queues.instructions == old @queues.instructions and @queues.urgent == old @queues.urgent
+  claim @queues.progress
+    == if is_on { (old self).progress_after_cut() } else { old @queues.progress }
+  claim @newest_update == old @newest_update
   claim if old @turn?.kind == :urgent { @turn == old @turn }
   claim @now == old @now and (@turn is none or @turn == old @turn or @turn?.start == @now)
 
