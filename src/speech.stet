@@ -16,7 +16,7 @@ pub fn negotiate_rate(wanted: Int) -> Rate { wanted.clamp(slowest_rate, fastest_
 pub data Style { language: Text, rate: Rate, mode: reading.Mode = :words }
 
 // One sentence, ready to be spoken.
-pub data Utterance { words: Text, duration_ms: Size }
+pub data Utterance { words: Text, duration_ms: Size } where duration_ms > 0
 
 pub fn prepare(text: Str, style: Style, languages: Languages) -> List<Utterance> {
   words_table = languages.get(style.language) else panic("the language was negotiated")

@@ -94,7 +94,8 @@ pub type Voice {
   pub readonly newest_update: ProofOnly<Int> = proof_only(0),  // the number of its message
 }
   claim if @turn is some(turn) {
-    not @queues.of_kind(turn.kind).is_empty() and turn.start <= @now
+    @queues.of_kind(turn.kind).first() is some(sentence)
+      and 0 <= @now - turn.start < sentence.utterance.duration_ms
   }
 
   // **Urgent notices.** Whenever there is one, the voice is saying the oldest.
@@ -138,6 +139,15 @@ spec fn Voice.progress_after_cut(self) -> [Sentence] {
   if @has_outdated_sentence() { @queues.progress[1..] } else { @queues.progress }
 }
 
+// What the transcript has to say if the voice is interrupted now.
+spec fn Voice.interruption(self) -> [Entry] {
+  turn = @turn else return []
+  if turn.kind is :urgent { return [] }
+  sentence = @queues.of_kind(turn.kind)[0]
+  [Entry { start: turn.start, end: @now, event: :cut(turn.kind, sentence) }]
+    + if @has_outdated_sentence() { [instant(@now, :replaced(sentence.message))] } else { [] }
+}
+
 // The sentences of one kind that the entries show as heard to their ends.
 spec fn heard(entries: [Entry], kind: Kind) -> [Sentence] {
   last = entries.last() else return []
@@ -178,7 +188,11 @@ pub fn Voice.advance(edit self, now: Int) -> List<Entry> {
   // **Whole sentences.** Each takes its full time, even if it was cut off before.
   claim every entry in result { is_whole(entry) and entry.end <= now }
 
-  // **One at a time.** Each begins as the one before it ends.
+  // **One at a time.** Each begins as the one before it ends, and the first was already under way.
+  claim if not result.is_empty() {
+    old @turn is some(turn) and result[0].event is :spoken(kind, _) and kind == turn.kind
+  }
+
   claim if not result.is_empty() { result[0].start == old @turn?.start }
   claim if result.last() is some(last) {
     @turn is none or @turn?.start == last.end
@@ -196,6 +210,8 @@ pub fn Voice.advance(edit self, now: Int) -> List<Entry> {
       @turn == old @turn
     } else {
       entries[0].start == old @turn?.start
+        and entries[0].event is :spoken(kind, _)
+        and kind == old @turn?.kind
     }
 
     invariant if entries.last() is some(last) and @turn is some(next) { next.start == last.end }
@@ -236,6 +252,17 @@ pub fn Voice.add(edit self, kind: Kind, message: [Sentence]) -> List<Entry> {
     :instruction => old @queues.progress
   }
 
+  // **Transcript.** It's told of the sentence that was cut off, and of the update that was dropped.
+  claim result == match kind {
+    :urgent => (old self).interruption()
+    :instruction => []
+    :progress => if (old @queues.progress).get(under_way) is some(unspoken) {
+      [instant(@now, :replaced(unspoken.message))]
+    } else {
+      []
+    }
+  }
+
   // A sentence gets no credit for time that has already passed.
   claim @now == old @now and (@turn == old @turn or @turn?.start == @now)
 
@@ -274,13 +301,27 @@ pub fn Voice.add(edit self, kind: Kind, message: [Sentence]) -> List<Entry> {
 // Queues a repeat behind what's left of its original, and ahead of the instructions after that.
 pub fn Voice.add_repeat(edit self, repeat: [Sentence]) -> List<Entry> {
   require not repeat.is_empty()
+
+  // Any other repeat would go ahead of the sentence under way, and take over its turn.
+  proved require if @turn?.kind == :instruction {
+    repeat[0].source.message == @queues.instructions[0].source.message
+  }
+
   spec before = old @queues.instructions
   spec place = place_for_repeat(before, repeat[0].source.message)
   claim @queues.instructions == before[..place] + repeat + before[place..]
   claim @queues.urgent == old @queues.urgent and @queues.progress == old @queues.progress
   claim @newest_update == old @newest_update
   claim @is_paused == old @is_paused and @is_silent == old @is_silent
-  claim if old @turn is some(turn) { @turn == turn }
+  claim result == [instant(@now, :repeat(repeat[0].message, repeat[0].source.message))]
+
+  // It interrupts nothing, and if the voice is free, it begins now.
+  claim @now == old @now
+  claim if old @turn is some(turn) {
+    @turn == turn and @queues.of_kind(turn.kind)[0] == (old @queues).of_kind(turn.kind)[0]
+  } else if not @is_paused and not @is_silent {
+    @turn == Turn { kind: :instruction, start: @now }
+  }
 
   original = repeat[0].source.message
   later = @queues.instructions.split_off(place_for_repeat(@queues.instructions, original))
@@ -304,6 +345,13 @@ pub fn Voice.set_hold(edit self, hold: Hold, is_on: Bool) -> List<Entry> {
   claim @newest_update == old @newest_update
   claim if old @turn?.kind == :urgent { @turn == old @turn }
   claim @now == old @now and (@turn is none or @turn == old @turn or @turn?.start == @now)
+
+  // **Transcript.** It's told of the sentence that was cut off, and then of the hold.
+  claim if @is_paused == old @is_paused and @is_silent == old @is_silent {
+    result.is_empty() and @turn == old @turn
+  } else {
+    result == (old self).interruption() + [instant(@now, :hold(hold, is_on))]
+  }
 
   edit flag = if hold is :pause { @is_paused } else { @is_silent }
   if flag == is_on { return [] }
