@@ -92,6 +92,8 @@ pub type Voice {
   pub readonly is_paused: Bool = false,
   pub readonly is_silent: Bool = false,
   pub readonly newest_update: ProofOnly<Int> = proof_only(0),  // the number of its message
+  // every entry that it has returned
+  pub readonly history: ProofOnly<List<Entry>> = proof_only([]),
 }
   claim if @turn is some(turn) {
     @queues.of_kind(turn.kind).first() is some(sentence)
@@ -125,6 +127,33 @@ pub type Voice {
 
   // An outdated sentence has the newest update behind it, which is how `cut` can tell.
   claim if @queues.progress.last() is some(last) { last.message == @newest_update }
+
+  // **Transcript.** Its entries are in the order that they ended, and no two sentences overlap.
+  claim every entry in @history {
+    entry.start <= entry.end <= @now
+      and if is_speech(entry) and @turn is some(turn) { entry.end <= turn.start }
+  }
+
+  claim every j, later in @history {
+    every i in 0..j { may_follow(@history[i], later) }
+  }
+
+  // A sentence is shown as spoken only if it had its full time, and as cut off only if it didn't.
+  claim every entry in @history { is_timed_truly(entry) }
+
+spec fn is_speech(entry: Entry) -> Bool { entry.event is :spoken(_, _) | :cut(_, _) }
+
+spec fn may_follow(earlier: Entry, later: Entry) -> Bool {
+  earlier.end <= if is_speech(earlier) and is_speech(later) { later.start } else { later.end }
+}
+
+spec fn is_timed_truly(entry: Entry) -> Bool {
+  match entry.event {
+    :spoken(_, _) => is_whole(entry)
+    :cut(_, sentence) => entry.end - entry.start < sentence.utterance.duration_ms
+    :replaced(_) | :repeat(_, _) | :hold(_, _) => entry.start == entry.end
+  }
+}
 
 pub fn Voice.new() -> Voice { Voice {} }
 
@@ -162,6 +191,7 @@ spec fn heard(entries: [Entry], kind: Kind) -> [Sentence] {
 // Speaks until the given time.
 pub fn Voice.advance(edit self, now: Int) -> List<Entry> {
   require now >= @now
+  claim @history == old @history + result
 
   // **Nothing is dropped.** A sentence leaves its queue only by being heard, and in its order.
   claim heard(result, :instruction) + @queues.instructions == old @queues.instructions
@@ -223,6 +253,7 @@ pub fn Voice.advance(edit self, now: Int) -> List<Entry> {
   }
 
   @now = now
+  @history = proof_only(@history + entries)
   entries
 }
 
@@ -253,6 +284,7 @@ pub fn Voice.add(edit self, kind: Kind, message: [Sentence]) -> List<Entry> {
   }
 
   // **Transcript.** It's told of the sentence that was cut off, and of the update that was dropped.
+  claim @history == old @history + result
   claim result == match kind {
     :urgent => (old self).interruption()
     :instruction => []
@@ -295,6 +327,7 @@ pub fn Voice.add(edit self, kind: Kind, message: [Sentence]) -> List<Entry> {
   }
 
   if @turn is none { @turn = @queues.next_turn(@now, is_held) }
+  @history = proof_only(@history + entries)
   entries
 }
 
@@ -313,6 +346,7 @@ pub fn Voice.add_repeat(edit self, repeat: [Sentence]) -> List<Entry> {
   claim @queues.urgent == old @queues.urgent and @queues.progress == old @queues.progress
   claim @newest_update == old @newest_update
   claim @is_paused == old @is_paused and @is_silent == old @is_silent
+  claim @history == old @history + result
   claim result == [instant(@now, :repeat(repeat[0].message, repeat[0].source.message))]
 
   // It interrupts nothing, and if the voice is free, it begins now.
@@ -328,7 +362,9 @@ pub fn Voice.add_repeat(edit self, repeat: [Sentence]) -> List<Entry> {
   @queues.instructions.extend(repeat)
   @queues.instructions.append(later)
   if @turn is none { @turn = @queues.next_turn(@now, @is_paused or @is_silent) }
-  [instant(@now, :repeat(repeat[0].message, original))]
+  entries: List<Entry> = [instant(@now, :repeat(repeat[0].message, original))]
+  @history = proof_only(@history + entries)
+  entries
 }
 
 fn place_for_repeat(instructions: [Sentence], original: Int) -> Size {
@@ -347,6 +383,7 @@ pub fn Voice.set_hold(edit self, hold: Hold, is_on: Bool) -> List<Entry> {
   claim @now == old @now and (@turn is none or @turn == old @turn or @turn?.start == @now)
 
   // **Transcript.** It's told of the sentence that was cut off, and then of the hold.
+  claim @history == old @history + result
   claim if @is_paused == old @is_paused and @is_silent == old @is_silent {
     result.is_empty() and @turn == old @turn
   } else {
@@ -364,5 +401,7 @@ pub fn Voice.set_hold(edit self, hold: Hold, is_on: Bool) -> List<Entry> {
   }
 
   if @turn is none { @turn = @queues.next_turn(@now, @is_paused or @is_silent) }
-  entries + [instant(@now, :hold(hold, is_on))]
+  entries.push(instant(@now, :hold(hold, is_on)))
+  @history = proof_only(@history + entries)
+  entries
 }
