@@ -4,7 +4,7 @@ import ./language { Languages }
 import ./refusal { Refusal }
 import ./speech { Style, Utterance }
 import ./transcript { Transcript }
-import ./voice { Entry, Hold, Kind, Sentence, Source, Voice }
+import ./voice { Hold, Kind, Sentence, Source, Voice }
 
 // Each kind has this much room to itself, so instructions can't crowd out an urgent notice. Every
 // request copies its station's queues, which at these sizes takes about 100 microseconds.
@@ -17,10 +17,12 @@ pub type Station {
   pub readonly transcript: Transcript = Transcript(),
   time_zero: MonotonicTime,
   message_count: Int = 0,
-  last_recorded_instruction: Frozen<Source>? = none,
 }
   // Messages are numbered as they arrive, so the voice can tell a newer update by its number.
   claim @voice.newest_update <= @message_count
+
+  // **Transcript.** It's given every entry of the voice's, once and in order, and no others.
+  claim @transcript.recorded == @voice.history
 
 // An accepted message's number, and how many sentences it has.
 pub data Receipt { message: Int, sentences: Size }
@@ -35,8 +37,7 @@ pub fn Station.visit_tables(edit self, edit visitor: Visitor) {
 
 // The voice needs no timer, since what it said between two requests can be worked out exactly.
 pub fn Station.catch_up(edit self, now: MonotonicTime) {
-  entries = @voice.advance((now - @time_zero).ms())
-  @record(entries)
+  @transcript.record(@voice.advance((now - @time_zero).ms()))
 }
 
 pub fn Station.say(
@@ -51,8 +52,7 @@ pub fn Station.say(
   // A notice to leave the room mustn't come a letter at a time.
   its_style = if kind is :urgent { Style { ..style, mode: :words } } else { style }
   message = @admit(kind, source, speech.prepare(text, its_style, languages))
-  entries = @voice.add(kind, message)
-  @record(entries)
+  @transcript.record(@voice.add(kind, message))
   Receipt { message: @message_count, sentences: message.size }
 }
 
@@ -62,19 +62,17 @@ pub fn Station.repeat(edit self, style: Style, languages: Languages) -> Receipt 
   source = @latest_instruction() else fail Refusal.nothing_to_repeat
   utterances = speech.prepare(source.text, Style { ..style, language: source.language }, languages)
   message = @admit(:instruction, source, utterances)
-  entries = @voice.add_repeat(message)
-  @record(entries)
+  @transcript.record(@voice.add_repeat(message))
   Receipt { message: @message_count, sentences: message.size }
 }
 
 fn Station.latest_instruction(self) -> Frozen<Source>? {
   if @voice.turn?.kind == :instruction { return @voice.queues.instructions[0].source }
-  @last_recorded_instruction
+  @transcript.last_instruction
 }
 
 pub fn Station.set_hold(edit self, hold: Hold, is_on: Bool) {
-  entries = @voice.set_hold(hold, is_on)
-  @record(entries)
+  @transcript.record(@voice.set_hold(hold, is_on))
 }
 
 // Closing a station mustn't be a way to drop a message, or to get around a silent period.
@@ -84,15 +82,6 @@ pub fn Station.can_close(self) -> Bool {
   claim result == (is_all_said and not @voice.is_paused and not @voice.is_silent)
 
   @voice.turn is none and not @voice.is_paused and not @voice.is_silent
-}
-
-fn Station.record(edit self, entries: [Entry]) {
-  @transcript.record(entries)
-  for entry in entries {
-    if entry.event is :spoken(:instruction, sentence) | :cut(:instruction, sentence) {
-      @last_recorded_instruction = sentence.source
-    }
-  }
 }
 
 // Numbers a message's sentences, if there's room for all of them.

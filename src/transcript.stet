@@ -1,7 +1,7 @@
 // A station's numbered record of what was spoken.
 import shared_state { Queue, Visitor }
 import ./refusal { Refusal }
-import ./voice { Entry, Kind, Sentence }
+import ./voice { Entry, Kind, Sentence, Source }
 
 // This holds about a day of unbroken speech. Past it the oldest lines go, since a full
 // transcript mustn't keep an urgent notice from being spoken.
@@ -10,7 +10,13 @@ const max_transcript_bytes = 8 << 20
 // A page ends with the line that reaches this size.
 const page_bytes = 32 << 10
 
-pub type Transcript { lines: Queue<Text> = Queue(), first_number: Int = 1, bytes: Int = 0 }
+pub type Transcript {
+  lines: Queue<Text> = Queue(),
+  first_number: Int = 1,
+  bytes: Int = 0,
+  pub readonly last_instruction: Frozen<Source>? = none,  // kept even if its lines are discarded
+  pub readonly recorded: ProofOnly<List<Entry>> = proof_only([]),
+}
 
 // `remaining` counts the lines after the page.
 pub data Page { lines: List<Text>, remaining: Size }
@@ -20,10 +26,16 @@ pub fn Transcript.new() -> Transcript { Transcript {} }
 pub fn Transcript.visit_tables(edit self, edit visitor: Visitor) { @lines.visit(edit visitor) }
 
 pub fn Transcript.record(edit self, entries: [Entry], max_bytes: Size = max_transcript_bytes) {
+  claim @recorded == old @recorded + entries
+
+  @recorded = proof_only(@recorded + entries)
   for entry in entries {
     line = "{@first_number + @lines.size()} {entry.start} {entry.end} {describe(entry)}\n"
     @bytes += line.size
     @lines.push_back(line)
+    if entry.event is :spoken(:instruction, sentence) | :cut(:instruction, sentence) {
+      @last_instruction = sentence.source
+    }
   }
 
   while @bytes > max_bytes {
