@@ -21,6 +21,11 @@ pub type Station {
   // Messages are numbered as they arrive, so the voice can tell a newer update by its number.
   claim @voice.newest_update <= @message_count
 
+  // **Silence.** No message, repeat or passing of time ends a hold.
+  claim every method except [set_hold] {
+    @voice.is_paused == old @voice.is_paused and @voice.is_silent == old @voice.is_silent
+  }
+
   // **Transcript.** It's given every entry of the voice's, once and in order, and no others.
   claim @transcript.recorded == @voice.history
 
@@ -47,13 +52,43 @@ pub fn Station.say(
   style: Style,
   languages: Languages,
 ) -> Receipt {
-  source = Frozen.of(Source { message: @message_count + 1, text, language: style.language })
+  spec prepared = speech.prepare(text, style_for(kind, style), languages)
+  spec before = old @voice.queues
 
-  // A notice to leave the room mustn't come a letter at a time.
-  its_style = if kind is :urgent { Style { ..style, mode: :words } } else { style }
-  message = @admit(kind, source, speech.prepare(text, its_style, languages))
+  // **Nothing is dropped.** An accepted message is queued whole, behind the others of its kind.
+  claim if succeeds {
+    ends_with_message(@voice.queues.of_kind(kind), prepared, result.message)
+  }
+
+  claim if succeeds and kind is not :progress {
+    before.of_kind(kind).is_prefix_of(@voice.queues.of_kind(kind))
+      and @voice.queues.of_kind(kind).size == before.of_kind(kind).size + prepared.size
+  }
+
+  claim if kind is not :instruction { @voice.queues.instructions == before.instructions }
+  claim if kind is not :urgent { @voice.queues.urgent == before.urgent }
+  claim if fails { identical(self, old self) }
+
+  source = Frozen.of(Source { message: @message_count + 1, text, language: style.language })
+  message = @admit(kind, source, speech.prepare(text, style_for(kind, style), languages))
   @transcript.record(@voice.add(kind, message))
   Receipt { message: @message_count, sentences: message.size }
+}
+
+// A notice to leave the room mustn't come a letter at a time.
+fn style_for(kind: Kind, style: Style) -> Style {
+  if kind is :urgent { Style { ..style, mode: :words } } else { style }
+}
+
+spec fn ends_with_message(queue: [Sentence], utterances: [Utterance], message: Int) -> Bool {
+  first = queue.size - utterances.size
+  first >= 0 and every i, utterance in utterances {
+    sentence = queue[first + i]
+    sentence.utterance == Frozen.of(utterance)
+      and sentence.message == message
+      and sentence.number == i + 1
+      and sentence.count == utterances.size
+  }
 }
 
 // Queues the instruction that was begun last. It keeps its language, but takes the style's rate and
@@ -72,6 +107,9 @@ fn Station.latest_instruction(self) -> Frozen<Source>? {
 }
 
 pub fn Station.set_hold(edit self, hold: Hold, is_on: Bool) {
+  claim @voice.is_paused == if hold is :pause { is_on } else { old @voice.is_paused }
+  claim @voice.is_silent == if hold is :silence { is_on } else { old @voice.is_silent }
+
   @transcript.record(@voice.set_hold(hold, is_on))
 }
 
