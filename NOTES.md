@@ -23,7 +23,7 @@
 - HELLO turns spelling off, and doesn't change what's already queued. A tag such as `hi-IN` falls back to `hi`.
 - A connection may be quiet for a minute before HELLO, and for any time after it.
 - A connection whose station was closed can use it again once anyone reopens it.
-- Every word takes the same time, and so does a spelled letter. There's no gap between sentences.
+- Every word takes the same time, and so does a spelled letter. A sentence's time is rounded up to a whole millisecond, and its words share it equally. There's no gap between sentences.
 - A sentence ends at a blank line, at a danda, or at a word that ends in a stop and isn't one of the table's abbreviations. A single line break is a space.
 - A word's final dot ends no sentence if the next word begins with a lowercase letter, or if the word is in the table's `before_numbers`, as "No." is, and the next begins with a digit.
 - Nor does an initial's, straight after an abbreviation or another such initial. An initial is one capital letter, or the table's name for one, and a dot.

@@ -6,3 +6,31 @@ test "a sentence is timed by its words, once its numbers are expanded" {
   expect prepared.map(each => each.words) == ["Sit.", "Count to one hundred five."]
   expect prepared.map(each => each.duration_ms) == [500, 2500]
 }
+
+fn counting(count: Int, rate: Rate) -> Utterance {
+  style = Style { language: "en", rate }
+  prepare("go ".repeat(count), style, Map.of_pairs([("en", english)]))[0]
+}
+
+// At this rate, a word takes 857 ms and a seventh.
+test "a sentence's time is rounded up once, and not for each word" {
+  expect [1, 2, 7, 8].map(count => counting(count, 70).duration_ms) == [858, 1715, 6000, 6858]
+}
+
+test "at any rate, a word counts as heard within a millisecond after it has been said" {
+  for rate in slowest_rate..=fastest_rate {
+    utterance = counting(7, rate)
+    expect 0 <= utterance.duration_ms * rate - 7 * 60_000 < rate
+    for count in 1..=7 {
+      said = (count * 60_000).ceil_div(rate)
+      expect utterance.words_within(said - 1).words().count() == count - 1
+      expect utterance.words_within(said + 1).words().count() == count
+    }
+  }
+}
+
+// A sentence with no words would take no time, which an Utterance doesn't allow.
+test "any text can be prepared" (text: Text, mode: reading.Mode, rate: Rate) {
+  prepared = prepare(text, Style { language: "en", rate, mode }, Map.of_pairs([("en", english)]))
+  expect prepared.is_empty() == text.is_blank()
+}

@@ -1,141 +1,193 @@
-// Compares a station with a model that follows the rules a second at a time. The voice says one
-// word a second, and every sentence is "Look up."
+// Compares a station with a model that follows the rules a millisecond at a time, and writes its
+// own transcript.
+import ./speech { Rate }
 import ./supplied { english }
 
-type Few = Int where 1 <= it <= 3
-type Step = say(Kind, sentences: Few) | hold(Hold, is_on: Bool) | repeat | wait(seconds: Few)
+const languages: Languages = Map.of_pairs([("en", english)])
+
+table Line | text: Str           | word_count: Int {
+  one      | "Sit."              | 1
+  two      | "Look up."          | 2
+  three    | "Cover one eye."    | 3
+  four     | "Read the top row." | 4
+}
+
+type Lines = List<Line> where 1 <= it.size <= 3
+type Milliseconds = Int where 0 <= it <= 3000
+type Offset = Int where -1 <= it <= 1
+
+type Step =
+  | say(Kind, Lines, Rate)
+  | hold(Hold, is_on: Bool)
+  | repeat(Rate)
+  | wait(Milliseconds)
+  | wait_for_end(Offset)  // until just before, at or after the end of the sentence under way
 
 data Pending {
   id: Int,
   original: Int,
   kind: Kind,
-  count: Int,
-  sentence: Int = 1,
+  lines: List<Line>,
+  rate: Int,
+  finished: Int = 0,
   is_stale: Bool = false,
 }
+
+fn Pending.is_over(self) -> Bool { @finished == @lines.size }
+
+// The first whole millisecond by which the next sentence can have been said at this rate.
+fn Pending.duration(self) -> Int {
+  var ms = 0
+  while ms * @rate < @lines[@finished].word_count * 60_000 { ms += 1 }
+  ms
+}
+
+fn Pending.describe(self, elapsed: Int) -> Text {
+  line = @lines[@finished]
+  duration = @duration()
+  var text = "{@kind.name} {@id} {@finished + 1}/{@lines.size}"
+  for i, word in line.text.words().list() {
+    if (i + 1) * duration <= elapsed * line.word_count { text.add(" {word}") }
+  }
+
+  text
+}
+
+data Speaking { id: Int, start: Int, end: Int }
 
 data Model {
   pending: List<Pending> = [],
   holds: Set<Hold> = Set(),
-  speaking: Int? = none,
-  is_halfway: Bool = false,
+  speaking: Speaking? = none,
   latest_instruction: Pending? = none,
   last_id: Int = 0,
-  second: Int = 0,
-  heard: List<Text> = [],
+  now: Int = 0,
+  transcript: List<Text> = [],
+}
+
+fn Model.write(edit self, start: Int, event: Str) {
+  @transcript.push("{@transcript.size + 1} {start} {@now} {event}\n")
+}
+
+fn Model.place_of(self, speaking: Speaking) -> Size {
+  @pending.find_where(each => each.id == speaking.id) else panic("it's pending")
 }
 
 fn Model.apply(edit self, step: Step) {
   match step {
-    :say(kind, count) => {
-      for edit older in @pending {
-        if kind is :progress and older.kind is :progress { older.is_stale = true }
-      }
-
+    :say(kind, lines, rate) => {
+      if kind is :urgent { @interrupt() }
+      if kind is :progress { @outdate_update() }
       @last_id += 1
-      @pending.push(Pending { id: @last_id, original: @last_id, kind, count })
+      @pending.push(Pending { id: @last_id, original: @last_id, kind, lines, rate })
     }
-    :hold(hold, true) => _ = @holds.add(hold)
-    :hold(hold, false) => _ = @holds.swap_remove(hold)
-    :repeat => {
+    :hold(hold, is_on) => if @holds.has(hold) != is_on {
+      if is_on { _ = @holds.add(hold) } else { _ = @holds.swap_remove(hold) }
+      if is_on { @interrupt() }
+      @write(@now, "{hold.name} {if is_on { "on" } else { "off" }}")
+    }
+    :repeat(rate) => {
       latest = @latest_instruction else return
       @last_id += 1
       place = (@pending.find_last_where(each => each.original == latest.original) else -1) + 1
-      @pending.insert(place, Pending { ..latest, id: @last_id, sentence: 1 })
+      @pending.insert(place, Pending { ..latest, id: @last_id, rate, finished: 0 })
+      @write(@now, "repeat instruction {latest.original} as {@last_id}")
     }
-    :wait(seconds) => for _ in 0..seconds {
-      @say_word()
-      @second += 1
-      @choose()
-    }
+    :wait(ms) => @wait(ms)
+    :wait_for_end(offset) => if @speaking is some(speaking) { @wait(speaking.end + offset - @now) }
   }
 
   @choose()
 }
 
-fn Model.say_word(edit self) {
-  id = @speaking else return
-  edit message = @pending.first_where(each => each.id == id) else panic("it's pending")
-  @heard.push(
-    "{@second} {id} {message.sentence}/{message.count} {if @is_halfway { "up." } else { "Look" }}"
-  )
-  if @is_halfway {
-    message.sentence += 1
-    @speaking = none
-  }
+fn Model.outdate_update(edit self) {
+  at = @pending.find_last_where(each => each.kind is :progress) else return
+  older = @pending[at]
+  begun = older.finished + if @speaking?.id == older.id { 1 } else { 0 }
+  if begun < older.lines.size { @write(@now, "replaced progress {older.id}") }
+  @pending[at].is_stale = true
+}
 
-  @is_halfway = true
+fn Model.interrupt(edit self) {
+  speaking = @speaking else return
+  message = @pending[@place_of(speaking)]
+  if message.kind is :urgent { return }
+  @write(speaking.start, "cut {message.describe(@now - speaking.start)}")
+  if message.is_stale { @write(@now, "replaced progress {message.id}") }
+  @speaking = none
+}
+
+fn Model.wait(edit self, ms: Int) {
+  for _ in 0..ms {
+    @now += 1
+    if @speaking is some(speaking) and speaking.end == @now {
+      at = @place_of(speaking)
+      @write(speaking.start, "spoken {@pending[at].describe(@now - speaking.start)}")
+      @pending[at].finished += 1
+      @speaking = none
+      @choose()
+    }
+  }
 }
 
 fn Model.choose(edit self) {
-  is_urgent_only = not @holds.is_empty()
-    or @pending.any(each => each.kind is :urgent and each.sentence <= each.count)
-  if is_urgent_only and @pending.any(each => each.id == @speaking and each.kind is not :urgent) {
-    @speaking = none
-  }
-
-  speaking = @speaking
-  @pending.retain(
-    each => each.sentence <= each.count and (each.id == speaking or not each.is_stale)
-  )
+  speaking = @speaking?.id
+  @pending.retain(each => not each.is_over() and (each.id == speaking or not each.is_stale))
   if speaking is not none { return }
   for kind in [Kind.urgent, Kind.instruction, Kind.progress] {
-    if is_urgent_only and kind is not :urgent { return }
+    if not @holds.is_empty() and kind is not :urgent { return }
     next = @pending.first_where(each => each.kind == kind) else continue
-    @speaking = next.id
-    @is_halfway = false
+    @speaking = Speaking { id: next.id, start: @now, end: @now + next.duration() }
     if kind is :instruction { @latest_instruction = next }
     return
   }
 }
 
-// Every word in the transcript, in the form that the model records it.
-fn words_heard(station: Station) -> List<Text> {
-  var heard = List<Text>(), next_line = 1
-  loop {
-    page = station.transcript.page(next_line)
-    for line in page.lines {
-      fields = line.words().list()
-      [_, start, _, "spoken" | "cut", _, id, sentence, ..] = fields else continue
-      second = (start.to_int() else panic("it's a time")) / 1000
-      for i, word in fields[7..] { heard.push("{second + i} {id} {sentence} {word}") }
+fn expect_models_transcript(steps: [Step]) {
+  start = Clock.monotonic()
+  var station = Station(Clock.now(), start), model = Model {}
+
+  // At the end, lift the holds and let everything be said.
+  releases: List<Step> = [:hold(:pause, false), :hold(:silence, false)]
+  for step in steps + releases + List.filled(3 * steps.size, Step.wait_for_end(0)) {
+    model.apply(step)
+    match step {
+      :say(kind, lines, rate) => {
+        text = lines.map(line => line.text).join(" ")
+        receipt = station.say(kind, text, Style { language: "en", rate }, languages)
+        expect receipt == Receipt { message: model.last_id, sentences: lines.size }
+      }
+      :hold(hold, is_on) => station.set_hold(hold, is_on)
+      :repeat(rate) if model.latest_instruction is none => {
+        expect station.repeat(Style { language: "en", rate }, languages) fails :nothing_to_repeat
+      }
+      :repeat(rate) => {
+        expect station.repeat(Style { language: "en", rate }, languages).message == model.last_id
+      }
+      :wait(_) | :wait_for_end(_) => station.catch_up(start + Duration.from_ms(model.now))
     }
 
-    if page.remaining == 0 { return heard }
-    next_line += page.lines.size
+    expect station.can_close() == (model.pending.is_empty() and model.holds.is_empty())
+  }
+
+  expect model.pending.is_empty()
+  expect all_lines(station.transcript) == model.transcript
+}
+
+fn all_lines(transcript: Transcript) -> List<Text> {
+  var lines = List<Text>()
+  loop {
+    page = transcript.page(lines.size + 1)
+    lines += page.lines
+    if page.remaining == 0 { return lines }
   }
 }
 
 test "a participant hears the model's words at the model's times" (steps: List<Step>) {
-  languages: Languages = Map.of_pairs([("en", english)])
-  style = Style { language: "en", rate: 60 }
-  var now = Clock.monotonic(), station = Station(Clock.now(), now), model = Model {}
-
-  // At the end, lift the holds and let everything be said.
-  releases: List<Step> = [:hold(:pause, false), :hold(:silence, false)]
-  for step in steps + releases + List.filled(2 * steps.size, Step.wait(3)) {
-    match step {
-      :say(kind, count) => _ = station.say(kind, "Look up. ".repeat(count), style, languages)
-      :hold(hold, is_on) => station.set_hold(hold, is_on)
-      :repeat if model.latest_instruction is none => {
-        expect station.repeat(style, languages) fails :nothing_to_repeat
-      }
-      :repeat => _ = station.repeat(style, languages)
-      :wait(seconds) => {
-        now += 1s * seconds
-        station.catch_up(now)
-      }
-    }
-
-    model.apply(step)
-  }
-
-  expect model.pending.is_empty() and station.can_close()
-  expect words_heard(station) == model.heard
+  expect_models_transcript(steps)
 }
 
 test "a queue is limited by its bytes too" {
-  languages: Languages = Map.of_pairs([("en", english)])
   style = Style { language: "en", rate: 60 }
   var station = Station(Clock.now(), Clock.monotonic())
   text = "x".repeat(8192)
