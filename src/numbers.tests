@@ -1,3 +1,5 @@
+import ./speech { Style }
+import ./reading { Mode }
 import ./supplied { english, hindi }
 
 // The words for the number that the text begins with, and then the rest of the text.
@@ -59,4 +61,109 @@ test "a listener understands the number that was written" (high: Half, low: Half
       expect said(value.with_commas(), language) == said("{value}", language)
     }
   }
+}
+
+table Sign | written: Str | meant: Str {
+  unsigned | ""           | ""
+  plus     | "+"          | "+"
+  hyphen   | "-"          | "-"
+  en_dash  | "–"          | "-"
+  minus    | "−"          | "-"
+}
+
+table Script | digits: Str {
+  latin      | "0123456789"
+  devanagari | "०१२३४५६७८९"
+  tamil      | "௦௧௨௩௪௫௬௭௮௯"
+}
+
+type Grouping = ungrouped | lakhs | thousands
+
+// These sizes reach past the longest number that's read as a whole.
+data Drawn {
+  sign: Sign,
+  whole: List<Digit>,
+  fraction: List<Digit>,
+  script: Script,
+  grouping: Grouping,
+} where 1 <= whole.size + fraction.size and whole.size <= 20 and fraction.size <= 6
+
+fn Drawn.meant(self) -> Text {
+  @sign.meant + Drawn { ..self, script: :latin, grouping: :ungrouped }.digits()
+}
+
+fn Drawn.digits(self) -> Text {
+  names = @script.digits.char_list()
+  var text = ""
+  for i, digit in @whole {
+    left = @whole.size - i
+    starts_group = match @grouping {
+      :ungrouped => false
+      :lakhs => left >= 3 and left % 2 == 1
+      :thousands => left % 3 == 0
+    }
+
+    if starts_group and i > 0 and @whole[0] != 0 { text.add(",") }
+    text.push_char(names[digit])
+  }
+
+  if not @fraction.is_empty() { text.add(".") }
+  for digit in @fraction { text.push_char(names[digit]) }
+
+  text
+}
+
+// What a listener writes down. A number ends at a comma, or where the next one's sign is said.
+fn written_down(heard: Str, language: Language) -> List<Text> {
+  plus = language.symbols.get("+") else panic("the table has no plus")
+  marked = heard.replace(language.minus, ", -").replace(plus, ", +")
+  marked.split(',').filter(part => not part.is_blank()).map(part => {
+    words = part.words().list()
+    sign = if words[0] is "-" | "+" { words[0] } else { "" }
+    parts = words[sign.size..].split_where(word => word == language.point)
+    whole = digit_by_digit(parts[0], language) else "{understood(parts[0], language)}"
+    fractions = parts[1..].map(each => digit_by_digit(each, language) else panic("it's no digit"))
+    sign + ([whole] + fractions).join(".")
+  })
+}
+
+fn digit_by_digit(words: [Str], language: Language) -> Text? {
+  var digits = ""
+  for word in words {
+    digits.add_int(try language.numbers[..10].find_where(name => name == word))
+  }
+
+  digits
+}
+
+fn expect_read_back(drawn: [Drawn], gap: Str, mode: Mode) {
+  text = drawn.map(each => each.sign.written + each.digits()).join(gap) + "."
+  for language in [english, hindi] {
+    style = Style { language: "any", rate: 60, mode }
+    sentences = speech.prepare(text, style, Map.of_pairs([("any", language)]))
+    expect sentences.size == 1
+    expect written_down(sentences[0].words.trim_suffix("."), language)
+      == drawn.map(each => each.meant())
+  }
+}
+
+test "a listener can write down each number of a message, with its sign and fraction" (
+  first: Drawn,
+  rest: List<Drawn>,
+  has_commas: Bool,
+  mode: Mode,
+) {
+  expect_read_back([first] + rest, if has_commas { ", " } else { " " }, mode)
+}
+
+test "a number of any length is read back, on both sides of the limit for whole ones" {
+  for size in 1..=20 {
+    for grouping in Grouping.all {
+      whole = List.filled_by(size, i => Digit(9 - i % 10))
+      number = Drawn { sign: :hyphen, whole, fraction: [0, 5, 0], script: :latin, grouping }
+      expect_read_back([number], " ", :words)
+    }
+  }
+
+  expect said("1" + "0".repeat(17)) == "one thousand crore crore"
 }
