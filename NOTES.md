@@ -28,6 +28,7 @@
 - A word's final dot ends no sentence if the next word begins with a lowercase letter, or if the word is in the table's `before_numbers`, as "No." is, and the next begins with a digit.
 - Nor does an initial's, straight after an abbreviation or another such initial. An initial is one capital letter, or the table's name for one, and a dot.
 - These rules look past the quotes and brackets around a word, but never past a blank line. A stop that stands alone joins the word before it, and doesn't reopen a sentence that has ended.
+- A message is read as it looks. Invisible characters, such as direction marks and zero-width spaces, are removed first, apart from a joiner after a letter.
 - Digits of any script are read. Fractions, numbers with a leading zero and those of over 18 digits are read digit by digit.
 - Commas are part of a number where they group it as in 1,00,000 or 100,000. So a list such as 100, 200 needs its spaces. Two numbers with only a space between them are heard with a comma.
 - If a number in a word has the same hyphen, dash or slash on both sides, with a letter or digit before the first and a digit after the second, neither sign is spoken. Between two numbers, a comma and a space take its place. That holds in every language and mode, for "/" and all of Unicode's dashes. An ordinal's ending isn't part of such a number, so 1st-2nd-3rd is read with "to".

@@ -14,6 +14,19 @@ type Piece =
 
 pub type Mode = words | spelling
 
+// Removes what the writer couldn't see, such as the direction marks that come with pasted text.
+// Those could split a number, hide its sign or run two together.
+pub fn as_seen(text: Str) -> Text {
+  var seen = "", follows_letter = false
+  for c in text.chars {
+    if unicode.is_default_ignorable(c) and not (follows_letter and is_joiner(c)) { continue }
+    seen.push_char(c)
+    follows_letter = is_letter_or_mark(c)
+  }
+
+  seen
+}
+
 pub fn read_aloud(sentence: Str, language: Language, mode: Mode = :words) -> Text {
   var spoken = "", follows_number = false
   for word in unicode.words(sentence) {
@@ -143,7 +156,7 @@ fn name_sign(sign: Str, before: [Piece], after: Str, language: Language) -> Text
 
 // Indian scripts write vowels as marks, and shape their letters with invisible joiners.
 fn is_letter_or_mark(c: Char) -> Bool {
-  unicode.is_letter(c)
-    or unicode.category(c) is :nonspacing_mark | :spacing_mark
-    or c is '\u{200c}' | '\u{200d}'
+  unicode.is_letter(c) or unicode.category(c) is :nonspacing_mark | :spacing_mark or is_joiner(c)
 }
+
+fn is_joiner(c: Char) -> Bool { c is '\u{200c}' | '\u{200d}' }

@@ -20,7 +20,7 @@ pub data Utterance { words: Text, duration_ms: Size } where duration_ms > 0
 
 pub fn prepare(text: Str, style: Style, languages: Languages) -> List<Utterance> {
   words_table = languages.get(style.language) else panic("the language was negotiated")
-  sentences.split(text, words_table).map(sentence => {
+  sentences.split(reading.as_seen(text), words_table).map(sentence => {
     words = reading.read_aloud(sentence, words_table, style.mode)
     Utterance { words, duration_ms: (words.words().count() * 60_000).ceil_div(style.rate) }
   })

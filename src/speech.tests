@@ -1,3 +1,4 @@
+import unicode
 import ./supplied { english }
 
 test "a sentence is timed by its words, once its numbers are expanded" {
@@ -32,5 +33,39 @@ test "at any rate, a word counts as heard within a millisecond after it has been
 // A sentence with no words would take no time, which an Utterance doesn't allow.
 test "any text can be prepared" (text: Text, mode: reading.Mode, rate: Rate) {
   prepared = prepare(text, Style { language: "en", rate, mode }, Map.of_pairs([("en", english)]))
-  expect prepared.is_empty() == text.is_blank()
+  expect prepared.is_empty()
+    == text.char_list().all(c => "{c}".is_blank() or unicode.is_default_ignorable(c))
+}
+
+expect heard("\u{200e}").is_empty()
+
+fn heard(text: Str) -> List<Text> {
+  style = Style { language: "en", rate: 60 }
+  prepare(text, style, Map.of_pairs([("en", english)])).map(each => each.words)
+}
+
+test "an invisible character doesn't change a number" {
+  (written, spoken) = each(
+    ("100 \u{200b}5", "one hundred, five"),
+    ("100 \u{200e} 5", "one hundred, five"),
+    ("100\u{200b}5", "one thousand five"),
+    ("2.\u{ad}5", "two point five"),
+    ("\u{200e}-\u{200e}۵", "minus five"),
+  )
+  expect heard(written) == [spoken]
+}
+
+test "a message is heard as it looks, wherever an invisible character is" {
+  text = "Use -2.50 or 1,000 5. Come on 15-01-27."
+  for mark in "\u{ad}\u{200b}\u{200e}\u{200f}\u{202c}\u{2060}\u{fe0f}\u{feff}".chars {
+    for at in 0..=text.size {
+      expect heard("{text[..at]}{mark}{text[at..]}") == heard(text)
+    }
+  }
+}
+
+test "a joiner is kept only where it shapes a letter" {
+  joiner = each("\u{200c}", "\u{200d}")
+  expect heard("परीक्{joiner}षा") == ["परीक्{joiner}षा"]
+  expect heard("{joiner}-100{joiner} {joiner}5") == ["minus one hundred, five"]
 }
