@@ -17,3 +17,26 @@ test "a table needn't list the words that come before numbers" {
   tables = json.decode<Map<Text, Language>>(older)
   expect tables.get("en") == Language { ..supplied.english, before_numbers: [] }
 }
+
+// The tests that read numbers back use the same tables as the voice, so a wrong word would pass.
+test "the English table names each number by its tens and units" {
+  small = (
+    "zero one two three four five six seven eight nine ten eleven twelve thirteen fourteen"
+      + " fifteen sixteen seventeen eighteen nineteen"
+  ).words().map(word => copy word)
+  tens = "twenty thirty forty fifty sixty seventy eighty ninety".words().list()
+  for number, name in supplied.english.numbers {
+    units = if number % 10 == 0 { "" } else { "-{small[number % 10]}" }
+    expect name == if number < 20 { small[number] } else { tens[number / 10 - 2] + units }
+  }
+}
+
+test "no two numbers in a supplied table sound the same" {
+  language = each(supplied.english, supplied.hindi)
+  words = language.numbers.map(name => "{name}")
+    + language.scales.map(scale => "{scale.word}")
+    + language.ordinals.map((_, name) => "{name}")
+    + [language.point, language.minus]
+  expect Set.of(words).size == words.size
+  expect language.scales.map(scale => scale.value) == [100, 1000, 1_00_000, 1_00_00_000]
+}
