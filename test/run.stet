@@ -1,5 +1,6 @@
 // Tries the built server on real sockets and a real clock, with the most stations and the largest
-// messages that it allows. This starts in an empty folder, with PROGRAM and PORT set.
+// messages that it allows, and then with little memory. This starts in an empty folder, with
+// PROGRAM and PORT set.
 import exec
 import io
 import net
@@ -9,14 +10,25 @@ import server/listener { Connection }
 
 const words_json: [u8] = embed "../words.json"
 
-// Sends a request, and checks how the next line begins.
-fn ask(edit connection: Connection, request: Str, expected: Str) {
+// This much memory has room for at most 128 connections, and for about 80 of the
+// longest messages.
+const little_memory = exec.EnvVar { name: "STET_MEMORY", value: "32M" }
+
+// Sends a request, and returns the next line.
+fn reply_to(edit connection: Connection, request: Str) -> Text {
   connection.send(request)
-  reply = connection.read_line(1 << 20).utf8_lossy()
+  connection.read_line(1 << 20).utf8_lossy()
+}
+
+fn check_reply(reply: Str, expected: Str) {
   if not reply.starts_with(expected) {
     Log.line("expected {expected}, but got {reply.first_bytes(200)}")
     panic("wrong reply")
   }
+}
+
+fn ask(edit connection: Connection, request: Str, expected: Str) {
+  check_reply(reply_to(edit connection, request), expected)
 }
 
 fn run_short_session(edit connection: Connection, station: Int) {
@@ -48,23 +60,99 @@ fn send_largest_messages(edit connection: Connection) {
   }
 }
 
-fn main() {
-  program = Env.get("PROGRAM") else panic("PROGRAM isn't set")
-  port = settings.port("PORT") else panic("PORT isn't set")
-  io.save("tables.json", words_json)
-  command = exec.any_program(program, ["--listen", "127.0.0.1:{port}", "--words", "tables.json"])
-  :started(server) = exec.start(command, exec.Start { output: :pipe, error: :inherit })
-    else panic("the server didn't start")
-  if Exec.stream(server, :output)?.next() is none { panic("the server didn't start") }
+// Sends a message at one station after another, and returns the first reply that refuses it.
+fn send_until_refused(edit connection: Connection, request: Str) -> Text {
+  for station in 0..255 {
+    ask(edit connection, "HELLO filler-{station} en 60\n", "OK ")
+    reply = reply_to(edit connection, request)
+    if not reply.starts_with("OK ") { return reply }
+  }
 
-  _ = tasks.map_index(256, max_tasks: 64, station => {
+  panic("memory never ran short")
+}
+
+fn run_short_of_memory(edit connection: Connection) {
+  ask(edit connection, "HELLO booth en 300\n", "OK ")
+  ask(edit connection, "INSTRUCTION\nSit.\n.\n", "OK message=1 ")
+  ask(edit connection, "WAIT\n", "OK now=")
+  ask(edit connection, "PAUSE\n", "OK")
+  ask(edit connection, "INSTRUCTION\nLook up.\n.\n", "OK message=2 ")
+
+  longest = "{"A. ".repeat(2500)}\n.\n"
+  check_reply(send_until_refused(edit connection, "INSTRUCTION\n{longest}"), "ERR no_memory")
+
+  ask(edit connection, "HELLO booth en 300\n", "OK ")
+  for request in ["INSTRUCTION\nQUIT\n.\n", "PROGRESS\nQUIT\n.\n", "REPEAT\n"] {
+    ask(edit connection, request, "ERR no_memory")
+  }
+
+  ask(edit connection, "SILENCE ON\n", "OK")
+  ask(edit connection, "URGENT\nStop.\n.\n", "OK message=3 ")
+  for request in ["WAIT\n", "SILENCE OFF\n", "RESUME\n", "WAIT\n"] {
+    ask(edit connection, request, "OK")
+  }
+
+  ask(edit connection, "TRANSCRIPT\n", "OK lines=7 remaining=0")
+  for event in [
+    "spoken instruction 1 1/1 Sit.",
+    "pause on",
+    "silence on",
+    "spoken urgent 3 1/1 Stop.",
+    "silence off",
+    "pause off",
+    "spoken instruction 2 1/1 Look up.",
+  ] {
+    if not connection.read_line(1024).ends_with(event) { panic("wrong transcript") }
+  }
+}
+
+// A program that's turned away is told why, and those that have said HELLO keep their places.
+fn run_out_of_connections(port: net.Port) {
+  var sockets = List<net.Conn>()
+  loop {
     socket = net.connect("127.0.0.1", port)
     var connection = listener.wrap_outgoing(socket.id(), 30s)
-    run_short_session(edit connection, station)
-  })
+    reply = reply_to(edit connection, "HELLO booth en 300\n")
+    if reply == "BYE full" { break }
+    check_reply(reply, "OK language=en ")
+    sockets.push(socket)
+    if sockets.size > 128 { panic("the server never became full") }
+  }
 
+  if sockets.size < 100 { panic("the server was full too soon") }
+  for i, socket in sockets {
+    var connection = listener.wrap_outgoing(socket.id(), 30s)
+    ask(edit connection, "URGENT\nStop.\n.\n", "OK message={i + 1} ")
+  }
+}
+
+fn with_connection<E>(port: net.Port, talk: fn(edit Connection) fails E) {
   socket = net.connect("127.0.0.1", port)
   var connection = listener.wrap_outgoing(socket.id(), 30s)
-  send_largest_messages(edit connection)
+  talk(edit connection)
+}
+
+fn with_server<E>(port: net.Port, variables: [exec.EnvVar], run: fn() fails E) {
+  program = Env.get("PROGRAM") else panic("PROGRAM isn't set")
+  command = exec.any_program(program, ["--listen", "127.0.0.1:{port}", "--words", "tables.json"])
+  options = exec.Start { output: :pipe, error: :inherit, settings: variables }
+  :started(server) = exec.start(command, options) else panic("the server didn't start")
+  if Exec.stream(server, :output)?.next() is none { panic("the server didn't start") }
+  run()
   if exec.stop(server, :term, 10s) is not :exited(0) { panic("the server didn't stop cleanly") }
+}
+
+fn main() {
+  port = settings.port("PORT") else panic("PORT isn't set")
+  io.save("tables.json", words_json)
+  with_server(port, [], () => {
+    _ = tasks.map_index(256, max_tasks: 64, station => {
+      with_connection(port, (edit connection) => run_short_session(edit connection, station))
+    })
+
+    with_connection(port, send_largest_messages)
+  })
+
+  with_server(port, [little_memory], () => with_connection(port, run_short_of_memory))
+  with_server(port, [little_memory], () => run_out_of_connections(port))
 }
