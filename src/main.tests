@@ -1,4 +1,5 @@
 // These tests run the real main on a simulated network and clock.
+import runtime
 import tasks
 import server/scenarios { checkpoint, close, send_sigterm, wait, write_bytes, write_bytes_until }
 import ./supplied
@@ -164,6 +165,24 @@ test "a full queue refuses an instruction, but not an urgent notice" with scenar
     expect send("a", "URGENT\nStop.\n.\n") == "OK message=3 sentences=1\n"
     wait(2s)
     expect send("a", "INSTRUCTION\nSit.\n.\n") == "OK message=4 sentences=1\n"
+  })
+}
+
+// This shortage is past the room that's kept for urgent notices, which test/run.stet tries.
+test "a server with no memory left refuses each message, and changes nothing" with scenarios {
+  with_server(() => {
+    _ = send("a", hello + "INSTRUCTION\nSit. Look up.\n.\n")
+    runtime.simulate_memory_shortage(true)
+    request = each("INSTRUCTION\nQUIT\n.\n", "PROGRESS\nQUIT\n.\n", "URGENT\nQUIT\n.\n", "REPEAT\n")
+    expect send("a", request) == "ERR no_memory\n"
+    runtime.simulate_memory_shortage(false)
+    expect send("a", "INSTRUCTION\nRest.\n.\n") == "OK message=2 sentences=1\n"
+    wait(10s)
+    expect read_transcript() == [
+      "1 0 1000 spoken instruction 1 1/2 Sit.",
+      "2 1000 3000 spoken instruction 1 2/2 Look up.",
+      "3 3000 4000 spoken instruction 2 1/1 Rest.",
+    ]
   })
 }
 

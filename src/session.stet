@@ -1,4 +1,5 @@
 // Carries out a program's requests at its station, and words the replies.
+import serving
 import server/config
 import server/listener
 import ./language { Languages }
@@ -11,6 +12,14 @@ import ./transcript { on_or_off }
 import ./voice { Kind, Turn, Voice }
 
 const shutdown_check_interval = 1s
+
+// Other messages are refused once 70% of the memory limit is in use. At 75%, shared_state stops any
+// change that adds a line to a transcript, even a hold, so urgent notices have to stay below that.
+const max_memory_percent_for_notices = 74
+
+// A queued message of one-letter sentences takes about 40 times the size of its text.
+const max_memory_per_byte = 64
+const memory_page_bytes = 4096
 
 // What a connection agreed on in its latest HELLO.
 pub type Session { station: Text, style: Style }
@@ -25,7 +34,7 @@ pub fn negotiate(hello: Hello, languages: Languages) -> (Session, Text) {
 }
 
 pub fn Session.say(self, kind: Kind, text: Str, languages: Languages) -> Text {
-  if kind is not :urgent { check_memory() }  // The last of the memory is kept for urgent notices.
+  if kind is :urgent { check_memory_for_notice(text) } else { check_memory() }
   accepted(state.change_station(@station, station => station.say(kind, text, @style, languages)))
 }
 
@@ -83,6 +92,12 @@ fn turn_and_time_left(voice: Voice) -> (Turn, Duration)? {
 
 fn check_memory() {
   if not config.has_memory_for_growth() { fail Refusal.no_memory }
+}
+
+// A long notice is refused sooner than a short one, so a flood of them leaves room for "Stop."
+fn check_memory_for_notice(text: Str) {
+  pages = (text.size * max_memory_per_byte).ceil_div(memory_page_bytes)
+  if serving.lasts_past(max_memory_percent_for_notices, pages) { fail Refusal.no_memory }
 }
 
 fn accepted(receipt: Receipt) -> Text {

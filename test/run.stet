@@ -10,9 +10,9 @@ import server/listener { Connection }
 
 const words_json: [u8] = embed "../words.json"
 
-// This much memory has room for at most 128 connections, and for about 80 of the
+// This much memory has room for at most 256 connections, and for about 160 of the
 // longest messages.
-const little_memory = exec.EnvVar { name: "STET_MEMORY", value: "32M" }
+const little_memory = exec.EnvVar { name: "STET_MEMORY", value: "64M" }
 
 // Sends a request, and returns the next line.
 fn reply_to(edit connection: Connection, request: Str) -> Text {
@@ -104,6 +104,13 @@ fn run_short_of_memory(edit connection: Connection) {
   ] {
     if not connection.read_line(1024).ends_with(event) { panic("wrong transcript") }
   }
+
+  // A flood of long notices has to leave room for a hold and a short notice at another station.
+  check_reply(send_until_refused(edit connection, "URGENT\n{longest}"), "ERR no_memory")
+  ask(edit connection, "HELLO booth en 300\n", "OK ")
+  ask(edit connection, "SILENCE ON\n", "OK")
+  ask(edit connection, "URGENT\nStop.\n.\n", "OK message=4 ")
+  ask(edit connection, "WAIT\n", "OK now=")
 }
 
 // A program that's turned away is told why, and those that have said HELLO keep their places.
@@ -116,10 +123,10 @@ fn run_out_of_connections(port: net.Port) {
     if reply == "BYE full" { break }
     check_reply(reply, "OK language=en ")
     sockets.push(socket)
-    if sockets.size > 128 { panic("the server never became full") }
+    if sockets.size > 256 { panic("the server never became full") }
   }
 
-  if sockets.size < 100 { panic("the server was full too soon") }
+  if sockets.size < 200 { panic("the server was full too soon") }
   for i, socket in sockets {
     var connection = listener.wrap_outgoing(socket.id(), 30s)
     ask(edit connection, "URGENT\nStop.\n.\n", "OK message={i + 1} ")
