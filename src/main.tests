@@ -63,9 +63,27 @@ test "only a program that has said HELLO may stay quiet" with scenarios {
   })
 }
 
+test "a program that hasn't said HELLO can do nothing at a station" with scenarios {
+  with_server(() => {
+    _ = send("a", hello + "SILENCE ON\n")
+    request = each("WAIT", "SILENCE OFF", "PAUSE", "REPEAT", "TRANSCRIPT", "CLOSE")
+    expect send("b", "{request}\n") == "ERR no_station\n"
+    expect send("a", "STATUS\n").ends_with(" pause=off silence=on\n")
+  })
+}
+
 test "a line that isn't a command closes the connection" with scenarios {
   with_server(() => {
-    line = each("", "SING", "HELLO", "HELLO Booth en 60", "HELLO booth en 0", "x".repeat(2000))
+    line = each(
+      "",
+      "SING",
+      "HELLO",
+      "HELLO Booth en 60",
+      "HELLO booth en 0",
+      "SILENCE",
+      "SILENCE off",
+      "x".repeat(2000),
+    )
     reply = write_bytes("a", "{line}\nHELLO booth en 60\n", 1s)
     expect reply.bytes() == "ERR bad_command\n"
     expect reply.is_closed()
@@ -329,5 +347,28 @@ test "a station closes only when all is said, and then opens afresh" with scenar
     expect send("b", "STATUS\n") == "ERR no_station\n"
     expect send("a", hello + "REPEAT\n").ends_with("ERR nothing_to_repeat\n")
     expect send("b", "TRANSCRIPT\n") == "OK lines=0 remaining=0\n"
+  })
+}
+
+test "a CLOSE that races an instruction or a hold never undoes one that was accepted"
+    with scenarios {
+  with_server(() => {
+    (request, status) = each(
+      ("INSTRUCTION\n{"word ".repeat(60)}\n.\n", " instruction=1 "),
+      ("PAUSE\n", " pause=on "),
+      ("SILENCE ON\n", " silence=on\n"),
+    )
+    requests: List<Text> = [request, "CLOSE\n"]
+    for i in 0..2 { _ = send("program-{i}", hello) }
+
+    replies = simulate(only: [], () => tasks.map_index(2, i => send("program-{i}", requests[i])))
+    is_accepted = replies[0].starts_with("OK")
+    expect if is_accepted {
+      replies[1] == "ERR busy\n"
+    } else {
+      replies == ["ERR no_station\n", "OK\n"]
+    }
+
+    expect send("reader", hello + "STATUS\n").contains(status) == is_accepted
   })
 }
