@@ -42,6 +42,8 @@ pub fn Station.visit_tables(edit self, edit visitor: Visitor) {
 
 // The voice needs no timer, since what it said between two requests can be worked out exactly.
 pub fn Station.catch_up(edit self, now: MonotonicTime) {
+  claim @voice.now == (now - @time_zero).ms() and @time_zero == old @time_zero
+
   @transcript.record(@voice.advance((now - @time_zero).ms()))
 }
 
@@ -94,6 +96,8 @@ spec fn ends_with_message(queue: [Sentence], utterances: [Utterance], message: I
 // Queues the instruction that was begun last. It keeps its language, but takes the style's rate and
 // mode, so that it can be heard more slowly or spelled.
 pub fn Station.repeat(edit self, style: Style, languages: Languages) -> Receipt {
+  claim if fails { identical(self, old self) }
+
   source = @latest_instruction() else fail Refusal.nothing_to_repeat
   utterances = speech.prepare(source.text, Style { ..style, language: source.language }, languages)
   message = @admit(:instruction, source, utterances)

@@ -91,8 +91,9 @@ pub type Voice {
   pub readonly now: Int = 0,
   pub readonly is_paused: Bool = false,
   pub readonly is_silent: Bool = false,
-  pub readonly newest_update: ProofOnly<Int> = proof_only(0),  // the number of its message
-  // every entry that it has returned
+
+  // For proofs only: the newest update's message number, and every entry that has been returned.
+  pub readonly newest_update: ProofOnly<Int> = proof_only(0),
   pub readonly history: ProofOnly<List<Entry>> = proof_only([]),
 }
   claim if @turn is some(turn) {
