@@ -1,5 +1,10 @@
 # Notes
 
+## Open questions
+Both bear on rule 6. They're left as they are, since the owner has asked for no further guessing at text.
+- Should "100 (5)" get a comma, as "100 5" does? Today only the bracket divides the numbers, so a voice that ignores brackets would say 105.
+- Should the inner hyphen of "5+-3" or "-2--1" be a minus sign? Today the first is "five plus to three", and the second is "minus two-- one".
+
 ## Rules that always hold
 1. I hear every instruction that the server accepted, whole and in the order sent.
 2. If my instruction is interrupted, it goes on from the start of the sentence that I didn't hear to its end.
@@ -12,7 +17,7 @@
 
 ## Other rules
 - Queues and transcripts outlast a lost connection, but not a restart of the server. A program can tell by the `opened` time that HELLO returns.
-- Once 70% of the memory limit is in use, instructions, updates and repeats get `ERR no_memory`. An urgent notice gets it only if it might take that past 74%, so a long one is refused before a short one. Holds are never refused.
+- Once 70% of the memory limit is in use, instructions, updates and repeats get `ERR no_memory`. An urgent notice gets it only if it might take that past 74%, so a long one is refused before a short one. Holds get no such refusal.
 - Anyone who can reach the address can use any station.
 - The operator supplies the word tables, in a file. No native speaker has checked the Hindi one.
 - A pause doesn't hold back urgent notices, since a participant who can't see has no other way to get one.
@@ -31,6 +36,7 @@
 - These rules look past the quotes and brackets around a word, but never past a blank line. A stop that stands alone joins the word before it, and doesn't reopen a sentence that has ended.
 - A message is read as it looks. Invisible characters, such as direction marks and zero-width spaces, are removed first, apart from a joiner after a letter.
 - Digits of any script are read. Fractions, numbers with a leading zero and those of over 18 digits are read digit by digit.
+- A hyphen or an en dash just before a number is a minus sign, unless it follows a letter, a number, a number's sign such as %, another hyphen or a closing bracket. The sign − always is.
 - Commas are part of a number where they group it as in 1,00,000 or 100,000. So a list such as 100, 200 needs its spaces. Two numbers with only a space between them are heard with a comma.
 - If a number in a word has the same hyphen, dash or slash on both sides, with a letter or digit before the first and a digit after the second, neither sign is spoken. Between two numbers, a comma and a space take its place. That holds in every language and mode, for "/" and all of Unicode's dashes. An ordinal's ending isn't part of such a number, so 1st-2nd-3rd is read with "to".
 - A sign or an ordinal that isn't in the table is left as written, apart from its digits. A date's month isn't named, and times of day get no reading of their own.

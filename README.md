@@ -56,6 +56,8 @@ A transcript line is `number start end event`, with times in milliseconds since 
 
 A message can have 8 KiB, and there can be 256 stations. At each, 5,000 sentences or 1 MiB of instructions can wait, and as much of urgent notices. A transcript keeps its latest 8 MiB.
 
+The server may use the machine's or the container's memory, or as much as `STET_MEMORY` says, which should be at least `64M`. When that runs short, messages get `ERR no_memory`, and urgent notices are the last to be refused. `CLOSE` frees a station's transcript. If nothing is freed, and holds go on adding lines until 75% is in use, any command that would add another has its connection reset.
+
 ## Word tables
 words.json has English and Hindi, both in lakhs and crores. To add a language, add an entry with its words for 0 to 99, its scales, and its words for "point" and "minus". src/language.stet describes the optional fields. The server doesn't start if a table is malformed.
 
@@ -64,18 +66,28 @@ words.json has English and Hindi, both in lakhs and crores. To add a language, a
 - A sentence that begins in lowercase after a dot joins the one before.
 - Initials with no title still split, as in "A. K. Sharma". So do initials with no space between them, as in "Dr. A.K. Sharma".
 - A phone number such as 98765-43210 is read as a range.
+- The hyphens inside -2.50-0.75 and 5+-3 are read as "to", and -2--1 loses its second minus. Put a space before the hyphen, or write the sign as −.
+- Two numbers with a bracket or a quote between them, as in 100 (5), get no comma.
 - The dots in a date such as 15.01.2027 are read as decimal points.
 
 ## What's proved
-These are about one station's voice (src/voice.stet), for the sentences and times that it's given.
-- An instruction's or an urgent notice's sentence leaves its queue only by being spoken to its end, in the queue's order. New ones go to the back, and a repeat removes and reorders none.
+These are about one station (src/voice.stet and src/station.stet), for the times that it's given and the sentences that its messages were split into.
+- An accepted message's sentences are all queued, in order. An instruction or an urgent notice goes behind the others of its kind, and a refused message changes nothing.
+- An instruction's or an urgent notice's sentence leaves its queue only by being spoken to its end, in the queue's order. A repeat removes and reorders none, and doesn't displace the sentence under way.
 - An interruption leaves the instructions as they were, so the unfinished sentence is the next of them, and it takes its full time again.
 - During a pause or a silent period, only urgent notices are spoken. Each lasts until it's ended itself.
+- A station is free to close exactly when it has nothing left to say, and is in neither a pause nor a silent period.
 - While there's an urgent notice, the voice is saying the oldest, and nothing cuts it off.
-- When a progress update arrives, all that's left of older ones is a sentence that's under way.
+- Once there's a newer progress update, no sentence of an older one is begun. One that's under way is dropped if it's cut off. No other message, and no pause or silent period, drops any of the newest update.
 - The voice is never quiet while it has something that it may say.
+- Every sentence that ends or is cut off is given to the transcript once, with the times when it began and stopped. It counts as spoken only if it had its full time. No two overlap in the whole life of the station.
 
-The rest is only tested. That includes splitting sentences, reading numbers, spelling, which instruction is repeated and when, dropping an outdated update that's cut off, the transcript's text and times, the limits, and that each command reaches the voice. A station is compared with a word-by-word model on generated sessions, and generated numbers are read back from their words. Where sentences end, and what is heard between numbers, are tested on text that's generated from each kind of word and sign.
+The proofs stop at the station's edge. These are only tested:
+- **Text.** Splitting sentences, reading numbers, spelling, and how long a sentence takes. Generated numbers are read back from their words, with their signs and fractions. Where sentences end, and what is heard between numbers, are tested on text that's generated from each kind of word and sign. The Hindi table's words are checked only for being distinct, apart from a few examples.
+- **The transcript's lines,** including a cut sentence's words, paging and discarding, and **which instruction is repeated and when.** A station's whole transcript is compared with a model's on generated sessions, at any rate and to the millisecond.
+- **The server.** That each command reaches its station at the right time, that `CLOSE` forgets only a station that's free to close, and that a message within the limits is accepted. test/run.stet runs the built server at its limits, and until it's out of memory and of connections.
+
+That a sentence takes some time, and that a station's clock never goes back, are checked at run time.
 
 ## The source
 - **main**, **talk**, **protocol** and **session** start the server, and read, parse and answer requests.
