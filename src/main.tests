@@ -204,6 +204,18 @@ test "a server with no memory left refuses each message, and changes nothing" wi
   })
 }
 
+test "with no memory left, a station can still be resumed, read and closed" with scenarios {
+  with_server(() => {
+    _ = send("a", hello + "PAUSE\nINSTRUCTION\nSit.\n.\n")
+    runtime.simulate_memory_shortage(true)
+    expect send("a", "RESUME\n") == "OK\n"
+    wait(5s)
+    expect send("a", "TRANSCRIPT\n").ends_with(" spoken instruction 1 1/1 Sit.\n")
+    expect send("a", "CLOSE\n") == "OK\n"
+    runtime.simulate_memory_shortage(false)
+  })
+}
+
 test "programs that send at once are each heard whole, in the order accepted" with scenarios {
   with_server(() => {
     names = ["Asha", "Bina", "Chand"]
