@@ -216,6 +216,56 @@ test "with no memory left, a station can still be resumed, read and closed" with
   })
 }
 
+table Step    | request: Str {
+  instruction | "INSTRUCTION\nLook up.\n.\n"
+  progress    | "PROGRESS\nHalf done.\n.\n"
+  urgent      | "URGENT\nStop.\n.\n"
+  repeat      | "REPEAT\n"
+  pause       | "PAUSE\n"
+  resume      | "RESUME\n"
+  silence_on  | "SILENCE ON\n"
+  silence_off | "SILENCE OFF\n"
+  status      | "STATUS\n"
+  transcript  | "TRANSCRIPT\n"
+  join        | hello
+}
+
+type Steps = List<(Step, Bool)> where it.size <= 12
+
+// Each step says whether memory is short as it's sent.
+test "whenever memory runs out, each request is answered and no accepted instruction is lost" (
+  steps: Steps,
+) with scenarios {
+  with_server(() => {
+    _ = send("a", hello + "INSTRUCTION\nSit.\n.\n")
+    var accepted = 1, is_paused = false, is_silent = false
+    for (step, is_short) in steps {
+      runtime.simulate_memory_shortage(is_short)
+      is_refused = is_short and match step {
+        :instruction | :progress | :urgent | :repeat => true
+        :pause => not is_paused
+        :silence_on => not is_silent
+        :resume | :silence_off | :status | :transcript | :join => false
+      }
+
+      expect send("a", step.request).starts_with(if is_refused { "ERR no_memory\n" } else { "OK" })
+      if is_refused { continue }
+      if step is :instruction | :repeat { accepted += 1 }
+      if step is :pause | :resume { is_paused = step is :pause }
+      if step is :silence_on | :silence_off { is_silent = step is :silence_on }
+      wait(700ms)
+    }
+
+    runtime.simulate_memory_shortage(true)
+    expect send("b", "HELLO other en 60\n") == "ERR no_memory\n"
+    expect send("a", "RESUME\nSILENCE OFF\n") == "OK\nOK\n"
+    wait(1m)
+    expect read_transcript().count(line => line.contains("spoken instruction")) == accepted
+    expect send("a", "CLOSE\n") == "OK\n"
+    runtime.simulate_memory_shortage(false)
+  })
+}
+
 test "programs that send at once are each heard whole, in the order accepted" with scenarios {
   with_server(() => {
     names = ["Asha", "Bina", "Chand"]

@@ -113,6 +113,47 @@ fn run_short_of_memory(edit connection: Connection) {
   ask(edit connection, "WAIT\n", "OK now=")
 }
 
+// Holds alone can use up the memory, by the lines that they add to transcripts.
+fn flood_with_holds(edit connection: Connection) {
+  for station in 0..16 {
+    ask(edit connection, "HELLO flood-{station} en 60\n", "OK ")
+    for _ in 0..400 {
+      connection.send("PAUSE\nRESUME\n".repeat(500))
+      var is_refused = false
+      for _ in 0..500 {
+        if connection.read_line(1024) == "ERR no_memory" { is_refused = true }
+        check_reply(connection.read_line(1024).utf8_lossy(), "OK")
+      }
+
+      if is_refused { return }
+    }
+  }
+
+  panic("memory never ran short")
+}
+
+// A station that was paused can still be heard and read, and closing another frees memory.
+fn recover_from_shortage(edit connection: Connection) {
+  ask(edit connection, "HELLO booth en 300\n", "OK ")
+  ask(edit connection, "PAUSE\n", "OK")
+  ask(edit connection, "INSTRUCTION\nSit.\n.\n", "OK message=1 ")
+  flood_with_holds(edit connection)
+
+  ask(edit connection, "HELLO another en 300\n", "ERR no_memory")
+  ask(edit connection, "HELLO booth en 300\n", "OK ")
+  ask(edit connection, "RESUME\n", "OK")
+  ask(edit connection, "WAIT\n", "OK now=")
+  ask(edit connection, "TRANSCRIPT 3\n", "OK lines=1 remaining=0")
+  if not connection.read_line(1024).ends_with("instruction 1 1/1 Sit.") {
+    panic("wrong transcript")
+  }
+
+  ask(edit connection, "HELLO flood-0 en 300\n", "OK ")
+  ask(edit connection, "CLOSE\n", "OK")
+  ask(edit connection, "HELLO another en 300\n", "OK ")
+  ask(edit connection, "INSTRUCTION\nSit.\n.\n", "OK message=1 ")
+}
+
 // A program that's turned away is told why, and those that have said HELLO keep their places.
 fn run_out_of_connections(port: net.Port) {
   var sockets = List<net.Conn>()
@@ -161,5 +202,6 @@ fn main() {
   })
 
   with_server(port, [little_memory], () => with_connection(port, run_short_of_memory))
+  with_server(port, [little_memory], () => with_connection(port, recover_from_shortage))
   with_server(port, [little_memory], () => run_out_of_connections(port))
 }
