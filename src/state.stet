@@ -12,9 +12,7 @@ pub shared port Shared = SharedState<State>
 
 pub type State { stations: Table<Text, Station> = Table() }
 
-fn State.visit_tables(edit self, edit visitor: Visitor) {
-  @stations.visit_with_rows(edit visitor, Station.visit_tables)
-}
+fn State.visit_tables(edit self, edit visitor: Visitor) { @stations.visit(edit visitor) }
 
 pub fn new() -> SharedState<State> { shared_state.new(State {}, State.visit_tables) }
 

@@ -1,5 +1,4 @@
 // One testing station. It belongs to no connection, so it carries on if its program reconnects.
-import shared_state { Visitor }
 import ./language { Languages }
 import ./refusal { Refusal }
 import ./speech { Style, Utterance }
@@ -34,10 +33,6 @@ pub data Receipt { message: Int, sentences: Size }
 
 pub fn Station.new(opened: Moment, now: MonotonicTime) -> Station {
   Station { opened, time_zero: now }
-}
-
-pub fn Station.visit_tables(edit self, edit visitor: Visitor) {
-  @transcript.visit_tables(edit visitor)
 }
 
 // The voice needs no timer, since what it said between two requests can be worked out exactly.

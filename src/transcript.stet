@@ -1,5 +1,4 @@
 // A station's numbered record of what was spoken.
-import shared_state { Queue, Visitor }
 import ./refusal { Refusal }
 import ./voice { Entry, Kind, Sentence, Source }
 
@@ -10,9 +9,18 @@ const max_transcript_bytes = 8 << 20
 // A page ends with the line that reaches this size.
 const page_bytes = 32 << 10
 
+// So does a block.
+const block_bytes = 8 << 10
+
+// A run of lines, which begins with the one that has this number.
+type Block { first_number: Int, lines: List<Text> = [], bytes: Int = 0 }
+
+// A request copies its station, but shares the blocks that it doesn't edit. A shared_state.Queue
+// won't do: it grows by doubling, which can leap past the memory checks in session.stet, and then
+// it takes no more lines, even to end a pause.
 pub type Transcript {
-  lines: Queue<Text> = Queue(),
-  first_number: Int = 1,
+  blocks: List<Frozen<Block>> = [],
+  next_number: Int = 1,
   bytes: Int = 0,
   pub readonly last_instruction: Frozen<Source>? = none,  // kept even if its lines are discarded
   pub readonly recorded: ProofOnly<List<Entry>> = proof_only([]),
@@ -23,40 +31,62 @@ pub data Page { lines: List<Text>, remaining: Size }
 
 pub fn Transcript.new() -> Transcript { Transcript {} }
 
-pub fn Transcript.visit_tables(edit self, edit visitor: Visitor) { @lines.visit(edit visitor) }
-
 pub fn Transcript.record(edit self, entries: [Entry], max_bytes: Size = max_transcript_bytes) {
   claim @recorded == old @recorded + entries
 
   @recorded = proof_only(@recorded + entries)
   for entry in entries {
-    line = "{@first_number + @lines.size()} {entry.start} {entry.end} {describe(entry)}\n"
-    @bytes += line.size
-    @lines.push_back(line)
+    @add_line("{@next_number} {entry.start} {entry.end} {describe(entry)}\n")
     if entry.event is :spoken(:instruction, sentence) | :cut(:instruction, sentence) {
       @last_instruction = sentence.source
     }
   }
 
-  while @bytes > max_bytes {
-    oldest = @lines.pop_front() else panic("`bytes` counts only the lines that are kept")
-    @bytes -= oldest.size
-    @first_number += 1
+  while @bytes > max_bytes { @discard_oldest_line() }
+}
+
+fn Transcript.add_line(edit self, line: Text) {
+  has_room = @blocks.last() is some(last) and last.bytes < block_bytes
+  if not has_room {
+    @blocks.push(Frozen.of(Block { first_number: @next_number }))
   }
+
+  @blocks[@blocks.size - 1].edit_value((edit block) => {
+    block.lines.push(line)
+    block.bytes += line.size
+  })
+
+  @bytes += line.size
+  @next_number += 1
+}
+
+fn Transcript.discard_oldest_line(edit self) {
+  size = @blocks[0].lines[0].size
+  @blocks[0].edit_value((edit block) => {
+    _ = block.lines.remove(0)
+    block.bytes -= size
+    block.first_number += 1
+  })
+
+  @bytes -= size
+  if @blocks[0].lines.is_empty() { _ = @blocks.remove(0) }
 }
 
 // Returns the lines from the given number on, or from the oldest that's kept.
 pub fn Transcript.page(self, first: Size?) -> Page {
-  start = (first else @first_number) - @first_number
-  if start < 0 { fail Refusal.discarded }
+  oldest = @blocks.first()?.first_number else @next_number
+  start = first else oldest
+  if start < oldest { fail Refusal.discarded }
   var lines = List<Text>(), bytes = 0
-  while @lines.get(start + lines.size) is some(line) {
-    if bytes >= page_bytes {
-      return Page { remaining: @lines.size() - start - lines.size, lines }
-    }
+  for block in @blocks {
+    for at in max(start - block.first_number, 0)..block.lines.size {
+      if bytes >= page_bytes {
+        return Page { remaining: @next_number - start - lines.size, lines }
+      }
 
-    bytes += line.size
-    lines.push(line)
+      bytes += block.lines[at].size
+      lines.push(block.lines[at])
+    }
   }
 
   Page { lines, remaining: 0 }

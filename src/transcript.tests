@@ -45,3 +45,29 @@ test "a full transcript discards its oldest lines, and says so" {
     == ["4 0 0 replaced progress 1\n", "5 0 0 replaced progress 1\n"]
   expect transcript.page(3) fails :discarded
 }
+
+type WordCount = Int where 1 <= it <= 5000
+type KeptBytes = Int where 0 <= it <= 100_000
+
+// The longest of these lines fill a block by themselves.
+test "from any line on, a page has the latest lines that fit the limit" (
+  word_counts: List<WordCount>,
+  max_bytes: KeptBytes,
+) {
+  var transcript = Transcript(), written = List<Text>(), discarded = 0
+  for count in word_counts {
+    utterance = Frozen.of(Utterance { words: "go ".repeat(count).trim(), duration_ms: 1 })
+    event = voice.Event.spoken(:urgent, Sentence { ..sentence(), utterance })
+    transcript.record([Entry { start: 0, end: 1, event }], max_bytes)
+    written.push("{written.size + 1} 0 1 spoken urgent 7 2/3 {utterance.words}\n")
+    while written[discarded..].sum(line => line.size) > max_bytes { discarded += 1 }
+  }
+
+  expect transcript.page(none) == transcript.page(discarded + 1)
+  for skipped in 0..discarded { expect transcript.page(skipped + 1) fails :discarded }
+  for skipped in discarded..=written.size {
+    page = transcript.page(skipped + 1)
+    expect page.lines == written[skipped..written.size - page.remaining]
+    expect page.remaining == 0 or page.lines.sum(line => line.size) >= page_bytes
+  }
+}
