@@ -17,7 +17,7 @@ Both bear on rule 6. They're left as they are, since the owner has asked for no 
 
 ## Other rules
 - Queues and transcripts outlast a lost connection, but not a restart of the server. A program can tell by the `opened` time that HELLO returns.
-- Once 70% of the memory limit is in use, instructions, updates and repeats get `ERR no_memory`. An urgent notice gets it only if it might take that past 74%, so a long one is refused before a short one. Holds get no such refusal.
+- Once 70% of the memory limit is in use, instructions, updates and repeats get `ERR no_memory`. An urgent notice gets it only if it might take that past 73%, so a long one is refused before a short one. A new station gets it at 73%, and the start of a pause or a silent period at 74%. Nothing else does.
 - Anyone who can reach the address can use any station.
 - The operator supplies the word tables, in a file. No native speaker has checked the Hindi one.
 - A pause doesn't hold back urgent notices, since a participant who can't see has no other way to get one.

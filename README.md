@@ -56,7 +56,7 @@ A transcript line is `number start end event`, with times in milliseconds since 
 
 A message can have 8 KiB, and there can be 256 stations. At each, 5,000 sentences or 1 MiB of instructions can wait, and as much of urgent notices. A transcript keeps its latest 8 MiB.
 
-The server may use the machine's or the container's memory, or as much as `STET_MEMORY` says, which should be at least `64M`. When that runs short, messages get `ERR no_memory`, and urgent notices are the last to be refused. `CLOSE` frees a station's transcript. If nothing is freed, and holds go on adding lines until 75% is in use, any command that would add another has its connection reset.
+The server may use the machine's or the container's memory, or as much as `STET_MEMORY` says, which should be at least `64M`. When that runs short, other messages get `ERR no_memory` first, then urgent notices and new stations, and last `PAUSE` and `SILENCE ON`. You can still join a station, end its pause or silent period, hear what's queued, read its transcript and `CLOSE` it, which frees its memory.
 
 ## Word tables
 words.json has English and Hindi, both in lakhs and crores. To add a language, add an entry with its words for 0 to 99, its scales, and its words for "point" and "minus". src/language.stet describes the optional fields. The server doesn't start if a table is malformed.

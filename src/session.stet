@@ -13,9 +13,11 @@ import ./voice { Kind, Turn, Voice }
 
 const shutdown_check_interval = 1s
 
-// Other messages are refused once 70% of the memory limit is in use. At 75%, shared_state stops any
-// change that adds a line to a transcript, even a hold, so urgent notices have to stay below that.
-const max_memory_percent_for_notices = 74
+// Other messages are refused once 70% of the memory limit is in use. Past 75%, requests begin to be
+// stopped with no reply. What's left below that is for ending holds and for what's yet to be
+// spoken.
+const max_memory_percent_for_notices = 73
+const max_memory_percent_for_holds = 74
 
 // A queued message of one-letter sentences takes about 40 times the size of its text.
 const max_memory_per_byte = 64
@@ -28,7 +30,9 @@ pub type Session { station: Text, style: Style }
 pub fn negotiate(hello: Hello, languages: Languages) -> (Session, Text) {
   tag = language.negotiate(hello.languages, languages) else fail Refusal.no_language
   style = Style { language: tag, rate: speech.negotiate_rate(hello.rate) }
-  opened = state.open_station(hello.station)
+
+  // A new station would be of no use if it couldn't take even a notice.
+  opened = state.open_station(hello.station, has_memory(max_memory_percent_for_notices))
   reply = "OK language={tag} rate={style.rate} opened={opened}\n"
   (Session { station: hello.station, style }, reply)
 }
@@ -45,7 +49,13 @@ pub fn Session.answer(edit self, request: Request, languages: Languages) -> Text
       accepted(state.change_station(@station, station => station.repeat(@style, languages)))
     }
     :hold(hold, is_on) => {
-      state.change_station(@station, station => station.set_hold(hold, is_on))
+      // Ending a hold is never refused, since a station can't be closed until it has ended.
+      can_begin = has_memory(max_memory_percent_for_holds)
+      state.change_station(@station, station => {
+        if is_on and not station.voice.has_hold(hold) and not can_begin { fail Refusal.no_memory }
+        station.set_hold(hold, is_on)
+      })
+
       "OK\n"
     }
     :spell(is_on) => {
@@ -96,8 +106,12 @@ fn check_memory() {
 
 // A long notice is refused sooner than a short one, so a flood of them leaves room for "Stop."
 fn check_memory_for_notice(text: Str) {
-  pages = (text.size * max_memory_per_byte).ceil_div(memory_page_bytes)
-  if serving.lasts_past(max_memory_percent_for_notices, pages) { fail Refusal.no_memory }
+  bytes = text.size * max_memory_per_byte
+  if not has_memory(max_memory_percent_for_notices, bytes) { fail Refusal.no_memory }
+}
+
+fn has_memory(max_percent: Int, added_bytes: Int = 0) -> Bool {
+  not serving.lasts_past(max_percent, added_bytes.ceil_div(memory_page_bytes))
 }
 
 fn accepted(receipt: Receipt) -> Text {

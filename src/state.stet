@@ -17,10 +17,11 @@ fn State.visit_tables(edit self, edit visitor: Visitor) { @stations.visit(edit v
 pub fn new() -> SharedState<State> { shared_state.new(State {}, State.visit_tables) }
 
 // Opens a station unless it's open already, and returns the time when it opened.
-pub fn open_station(name: Str) -> Moment {
+pub fn open_station(name: Str, has_memory: Bool) -> Moment {
   shared_state.change(Shared, (state, _) => {
     if state.stations.get(name) is some(station) { return station.opened }
     if state.stations.size() >= max_stations { fail Refusal.too_many_stations }
+    if not has_memory { fail Refusal.no_memory }
     opened = Clock.now()
     state.stations.put(name, Station(opened, Clock.monotonic()))
     opened

@@ -158,6 +158,10 @@ spec fn is_timed_truly(entry: Entry) -> Bool {
 
 pub fn Voice.new() -> Voice { Voice {} }
 
+pub fn Voice.has_hold(self, hold: Hold) -> Bool {
+  if hold is :pause { @is_paused } else { @is_silent }
+}
+
 fn Voice.is_held(self) -> Bool { @is_paused or @is_silent }
 
 spec fn Voice.has_outdated_sentence(self) -> Bool {
