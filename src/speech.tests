@@ -69,3 +69,12 @@ test "a joiner is kept only where it shapes a letter" {
   expect heard("परीक्{joiner}षा") == ["परीक्{joiner}षा"]
   expect heard("{joiner}-100{joiner} {joiner}5") == ["minus one hundred, five"]
 }
+
+test "a hyphen that doesn't break a line is a minus sign too" {
+  expect heard("Use \u{2011}2.50") == ["Use minus two point five zero"]
+}
+
+test "a range isn't heard as going to a negative number" {
+  expect heard("Stand 5'-6' away.") == ["Stand five' to six' away."]
+  expect heard("2½-3") == ["two½ to three"]
+}
