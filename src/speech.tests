@@ -1,4 +1,5 @@
 import unicode
+import ./language { Language, Phrase }
 import ./supplied { english }
 
 test "a sentence is timed by its words, once its numbers are expanded" {
@@ -77,4 +78,28 @@ test "a hyphen that doesn't break a line is a minus sign too" {
 test "a range isn't heard as going to a negative number" {
   expect heard("Stand 5'-6' away.") == ["Stand five' to six' away."]
   expect heard("2½-3") == ["two½ to three"]
+}
+
+// What can come straight before a hyphen, and what that makes of it, labeled by hand.
+type Meaning = minus | range | unspoken
+
+const hyphen_contexts: List<(Meaning, Text)> = [
+  (:minus, "( [ \{ \" ' “ ₹ x= 5= 5× 5+ 5< 5/ 5, 5: 5( 5%, 5°("),
+  (:range, "5 ५ 2.5 1st 5% 5° 5‰ 5€ 5₹ 5℃ 5' 5\" 5′ 5\u{2033} 5'' 5’ 5” ½ 2½ 2½° 5² 5½%"),
+  (:unspoken, "B पी 5m wait- (5) [5] \{5} （5）"),
+]
+
+// A table needn't name any signs, and may name more than the supplied ones do.
+test "a hyphen is heard as a minus sign just where it is one, however it's typed" {
+  hyphen = each("-", "\u{2010}", "\u{2011}", "\u{fe63}", "\u{ff0d}", "–")
+  many = Map.of("=×+<%°€½".char_list(), c => ("{c}", Phrase("sign")))
+  tables: Map<Text, Language> =
+    Map.of_pairs([("en", Language { ..english, symbols: each(Map(), many) })])
+  for (meaning, contexts) in hyphen_contexts {
+    for before in contexts.split(' ') {
+      words = prepare("{before}{hyphen}7", Style { language: "en", rate: 60 }, tables)[0].words
+      expect words.ends_with("minus seven") == (meaning is :minus)
+      expect words.ends_with(" to seven") == (meaning is :range)
+    }
+  }
 }
