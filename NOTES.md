@@ -3,7 +3,7 @@
 ## Open questions
 Both bear on rule 6. They're left as they are, since the owner has asked for no further guessing at text.
 - Should "100 (5)" get a comma, as "100 5" does? Today only the bracket divides the numbers, so a voice that ignores brackets would say 105.
-- Should the inner hyphen of "5+-3" or "-2--1" be a minus sign? Today the first is "five plus to three", and the second is "minus two-- one".
+- Should the second hyphen of "-2--1" be a minus sign? Today it's "minus two-- one", since some people type "2--5" for a range.
 
 ## Rules that always hold
 1. I hear every instruction that the server accepted, whole and in the order sent.
@@ -34,9 +34,10 @@ Both bear on rule 6. They're left as they are, since the owner has asked for no 
 - A word's final dot ends no sentence if the next word begins with a lowercase letter, or if the word is in the table's `before_numbers`, as "No." is, and the next begins with a digit.
 - Nor does an initial's, straight after an abbreviation or another such initial. An initial is one capital letter, or the table's name for one, and a dot.
 - These rules look past the quotes and brackets around a word, but never past a blank line. A stop that stands alone joins the word before it, and doesn't reopen a sentence that has ended.
-- A message is read as it looks. Invisible characters, such as direction marks and zero-width spaces, are removed first, apart from a joiner after a letter.
+- A message is read as it looks. Invisible characters, such as direction marks and zero-width spaces, are removed first, apart from a joiner after a letter. A non-breaking or full-width hyphen becomes a plain one.
 - Digits of any script are read. Fractions, numbers with a leading zero and those of over 18 digits are read digit by digit.
-- A hyphen or an en dash just before a number is a minus sign, unless it follows a letter, a number, a number's sign such as %, another hyphen or a closing bracket. The sign − always is.
+- A hyphen or an en dash just before a number is a minus sign, unless it follows a letter, a number, a number's sign, another hyphen or a closing bracket. The sign − always is.
+- A number's signs are those such as %, °, ½, a currency's and the marks for feet and inches, whether or not the table names them. + and = aren't, so 5+-3 has a minus.
 - Commas are part of a number where they group it as in 1,00,000 or 100,000. So a list such as 100, 200 needs its spaces. Two numbers with only a space between them are heard with a comma.
 - If a number in a word has the same hyphen, dash or slash on both sides, with a letter or digit before the first and a digit after the second, neither sign is spoken. Between two numbers, a comma and a space take its place. That holds in every language and mode, for "/" and all of Unicode's dashes. An ordinal's ending isn't part of such a number, so 1st-2nd-3rd is read with "to".
 - A sign or an ordinal that isn't in the table is left as written, apart from its digits. A date's month isn't named, and times of day get no reading of their own.

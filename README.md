@@ -66,7 +66,7 @@ words.json has English and Hindi, both in lakhs and crores. To add a language, a
 - A sentence that begins in lowercase after a dot joins the one before.
 - Initials with no title still split, as in "A. K. Sharma". So do initials with no space between them, as in "Dr. A.K. Sharma".
 - A phone number such as 98765-43210 is read as a range.
-- The hyphens inside -2.50-0.75 and 5+-3 are read as "to", and -2--1 loses its second minus. Put a space before the hyphen, or write the sign as −.
+- The hyphen inside -2.50-0.75 is read as "to", and -2--1 loses its second minus. Put a space before the hyphen, or write the sign as −.
 - Two numbers with a bracket or a quote between them, as in 100 (5), get no comma.
 - The dots in a date such as 15.01.2027 are read as decimal points.
 

@@ -8,19 +8,20 @@ type Piece =
   | letters(Text)
   | number(Number)
   | ordinal(words: Text)
-  | sign(words: Text)
+  | sign(Text, words: Text)
   | separator(Text)  // an unspoken sign in a date or a code
   | punctuation(Text)
 
 pub type Mode = words | spelling
 
 // Removes what the writer couldn't see, such as the direction marks that come with pasted text.
-// Those could split a number, hide its sign or run two together.
+// Those could split a number, hide its sign or run two together. Hyphens all look alike, so
+// each becomes the plain one.
 pub fn as_seen(text: Str) -> Text {
   var seen = "", follows_letter = false
   for c in text.chars {
     if unicode.is_default_ignorable(c) and not (follows_letter and is_joiner(c)) { continue }
-    seen.push_char(c)
+    seen.push_char(if is_hyphen(c) { '-' } else { c })
     follows_letter = is_letter_or_mark(c)
   }
 
@@ -53,7 +54,7 @@ fn read_word(word: Str, language: Language, mode: Mode) -> Text {
     words: Text = match piece {
       :letters(text) if mode is :spelling => spell(text, language)
       :number(number) if mode is :spelling => number.digit_words(language)
-      :letters(text) | :ordinal(text) | :sign(text) => text
+      :letters(text) | :ordinal(text) | :sign(_, text) => text
       :number(number) => number.words(language)
       :separator(mark) => {
         spoken.add(if pieces[..at] is [.., :letters(_)] { mark } else { "," })
@@ -61,6 +62,7 @@ fn read_word(word: Str, language: Language, mode: Mode) -> Text {
       }
       :punctuation(mark) => {
         spoken.add(mark)
+        if is_unread_number(mark) { needs_space = true }
         continue
       }
     }
@@ -114,7 +116,7 @@ fn next_piece(text: Str, before: [Piece], language: Language, mode: Mode) -> (Pi
   (sign, after_sign) = (text[..size], text[size..])
   if is_separator(sign, before, after_sign) { return (:separator(sign), after_sign) }
   name = name_sign(sign, before, after_sign, language) else return (:punctuation(sign), after_sign)
-  (:sign(name), after_sign)
+  (:sign(sign, name), after_sign)
 }
 
 // A date or a code has the same sign on both sides of a number, with a letter or a digit before the
@@ -130,6 +132,8 @@ fn is_separator(sign: Str, before: [Piece], after: Str) -> Bool {
     and starts_with_digit(after_second)
 }
 
+fn is_hyphen(c: Char) -> Bool { c is '-' | '\u{2010}' | '\u{2011}' | '\u{fe63}' | '\u{ff0d}' }
+
 fn is_dash_or_slash(c: Char) -> Bool { c == '/' or unicode.category(c) is :dash_punctuation }
 
 fn starts_with_number(text: Str) -> Bool { starts_with_digit(text.trim_prefix(".")) }
@@ -142,16 +146,45 @@ fn starts_with_digit(text: Str) -> Bool {
 fn name_sign(sign: Str, before: [Piece], after: Str, language: Language) -> Text? {
   if sign == "−" { return language.minus }
   if starts_with_number(after) {
-    match before {
-      [.., :number(_) | :ordinal(_)] | [.., :number(_), :sign(_)] => {
-        if language.between_numbers.get(sign) is some(name) { return name }
-      }
-      [.., :letters(_) | :punctuation("-" | ")" | "]")] => {}
-      else => if sign is "-" | "–" { return language.minus }
+    if ends_with_number(before) {
+      if language.between_numbers.get(sign) is some(name) { return name }
+    } else if sign is "-" | "–" and can_precede_minus(before) {
+      return language.minus
     }
   }
 
   language.symbols.get(sign)
+}
+
+// A number goes on through its signs, as in 10% or 2½°, whether or not the table names them.
+fn ends_with_number(pieces: [Piece]) -> Bool {
+  for _, piece in reverse pieces {
+    :sign(mark, _) | :punctuation(mark) = piece else return piece is :number(_) | :ordinal(_)
+    if is_unread_number(mark) { return true }
+    if not mark.char_list().all(is_sign_of_number) { return false }
+  }
+
+  false
+}
+
+// Such as ½ or ², which have no digits to read.
+fn is_unread_number(mark: Str) -> Bool {
+  mark.char_list().all(c => unicode.category(c) is :other_number)
+}
+
+// Quotes stand for feet and inches.
+fn is_sign_of_number(c: Char) -> Bool {
+  c is '%' | '‰' | '\'' | '"' | '’' | '”' | '\u{2032}' | '\u{2033}'
+    or unicode.category(c) is :currency_symbol | :other_symbol
+}
+
+fn can_precede_minus(pieces: [Piece]) -> Bool {
+  match pieces {
+    [.., :letters(_) | :punctuation("-")] => false
+    [.., :punctuation(mark)] =>
+      mark.char_list().all(c => unicode.category(c) is not :close_punctuation)
+    else => true
+  }
 }
 
 // Indian scripts write vowels as marks, and shape their letters with invisible joiners.
