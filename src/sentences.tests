@@ -11,6 +11,12 @@ test "a danda ends a sentence however it's spaced" {
   expect divided("बैठिए। देखिए ।पढ़िए।रुकिए॥") == "बैठिए।|देखिए।|पढ़िए।|रुकिए॥"
 }
 
+test "a danda ends a sentence with a quote or a bracket straight after it" {
+  expect divided("बैठिए।“देखिए।”(रुकिए।)पढ़िए।") == "बैठिए।|“देखिए।”|(रुकिए।)|पढ़िए।"
+}
+
+expect divided("Say «yes.» Go on.") == "Say «yes.»|Go on."
+
 test "decimals and abbreviations don't end a sentence" {
   both = Language { ..english, abbreviations: english.abbreviations + hindi.abbreviations }
   expect divided("Ask (Dr. Rao) for 2.5 ml. डॉ. राव आएँगे।", both)
