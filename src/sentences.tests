@@ -146,3 +146,39 @@ test "any three words are split as the rules say" {
     }
   }
 }
+
+table Wrapping | opening: Str | closing: Str {
+  bare         | ""           | ""
+  straight     | `"`          | `"`
+  curly        | "“"          | "”"
+  guillemets   | "«"          | "»"
+  round        | "("          | ")"
+  braces       | "\{"         | "}"
+  nested       | "[‘"         | "’]"
+}
+
+fn Wrapping.around(self, text: Str) -> Text { "{@opening}{text}{@closing}" }
+
+test "quotes and brackets don't change where a sentence ends" {
+  for first in Wrapping.all {
+    for second in Wrapping.all {
+      for word in Word.all {
+        for next in Word.all {
+          wrapped = "{first.around(word.text)} {second.around(next.text)}"
+          expect split(wrapped, hindi).size == split("{word.text} {next.text}", hindi).size
+        }
+      }
+    }
+  }
+}
+
+// A straight quote could belong to either sentence, and isn't heard in either.
+test "what follows a danda is a sentence of its own, with its sign or point" {
+  (danda, next) = (each("।", "॥", "।।", "।!"), each("देखिए", "५", "-5", ".5", "+5", "₹5"))
+  for first in Wrapping.all {
+    for second in Wrapping.all {
+      written = [first.around("बैठिए{danda}"), second.around(next)]
+      expect divided(written.join("")).replace(`"`, "") == written.join("|").replace(`"`, "")
+    }
+  }
+}
