@@ -45,17 +45,42 @@ fn words_by_paragraph(text: Str) -> List<List<Str>> {
 
 // Unlike a dot, a danda ends a sentence even if no space follows it.
 fn space_dandas(text: Str) -> Text {
+  chars = text.char_list()
   var spaced = "", follows_danda = false
-  for c in text.chars {
-    if follows_danda and (unicode.is_letter(c) or unicode.is_digit(c)) { spaced.add(" ") }
+  for at, c in chars {
+    if follows_danda and not is_closing_mark(chars, at) {
+      if begins_word(chars[at..]) { spaced.add(" ") }
+      follows_danda = false
+    }
+
     spaced.push_char(c)
-    follows_danda = is_danda(c)
+    if is_danda(c) { follows_danda = true }
   }
 
   spaced
 }
 
+// Whether this character belongs to the sentence before it. The point of .5 doesn't.
+fn is_closing_mark(chars: [Char], at: Size) -> Bool {
+  match chars[at] {
+    '.' => chars[at - 1] == '.' or not (chars.get(at + 1) is some(next) and unicode.is_digit(next))
+    '"' | '\'' | ',' => true
+    c => is_stop(c) or unicode.category(c) is :close_punctuation | :final_punctuation
+  }
+}
+
+// Whether a letter or a digit comes before the next space or danda.
+fn begins_word(chars: [Char]) -> Bool {
+  for c in chars {
+    if c.is_space() or is_danda(c) { return false }
+    if unicode.is_letter(c) or unicode.is_digit(c) { return true }
+  }
+
+  false
+}
+
 fn ends_sentence(word: Str, next_word: Str?, language: Language) -> Bool {
+  if word.char_list().any(is_danda) { return true }
   if word.ends_with(".") and next_word is some(next) and unquoted(next).char_list() is [first, ..] {
     if unicode.category(first) is :lowercase_letter { return false }
     if unicode.is_digit(first) and language.before_numbers.has(word) { return false }
@@ -85,5 +110,7 @@ fn is_stop(c: Char) -> Bool { c is '.' | '!' | '?' | '۔' | '؟' or is_danda(c) 
 fn is_danda(c: Char) -> Bool { c is '।' | '॥' }
 
 fn is_quote_or_bracket(c: Char) -> Bool {
-  c is '"' | '\'' | '“' | '”' | '‘' | '’' | '(' | ')' | '[' | ']'
+  c is '"' | '\''
+    or unicode.category(c) is :open_punctuation | :close_punctuation | :initial_punctuation
+      | :final_punctuation
 }

@@ -15,6 +15,7 @@ test "a danda ends a sentence with a quote or a bracket straight after it" {
   expect divided("बैठिए।“देखिए।”(रुकिए।)पढ़िए।") == "बैठिए।|“देखिए।”|(रुकिए।)|पढ़िए।"
 }
 
+expect divided("*बैठिए।* देखिए।...5") == "*बैठिए।*|देखिए।...|5"
 expect divided("Say «yes.» Go on.") == "Say «yes.»|Go on."
 
 test "decimals and abbreviations don't end a sentence" {
