@@ -12,6 +12,11 @@ test "a table that would misread numbers is refused" {
   expect json.decode<Map<Text, Language>>(damaged) fails json.Error { .. }
 }
 
+test "a language that no program could ask for is refused" {
+  damaged = supplied.words_json.replace(`"hi":`, `"hi IN":`)
+  expect json.decode<Languages>(damaged) fails json.Error { .. }
+}
+
 test "a table needn't list the words that come before numbers" {
   older = supplied.words_json.replace(`"before_numbers": ["No."],`, "")
   tables = json.decode<Map<Text, Language>>(older)
