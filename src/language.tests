@@ -1,3 +1,4 @@
+import ./protocol
 import ./supplied
 
 test "a table that would misread numbers is refused" {
@@ -44,4 +45,25 @@ test "no two numbers in a supplied table sound the same" {
     + [language.point, language.minus]
   expect Set.of(words).size == words.size
   expect language.scales.map(scale => scale.value) == [100, 1000, 1_00_000, 1_00_00_000]
+}
+
+test "any tag that loads is listed as one word, and a HELLO that asks for it gets it" (
+  tags: List<Text>,
+) {
+  tables = Map.of(tags, tag => (tag, supplied.english))
+  languages = json.try_decode<Languages>(json.encode(tables)) else return
+  expect not languages.is_empty()
+  for tag in languages.keys() {
+    :hello(hello) = protocol.parse_command("HELLO booth {tag} 60") else panic("HELLO is refused")
+    expect tag.words().list() == [tag]
+    expect negotiate(hello.languages, languages) == tag
+  }
+}
+
+test "two tags can't differ only in case" {
+  expect json.decode<Languages>(supplied.words_json.replace(`"hi":`, `"EN":`)) fails json.Error {
+    ..,
+  }
+
+  expect json.decode<Languages>(supplied.words_json.replace(`"hi":`, `"en-IN":`)).size == 2
 }
