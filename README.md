@@ -59,7 +59,7 @@ A message can have 8 KiB, and there can be 256 stations. At each, 5,000 sentence
 The server may use the machine's or the container's memory, or as much as `STET_MEMORY` says, which should be at least `64M`. When that runs short, other messages get `ERR no_memory` first, then urgent notices and new stations, and last `PAUSE` and `SILENCE ON`. You can still join a station, end its pause or silent period, hear what's queued, read its transcript and `CLOSE` it, which frees its memory.
 
 ## Word tables
-words.json has English and Hindi, both in lakhs and crores. To add a language, add an entry with its words for 0 to 99, its scales, and its words for "point" and "minus". src/language.stet describes the optional fields. The server doesn't start if a table is malformed.
+words.json has English and Hindi, both in lakhs and crores. To add a language, add an entry with its words for 0 to 99, its scales, and its words for "point" and "minus". src/language.stet describes the optional fields. The server doesn't start if a table is malformed, or has a tag that `HELLO` couldn't ask for.
 
 ## Where text is misread
 "Go to Room No. 5 now.", "Dr. A. K. Sharma will see you." and "Come at 10 a.m. tomorrow." are one sentence each. The numbers in 15-01-2027 and P-017-2 are read with commas between them. But text can't always settle what's meant, and the server follows the rules in NOTES.md without guessing further:

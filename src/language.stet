@@ -24,6 +24,8 @@ pub data Language is Json {
 
 // The tables by their language tags, such as "hi".
 pub type Languages = Map<Text, Language>
+  where can_ask_for_each(it.keys()),
+    "needs a table, and tags that have no space or comma and differ in more than case"
 
 // Returns the tag of the first wanted language that has a table. "hi-IN" falls back to "hi".
 pub fn negotiate(wanted: [Text], languages: Languages) -> Text? {
@@ -37,6 +39,12 @@ pub fn negotiate(wanted: [Text], languages: Languages) -> Text? {
   }
 
   none
+}
+
+fn can_ask_for_each(tags: [Text]) -> Bool {
+  not tags.is_empty()
+    and tags.all(tag => unicode.words(tag) == [tag] and not tag.has(','))
+    and Set.of(tags.map(tag => tag.lower_ascii())).size == tags.size
 }
 
 fn is_phrase(text: Str) -> Bool {
