@@ -73,12 +73,13 @@ words.json has English and Hindi, both in lakhs and crores. To add a language, a
 ## What's proved
 These are about one station (src/voice.stet and src/station.stet), for the times that it's given and the sentences that its messages were split into.
 - An accepted message's sentences are all queued, in order. An instruction or an urgent notice goes behind the others of its kind, and a refused message changes nothing.
-- An instruction's or an urgent notice's sentence leaves its queue only by being spoken to its end, in the queue's order. A repeat removes and reorders none, and doesn't displace the sentence under way.
+- An instruction's or an urgent notice's sentence leaves its queue only by being spoken to its end, in the queue's order. A repeat is queued as an instruction. It removes and reorders none, and doesn't displace the sentence under way.
 - An interruption leaves the instructions as they were, so the unfinished sentence is the next of them, and it takes its full time again.
 - During a pause or a silent period, only urgent notices are spoken. Each lasts until it's ended itself.
 - A station is free to close exactly when it has nothing left to say, and is in neither a pause nor a silent period.
 - While there's an urgent notice, the voice is saying the oldest, and nothing cuts it off.
 - Once there's a newer progress update, no sentence of an older one is begun. One that's under way is dropped if it's cut off. No other message, and no pause or silent period, drops any of the newest update.
+- No sentence of an update is begun while an instruction is waiting.
 - The voice is never quiet while it has something that it may say.
 - Every sentence that ends or is cut off is given to the transcript once, with the times when it began and stopped. It counts as spoken only if it had its full time. No two overlap in the whole life of the station.
 

@@ -91,6 +91,14 @@ spec fn ends_with_message(queue: [Sentence], utterances: [Utterance], message: I
 // Queues the instruction that was begun last. It keeps its language, but takes the style's rate and
 // mode, so that it can be heard more slowly or spelled.
 pub fn Station.repeat(edit self, style: Style, languages: Languages) -> Receipt {
+  spec before = old @voice.queues
+
+  // **Silence.** A repeat is queued as an instruction, so a hold applies to it.
+  claim @voice.queues.urgent == before.urgent and @voice.queues.progress == before.progress
+  claim if succeeds {
+    @voice.queues.instructions.size == before.instructions.size + result.sentences
+  }
+
   claim if fails { identical(self, old self) }
 
   source = @latest_instruction() else fail Refusal.nothing_to_repeat

@@ -112,6 +112,11 @@ pub type Voice {
     @queues.instructions.is_empty() and @queues.progress.is_empty()
   }
 
+  // **Order.** No sentence of an update is begun while an instruction is waiting.
+  claim every method {
+    if @turn != old @turn and @turn?.kind == :progress { @queues.instructions.is_empty() }
+  }
+
   // **Progress.** Only the newest update is ever waiting. An older one may have a sentence under
   // way, but the voice never begins one.
   claim every i, sentence in @queues.progress {
@@ -219,6 +224,14 @@ pub fn Voice.advance(edit self, now: Int) -> List<Entry> {
   }
 
   claim if not result.is_empty() { not @has_outdated_sentence() }
+
+  // **Order.** It begins a sentence of an update only once every instruction has been heard.
+  claim every i in 1..result.size {
+    if result[i].event is :spoken(:progress, _) {
+      @queues.instructions.is_empty()
+        and every j in i..result.size { result[j].event is not :spoken(:instruction, _) }
+    }
+  }
 
   // **Whole sentences.** Each takes its full time, even if it was cut off before.
   claim every entry in result { is_whole(entry) and entry.end <= now }
