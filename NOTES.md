@@ -1,9 +1,13 @@
 # Notes
 
 ## Open questions
-Both bear on rule 6. They're left as they are, since the owner has asked for no further guessing at text.
-- Should "100 (5)" get a comma, as "100 5" does? Today only the bracket divides the numbers, so a voice that ignores brackets would say 105.
-- Should the second hyphen of "-2--1" be a minus sign? Today it's "minus two-- one", since some people type "2--5" for a range.
+The first three bear on rule 6. They're left as they are, since the owner has asked for no further guessing at text.
+- Should two numbers get a comma when only an unspoken sign divides them, as in "100 (5)", "20 - 5", "20—5" or "6 / 60"? Today they don't, so a voice that ignores those signs would say 105 or 25.
+- Should the inner hyphen of "-2--1", or of the prescription "-2.50-0.75", be a minus sign? Today the first is "minus two-- one" and the second is a range, since people type ranges as "2--5" and "-2-3".
+- Should "₹.500" be 500 rupees? Today it's "point five zero zero", as "$.50" is "point five zero".
+- Should "|", which is often typed for a danda, end a sentence? Today it doesn't, so an interrupted instruction goes back to the last real stop.
+- Should a WAIT end when its program hangs up? Today it lasts until the voice is quiet, since the server can't tell that from a program that has only finished sending. So one that keeps giving up and reconnecting can take every connection (255 with 64M of memory), and then a new one gets `BYE full`, even for an urgent notice.
+- Should the server refuse to start with less than 64M? Today it starts, and at 16M a station with a full queue can have every request reset once memory is short.
 
 ## Rules that always hold
 1. I hear every instruction that the server accepted, whole and in the order sent.
@@ -29,7 +33,7 @@ Both bear on rule 6. They're left as they are, since the owner has asked for no 
 - HELLO turns spelling off, and doesn't change what's already queued. A tag such as `hi-IN` falls back to `hi`.
 - A connection may be quiet for a minute before HELLO, and for any time after it.
 - A connection whose station was closed can use it again once anyone reopens it.
-- Every word takes the same time, and so does a spelled letter. A sentence's time is rounded up to a whole millisecond, and its words share it equally. There's no gap between sentences.
+- Every word takes the same time, and so does a spelled letter, or a sign that stands alone and isn't a stop. A sentence's time is rounded up to a whole millisecond, and its words share it equally. There's no gap between sentences.
 - A sentence ends at a blank line, at a danda, or at a word that ends in a stop and isn't one of the table's abbreviations. A single line break is a space.
 - A word's final dot ends no sentence if the next word begins with a lowercase letter, or if the word is in the table's `before_numbers`, as "No." is, and the next begins with a digit.
 - Nor does an initial's, straight after an abbreviation or another such initial. An initial is one capital letter, or the table's name for one, and a dot.

@@ -67,7 +67,8 @@ words.json has English and Hindi, both in lakhs and crores. To add a language, a
 - Initials with no title still split, as in "A. K. Sharma". So do initials with no space between them, as in "Dr. A.K. Sharma".
 - A phone number such as 98765-43210 is read as a range.
 - The hyphen inside -2.50-0.75 is read as "to", and -2--1 loses its second minus. Put a space before the hyphen, or write the sign as −.
-- Two numbers with a bracket or a quote between them, as in 100 (5), get no comma.
+- Two numbers with an unspoken sign between them, as in 100 (5), 20 - 5 or 6 / 60, get no comma. Write a range as 20-25.
+- The dot in ₹.500 is read as a decimal point, and a | isn't taken for a danda.
 - The dots in a date such as 15.01.2027 are read as decimal points.
 
 ## What's proved
@@ -86,7 +87,7 @@ These are about one station (src/voice.stet and src/station.stet), for the times
 The proofs stop at the station's edge. These are only tested:
 - **Text.** Splitting sentences, reading numbers, spelling, and how long a sentence takes. Generated numbers are read back from their words, with their signs and fractions. Where sentences end, and what is heard between numbers, are tested on text that's generated from each kind of word and sign. The Hindi table's words are checked only for being distinct, apart from a few examples.
 - **The transcript's lines,** including a cut sentence's words, paging and discarding, and **which instruction is repeated and when.** A station's whole transcript is compared with a model's on generated sessions, at any rate and to the millisecond.
-- **The server.** That each command reaches its station at the right time, that `CLOSE` forgets only a station that's free to close, and that a message within the limits is accepted. test/run.stet runs the built server at its limits, and until it's out of memory and of connections.
+- **The server.** That each command reaches its station at the right time, that `CLOSE` forgets only a station that's free to close, that a message within the limits is accepted, and what's refused when memory is short. test/run.stet runs the built server at its limits, and until it's out of memory and of connections.
 
 That a sentence takes some time, and that a station's clock never goes back, are checked at run time.
 
