@@ -134,6 +134,43 @@ test "any two numbers with a space between them are heard apart" {
     == "{read_aloud(first, english)}, {read_aloud(second, english)}"
 }
 
+test "two numbers get a comma where only unspoken signs divide them" {
+  (written, spoken) = each(
+    ("20 - 5", "twenty, - five"),
+    ("20—5", "twenty—, five"),
+    ("(20) (5)", "(twenty), (five)"),
+    ("20 (1st)", "twenty, (first)"),
+    ("-2--1", "minus two--, one"),
+    ("2½ 5", "two½, five"),
+    ("1 (2) [3]", "one, (two), [three]"),
+  )
+  expect read_aloud(written, english) == spoken
+}
+
+expect read_aloud("20—5", english, :spelling) == "two zero—, five"
+expect read_aloud("6 / 60", hindi) == "छह, / साठ"
+
+test "two numbers that are already heard apart get no comma" {
+  (written, spoken) = each(
+    ("10:30", "ten: thirty"),
+    ("20, 5", "twenty, five"),
+    ("20 (-5)", "twenty (minus five)"),
+    ("1st (20)", "first (twenty)"),
+    ("20% (5)", "twenty percent (five)"),
+    ("6/60", "six by sixty"),
+    ("20 (or) 5", "twenty (or) five"),
+    ("20 (...5)", "twenty (...five)"),
+    ("-2.50-0.75", "minus two point five zero to zero point seven five"),
+    ("15.01.27", "fifteen point zero one point two seven"),
+  )
+  expect read_aloud(written, english) == spoken
+}
+
+test "a table's own comma isn't doubled" {
+  with_comma = Language { ..english, scales: [language.Scale { value: 100, word: "hundred," }] }
+  expect read_aloud("100 5", with_comma) == "one hundred, five"
+}
+
 // The word is far longer than a message, so that work which grows as its square runs out of time.
 test "a long run of numbers isn't scanned again at each sign" {
   (sign, heard) = each((",", ","), ("-", ","), ("/", ","), (":", ":"))

@@ -103,3 +103,9 @@ test "a hyphen is heard as a minus sign just where it is one, however it's typed
     }
   }
 }
+
+test "a number in brackets isn't heard as part of the one before" {
+  style = Style { language: "en", rate: 60 }
+  expect prepare("Read line 100 (5) now.", style, Map.of_pairs([("en", english)]))
+    == [Utterance { words: "Read line one hundred, (five) now.", duration_ms: 6000 }]
+}
