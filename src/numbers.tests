@@ -142,18 +142,20 @@ fn expect_read_back(drawn: [Drawn], gap: Str, mode: Mode) {
     style = Style { language: "any", rate: 60, mode }
     sentences = speech.prepare(text, style, Map.of_pairs([("any", language)]))
     expect sentences.size == 1
-    expect written_down(sentences[0].words.trim_suffix("."), language)
-      == drawn.map(each => each.meant())
+    var heard = sentences[0].words.trim_suffix(".").char_list()
+    heard.retain(c => c is not '(' | ')' | '–' | '—' | '/')  // The voice says nothing for these.
+    expect written_down(heard.map(c => "{c}").join(""), language) == drawn.map(each => each.meant())
   }
 }
 
 test "a listener can write down each number of a message, with its sign and fraction" (
   first: Drawn,
   rest: List<Drawn>,
-  has_commas: Bool,
   mode: Mode,
 ) {
-  expect_read_back([first] + rest, if has_commas { ", " } else { " " }, mode)
+  for gap in [" ", ", ", " (", ") (", "(", " – ", "—", " / "] {
+    expect_read_back([first] + rest, gap, mode)
+  }
 }
 
 test "a number of any length is read back, on both sides of the limit for whole ones" {

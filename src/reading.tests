@@ -115,7 +115,8 @@ test "each number in a word is heard as it is alone, and the right sign or a com
       } else if is_enclosed[at] or is_enclosed[at + 1] {
         ","
       } else {
-        language.between_numbers.get(joint.text).map(name => " {name}") else joint.text
+        unspoken: Text = if joint is :colon { joint.text } else { "{joint.text}," }
+        language.between_numbers.get(joint.text).map(name => " {name}") else unspoken
       }
 
       written.add(joint.text + parts[at + 1].text)
@@ -164,6 +165,78 @@ test "two numbers that are already heard apart get no comma" {
     ("15.01.27", "fifteen point zero one point two seven"),
   )
   expect read_aloud(written, english) == spoken
+}
+
+// What can stand between two numbers and isn't spoken, labeled by hand.
+table Mark       | text: Str | is_pause: Bool {
+  space          | " "       | false
+  opening        | "("       | false
+  closing        | "]"       | false
+  dash           | "—"       | false
+  quote          | "’"       | false
+  currency       | "$"       | false
+  times          | "×"       | false
+  ellipsis       | "…"       | false
+  comma          | ","       | true
+  urdu_comma     | "،"       | true
+  colon          | ":"       | true
+  semicolon      | ";"       | true
+  urdu_semicolon | "؛"       | true
+  question       | "?"       | true
+  danda          | "।"       | true
+}
+
+fn expect_heard_apart(first: Str, gap: [Mark], second: Str, mode: Mode) {
+  written = gap.map(mark => mark.text).join("")
+
+  // The signs stay as written, with one space for each run of them, or else a space at the end.
+  var runs = "<{written}>".words().map(run => run.trim_chars(ascii_set("<>")))
+  if runs.size == 1 { runs.push("") }
+  has_spaces = gap.has(:space)
+  var heard = ""
+  for at, run in runs[..runs.size - 1] {
+    is_spelled_word = mode is :spelling and has_spaces and not run.ends_with(",")
+    divides_numbers = at == 0 and not gap.any(mark => mark.is_pause)
+    heard.add(if is_spelled_word or divides_numbers { "{run}, " } else { "{run} " })
+  }
+
+  heard.add(runs[runs.size - 1])
+  for language in [english, hindi] {
+    expect read_aloud("{first}{written}{second}", language, mode)
+      == read_aloud(first, language, mode) + heard + read_aloud(second, language, mode)
+  }
+}
+
+test "whatever unspoken signs divide two numbers, there's a pause and no more words" (
+  first_mark: Mark,
+  other_marks: List<Mark>,
+  mode: Mode,
+) {
+  for first in ["100", "२०", "2.5"] {
+    for second in ["5", "07", ".5", "1st"] {
+      expect_heard_apart(first, [first_mark] + other_marks, second, mode)
+    }
+  }
+}
+
+test "any three unspoken signs or spaces keep two numbers apart" {
+  mode = each(Mode.all)
+  for a in Mark.all {
+    for b in Mark.all {
+      for c in Mark.all { expect_heard_apart("20", [a, b, c], "5", mode) }
+    }
+  }
+}
+
+test "no sign in Unicode lets two numbers run together" {
+  (before, after) = (each("", " "), each("", " "))
+  for code in 0..0x20000 {
+    c = Char.of(u32(code)) else continue
+    if not unicode.is_punctuation_or_symbol(c) { continue }
+    spoken = read_aloud("20{before}{c}{after}5", english)
+    heard = spoken.char_list().filter(x => x is 'a'..='z' or ",،:;؛.!?۔؟।॥".contains("{x}"))
+    expect heard != "twentyfive".char_list()
+  }
 }
 
 test "a table's own comma isn't doubled" {
