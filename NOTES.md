@@ -1,8 +1,6 @@
 # Notes
 
 ## Open questions
-The first three bear on rule 6. They're left as they are, since the owner has asked for no further guessing at text.
-- Should two numbers get a comma when only an unspoken sign divides them, as in "100 (5)", "20 - 5", "20—5" or "6 / 60"? Today they don't, so a voice that ignores those signs would say 105 or 25.
 - Should the inner hyphen of "-2--1", or of the prescription "-2.50-0.75", be a minus sign? Today the first is "minus two-- one" and the second is a range, since people type ranges as "2--5" and "-2-3".
 - Should "₹.500" be 500 rupees? Today it's "point five zero zero", as "$.50" is "point five zero".
 - Should "|", which is often typed for a danda, end a sentence? Today it doesn't, so an interrupted instruction goes back to the last real stop.
@@ -42,7 +40,9 @@ The first three bear on rule 6. They're left as they are, since the owner has as
 - Digits of any script are read. Fractions, numbers with a leading zero and those of over 18 digits are read digit by digit.
 - A hyphen or an en dash just before a number is a minus sign, unless it follows a letter, a number, a number's sign, another hyphen or a closing bracket. The sign − always is.
 - A number's signs are those such as %, °, ½, a currency's and the marks for feet and inches, whether or not the table names them. + and = aren't, so 5+-3 has a minus.
-- Commas are part of a number where they group it as in 1,00,000 or 100,000. So a list such as 100, 200 needs its spaces. Two numbers with only a space between them are heard with a comma.
+- Commas are part of a number where they group it as in 1,00,000 or 100,000. So a list such as 100, 200 needs its spaces.
+- Two numbers in a sentence are heard with a comma if only spaces and unspoken signs divide them, unless one of those is a comma, a colon, a semicolon or a stop. Urdu's comma and semicolon count too. That holds in every language and mode. An ordinal counts as the second number, but not as the first.
+- That comma goes just before the first space after the first number's words, so it takes no time. The signs stay as written.
 - If a number in a word has the same hyphen, dash or slash on both sides, with a letter or digit before the first and a digit after the second, neither sign is spoken. Between two numbers, a comma and a space take its place. That holds in every language and mode, for "/" and all of Unicode's dashes. An ordinal's ending isn't part of such a number, so 1st-2nd-3rd is read with "to".
 - A sign or an ordinal that isn't in the table is left as written, apart from its digits. A date's month isn't named, and times of day get no reading of their own.
 - Indian scripts are spelled by syllable.

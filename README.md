@@ -62,12 +62,12 @@ The server may use the machine's or the container's memory, or as much as `STET_
 words.json has English and Hindi, both in lakhs and crores. To add a language, add an entry with its words for 0 to 99, its scales, and its words for "point" and "minus". src/language.stet describes the optional fields. The server doesn't start if a table is malformed, or has a tag that `HELLO` couldn't ask for.
 
 ## Where text is misread
-"Go to Room No. 5 now.", "Dr. A. K. Sharma will see you." and "Come at 10 a.m. tomorrow." are one sentence each. The numbers in 15-01-2027 and P-017-2 are read with commas between them. But text can't always settle what's meant, and the server follows the rules in NOTES.md without guessing further:
+"Go to Room No. 5 now.", "Dr. A. K. Sharma will see you." and "Come at 10 a.m. tomorrow." are one sentence each. The numbers in 15-01-2027, P-017-2 and 100 (5) are read with commas between them. But text can't always settle what's meant, and the server follows the rules in NOTES.md without guessing further:
 - A sentence that begins in lowercase after a dot joins the one before.
 - Initials with no title still split, as in "A. K. Sharma". So do initials with no space between them, as in "Dr. A.K. Sharma".
 - A phone number such as 98765-43210 is read as a range.
 - The hyphen inside -2.50-0.75 is read as "to", and -2--1 loses its second minus. Put a space before the hyphen, or write the sign as −.
-- Two numbers with an unspoken sign between them, as in 100 (5), 20 - 5 or 6 / 60, get no comma. Write a range as 20-25.
+- A dash or a slash with spaces around it isn't spoken, so 20 - 25 and 6 / 60 get only a comma. Write 20-25 and 6/60.
 - The dot in ₹.500 is read as a decimal point, and a | isn't taken for a danda.
 - The dots in a date such as 15.01.2027 are read as decimal points.
 

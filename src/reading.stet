@@ -2,6 +2,7 @@
 import unicode
 import ./language { Language }
 import ./numbers { Number }
+import ./sentences
 
 // A part of a written word. For example, "(6/60)" has five.
 type Piece =
@@ -28,28 +29,30 @@ pub fn as_seen(text: Str) -> Text {
   seen
 }
 
+// A sentence's reading so far. `number_end` is where a number's words end, if nothing has been
+// spoken since.
+type Reading { spoken: Text = "", number_end: Size? = none }
+
 pub fn read_aloud(sentence: Str, language: Language, mode: Mode = :words) -> Text {
-  var spoken = "", follows_number = false
+  var reading = Reading {}
   for word in unicode.words(sentence) {
-    chars = word.char_list()
-    if not spoken.is_empty() {
-      // Without a comma, spelled words would run together, and "100 5" would be heard as 105.
-      needs_comma = mode is :spelling or (follows_number and starts_with_number(word))
-      spoken.add(if needs_comma and not spoken.ends_with(",") { ", " } else { " " })
+    if not reading.spoken.is_empty() {
+      // Without a comma, spelled words would run together.
+      needs_comma = mode is :spelling and not reading.spoken.ends_with(",")
+      reading.spoken.add(if needs_comma { ", " } else { " " })
     }
 
-    spoken.add(read_word(word, language, mode))
-    follows_number = unicode.is_digit(chars[chars.size - 1])
+    reading.add_word(word, language, mode)
   }
 
-  spoken
+  reading.spoken
 }
 
 // Punctuation stays beside a word, so that it takes none of the voice's time.
-fn read_word(word: Str, language: Language, mode: Mode) -> Text {
+fn Reading.add_word(edit self, word: Str, language: Language, mode: Mode) {
   pieces = split_pieces(word, language, mode)
-  if mode is :words and pieces.all(piece => piece is :letters(_) | :punctuation(_)) { return word }
-  var spoken = "", needs_space = false
+  is_plain = mode is :words and pieces.all(piece => piece is :letters(_) | :punctuation(_))
+  var needs_space = false
   for at, piece in pieces {
     words: Text = match piece {
       :letters(text) if mode is :spelling => spell(text, language)
@@ -57,23 +60,39 @@ fn read_word(word: Str, language: Language, mode: Mode) -> Text {
       :letters(text) | :ordinal(text) | :sign(_, text) => text
       :number(number) => number.words(language)
       :separator(mark) => {
-        spoken.add(if pieces[..at] is [.., :letters(_)] { mark } else { "," })
+        @spoken.add(if pieces[..at] is [.., :letters(_)] { mark } else { "," })
         continue
       }
       :punctuation(mark) => {
-        spoken.add(mark)
+        @spoken.add(mark)
         if is_unread_number(mark) { needs_space = true }
         continue
       }
     }
 
-    if needs_space { spoken.add(" ") }
-    spoken.add(words)
+    if needs_space and not is_plain { @spoken.add(" ") }
+
+    // The "point" of the last number in 15.01.27 already divides it from the one before.
+    if piece is :number(_) | :ordinal(_) and pieces[..at] is not [.., :number(_)] {
+      @keep_numbers_apart()
+    }
+
+    @spoken.add(words)
+    @number_end = if piece is :number(_) { @spoken.size } else { none }
     needs_space = true
   }
-
-  spoken
 }
+
+// Without a pause before this number, "100 (5)" would be heard as 105. The comma goes before a
+// space, where it makes no word of its own.
+fn Reading.keep_numbers_apart(edit self) {
+  end = @number_end else return
+  if @spoken[end..].char_list().any(is_pause) { return }
+  space = end + (@spoken[end..].find(' ') else panic("a space comes before a number's words"))
+  if not @spoken[..space].ends_with(",") { @spoken.insert(space, ",") }
+}
+
+fn is_pause(c: Char) -> Bool { c is ',' | ':' | ';' | '،' | '؛' or sentences.is_stop(c) }
 
 // An Indian script is spelled by its syllables, since a vowel sign can't be said alone.
 fn spell(letters: Str, language: Language) -> Text {

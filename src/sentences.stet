@@ -105,7 +105,7 @@ fn unquoted(word: Str) -> Str { unicode.trim_where(word, is_quote_or_bracket) }
 // Hindi is often typed with a space before the danda.
 fn is_stray_stop(word: Str) -> Bool { word.char_list().all(is_stop) }
 
-fn is_stop(c: Char) -> Bool { c is '.' | '!' | '?' | '۔' | '؟' or is_danda(c) }
+pub fn is_stop(c: Char) -> Bool { c is '.' | '!' | '?' | '۔' | '؟' or is_danda(c) }
 
 fn is_danda(c: Char) -> Bool { c is '।' | '॥' }
 
