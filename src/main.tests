@@ -144,6 +144,22 @@ test "an instruction that's cut after No. resumes from its sentence's start" wit
   })
 }
 
+test "an instruction that's typed with | resumes from its unfinished sentence" with scenarios {
+  with_server(() => {
+    reply = send("a", "HELLO booth hi 60\nINSTRUCTION\nकुर्सी पर बैठिए| पंक्ति 5 पढ़िए|\n.\n")
+    expect reply.ends_with("\nOK message=1 sentences=2\n")
+    wait(4500ms)
+    at = send_timed("a", "URGENT\nरुकिए।\n.\n")
+    wait(10s)
+    expect read_transcript() == [
+      "1 0 3000 spoken instruction 1 1/2 कुर्सी पर बैठिए|",
+      "2 3000 {at} cut instruction 1 2/2 पंक्ति",
+      "3 {at} {at + 1000} spoken urgent 2 1/1 रुकिए।",
+      "4 {at + 1000} {at + 4000} spoken instruction 1 2/2 पंक्ति पाँच पढ़िए|",
+    ]
+  })
+}
+
 test "a lost connection loses only the message that it hadn't finished sending" with scenarios {
   with_server(() => {
     _ = send(

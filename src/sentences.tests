@@ -11,6 +11,11 @@ test "a danda ends a sentence however it's spaced" {
   expect divided("बैठिए। देखिए ।पढ़िए।रुकिए॥") == "बैठिए।|देखिए।|पढ़िए।|रुकिए॥"
 }
 
+test "a | ends a sentence however it's spaced" {
+  expect split(each("बैठिए|देखिए|", "बैठिए | देखिए |"), hindi) == ["बैठिए|", "देखिए|"]
+  expect split("बैठिए|| देखिए||", hindi) == ["बैठिए||", "देखिए||"]
+}
+
 test "a danda ends a sentence with a quote or a bracket straight after it" {
   expect divided("बैठिए।“देखिए।”(रुकिए।)पढ़िए।") == "बैठिए।|“देखिए।”|(रुकिए।)|पढ़िए।"
 }

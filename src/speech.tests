@@ -109,3 +109,5 @@ test "a number in brackets isn't heard as part of the one before" {
   expect prepare("Read line 100 (5) now.", style, Map.of_pairs([("en", english)]))
     == [Utterance { words: "Read line one hundred, (five) now.", duration_ms: 6000 }]
 }
+
+expect heard("Trial 3 | Block 2") == ["Trial three|", "Block two"]
