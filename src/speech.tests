@@ -1,6 +1,6 @@
 import unicode
 import ./language { Language, Phrase }
-import ./supplied { english }
+import ./supplied { english, hindi }
 
 test "a sentence is timed by its words, once its numbers are expanded" {
   style = Style { language: "en", rate: 120 }
@@ -111,3 +111,48 @@ test "a number in brackets isn't heard as part of the one before" {
 }
 
 expect heard("Trial 3 | Block 2") == ["Trial three|", "Block two"]
+
+// What a rule about dandas might look at on either side of one.
+const danda_neighbors: List<Text> = [
+  "",
+  " ",
+  "\n\n",
+  "।",
+  "!",
+  ".",
+  ",",
+  "“",
+  "”",
+  `"`,
+  "(",
+  ")",
+  "*",
+  "-",
+  "5",
+  ".5",
+  "go",
+  "डॉ.",
+]
+
+fn expect_bar_is_danda(text: Str, mode: reading.Mode) {
+  tables: Map<Text, Language> = Map.of_pairs([("en", english), ("hi", hindi)])
+  for language in tables.keys() {
+    style = Style { language, rate: 60, mode }
+    expect prepare(text.replace("।", "|"), style, tables)
+      == prepare(text.replace("|", "।"), style, tables)
+        .map(each => { Utterance { ..each, words: each.words.replace("।", "|") } })
+  }
+}
+
+test "a | is heard as a danda is, whatever is beside it" {
+  mode = each(reading.Mode.all)
+  for before in danda_neighbors {
+    for after in danda_neighbors {
+      for last in danda_neighbors { expect_bar_is_danda("20{before}|{after}{last}5", mode) }
+    }
+  }
+}
+
+test "a | is heard as a danda is, in any message" (parts: List<Text>, mode: reading.Mode) {
+  expect_bar_is_danda(parts.join("|"), mode)
+}
