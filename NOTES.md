@@ -3,7 +3,6 @@
 ## Open questions
 - Should the inner hyphen of "-2--1", or of the prescription "-2.50-0.75", be a minus sign? Today the first is "minus two-- one" and the second is a range, since people type ranges as "2--5" and "-2-3".
 - Should "₹.500" be 500 rupees? Today it's "point five zero zero", as "$.50" is "point five zero".
-- Should "|", which is often typed for a danda, end a sentence? Today it doesn't, so an interrupted instruction goes back to the last real stop.
 - Should a WAIT end when its program hangs up? Today it lasts until the voice is quiet, since the server can't tell that from a program that has only finished sending. So one that keeps giving up and reconnecting can take every connection (255 with 64M of memory), and then a new one gets `BYE full`, even for an urgent notice.
 - Should the server refuse to start with less than 64M? Today it starts, and at 16M a station with a full queue can have every request reset once memory is short.
 
@@ -33,6 +32,7 @@
 - A connection whose station was closed can use it again once anyone reopens it.
 - Every word takes the same time, and so does a spelled letter, or a sign that stands alone and isn't a stop. A sentence's time is rounded up to a whole millisecond, and its words share it equally. There's no gap between sentences.
 - A sentence ends at a blank line, at a danda, or at a word that ends in a stop and isn't one of the table's abbreviations. A single line break is a space.
+- "|" counts as a danda in every respect and in every language. The transcript shows it as it was typed.
 - A word's final dot ends no sentence if the next word begins with a lowercase letter, or if the word is in the table's `before_numbers`, as "No." is, and the next begins with a digit.
 - Nor does an initial's, straight after an abbreviation or another such initial. An initial is one capital letter, or the table's name for one, and a dot.
 - These rules look past the quotes and brackets around a word, but never past a blank line. A stop that stands alone joins the word before it, and doesn't reopen a sentence that has ended.

@@ -234,7 +234,7 @@ test "no sign in Unicode lets two numbers run together" {
     c = Char.of(u32(code)) else continue
     if not unicode.is_punctuation_or_symbol(c) { continue }
     spoken = read_aloud("20{before}{c}{after}5", english)
-    heard = spoken.char_list().filter(x => x is 'a'..='z' or ",،:;؛.!?۔؟।॥".contains("{x}"))
+    heard = spoken.char_list().filter(x => x is 'a'..='z' or ",،:;؛.!?۔؟।॥|".contains("{x}"))
     expect heard != "twentyfive".char_list()
   }
 }

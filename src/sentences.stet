@@ -107,7 +107,8 @@ fn is_stray_stop(word: Str) -> Bool { word.char_list().all(is_stop) }
 
 pub fn is_stop(c: Char) -> Bool { c is '.' | '!' | '?' | '۔' | '؟' or is_danda(c) }
 
-fn is_danda(c: Char) -> Bool { c is '।' | '॥' }
+// Many people type | for the danda.
+fn is_danda(c: Char) -> Bool { c is '।' | '॥' | '|' }
 
 fn is_quote_or_bracket(c: Char) -> Bool {
   c is '"' | '\''
