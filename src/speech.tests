@@ -156,3 +156,12 @@ test "a | is heard as a danda is, whatever is beside it" {
 test "a | is heard as a danda is, in any message" (parts: List<Text>, mode: reading.Mode) {
   expect_bar_is_danda(parts.join("|"), mode)
 }
+
+test "a dot straight after ₹ isn't a decimal point" {
+  (written, spoken) = each(
+    ("You will get ₹.500 for travel.", "You will get ₹.five hundred for travel."),
+    ("₹0.50", "₹zero point five zero"),
+    ("$.50", "$point five zero"),
+  )
+  expect heard(written) == [spoken]
+}
