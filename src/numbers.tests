@@ -169,3 +169,21 @@ test "a number of any length is read back, on both sides of the limit for whole 
 
   expect said("1" + "0".repeat(17)) == "one thousand crore crore"
 }
+
+// A table may name the sign, or leave it unspoken.
+test "any amount after ₹. is heard as it is alone" (drawn: Drawn, mode: Mode) {
+  amount = drawn.digits().trim_prefix(".")
+  named = Language { ..english, symbols: Map.of_pairs([("₹", "rupees")]) }
+  for (language, sign) in [(english, "₹."), (hindi, "₹."), (named, "rupees. ")] {
+    expect reading.read_aloud("(₹.{amount})", language, mode)
+      == "({sign}{reading.read_aloud(amount, language, mode)})"
+  }
+}
+
+test "a dot after any other currency's sign is a decimal point" {
+  for code in 0..0x20000 {
+    sign = Char.of(u32(code)) else continue
+    if sign == '₹' or unicode.category(sign) is not :currency_symbol { continue }
+    expect reading.read_aloud("{sign}.50", english) == "{sign}point five zero"
+  }
+}
