@@ -2,7 +2,6 @@
 
 ## Open questions
 - Should the inner hyphen of "-2--1", or of the prescription "-2.50-0.75", be a minus sign? Today the first is "minus two-- one" and the second is a range, since people type ranges as "2--5" and "-2-3".
-- Should "₹.500" be 500 rupees? Today it's "point five zero zero", as "$.50" is "point five zero".
 - Should a WAIT end when its program hangs up? Today it lasts until the voice is quiet, since the server can't tell that from a program that has only finished sending. So one that keeps giving up and reconnecting can take every connection (255 with 64M of memory), and then a new one gets `BYE full`, even for an urgent notice.
 - Should the server refuse to start with less than 64M? Today it starts, and at 16M a station with a full queue can have every request reset once memory is short.
 
@@ -38,6 +37,7 @@
 - These rules look past the quotes and brackets around a word, but never past a blank line. A stop that stands alone joins the word before it, and doesn't reopen a sentence that has ended.
 - A message is read as it looks. Invisible characters, such as direction marks and zero-width spaces, are removed first, apart from a joiner after a letter. A non-breaking or full-width hyphen becomes a plain one.
 - Digits of any script are read. Fractions, numbers with a leading zero and those of over 18 digits are read digit by digit.
+- A dot straight after ₹ is never a decimal point, and stays as written. It counts as a stop between two numbers, so "₹.500 ₹.200" gets no comma. After any other currency's sign, as in $.50, it is a decimal point.
 - A hyphen or an en dash just before a number is a minus sign, unless it follows a letter, a number, a number's sign, another hyphen or a closing bracket. The sign − always is.
 - A number's signs are those such as %, °, ½, a currency's and the marks for feet and inches, whether or not the table names them. + and = aren't, so 5+-3 has a minus.
 - Commas are part of a number where they group it as in 1,00,000 or 100,000. So a list such as 100, 200 needs its spaces.

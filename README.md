@@ -68,7 +68,7 @@ words.json has English and Hindi, both in lakhs and crores. To add a language, a
 - A phone number such as 98765-43210 is read as a range.
 - The hyphen inside -2.50-0.75 is read as "to", and -2--1 loses its second minus. Put a space before the hyphen, or write the sign as −.
 - A dash or a slash with spaces around it isn't spoken, so 20 - 25 and 6 / 60 get only a comma. Write 20-25 and 6/60.
-- The dot in ₹.500 is read as a decimal point.
+- ₹.500 is five hundred rupees, so paise need their zero, as in ₹0.50.
 - A | counts as a danda in every language, so it also ends a sentence in "Trial 3 | Block 2".
 - The dots in a date such as 15.01.2027 are read as decimal points.
 

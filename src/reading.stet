@@ -117,8 +117,9 @@ fn split_pieces(word: Str, language: Language, mode: Mode) -> List<Piece> {
 fn next_piece(text: Str, before: [Piece], language: Language, mode: Mode) -> (Piece, Str) {
   from text
 
-  // The dots in "No.5" and "wait...5" aren't decimal points.
-  is_stop = text.starts_with(".") and before is [.., :letters(_) | :punctuation(".")]
+  // The dots in "No.5", "wait...5" and "₹.500" aren't decimal points.
+  is_stop =
+    text.starts_with(".") and before is [.., :letters(_) | :punctuation("." | "₹") | :sign("₹", _)]
   is_in_list = before is [.., :number(_), :punctuation(",")]
   if not is_stop and numbers.split_number(text, is_in_list) is some((number, rest)) {
     if mode is :spelling { return (:number(number), rest) }
