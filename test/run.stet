@@ -180,11 +180,23 @@ fn with_connection<E>(port: net.Port, talk: fn(edit Connection) fails E) {
   talk(edit connection)
 }
 
-fn with_server<E>(port: net.Port, variables: [exec.EnvVar], run: fn() fails E) {
+fn server_command(port: net.Port) -> exec.Command {
   program = Env.get("PROGRAM") else panic("PROGRAM isn't set")
-  command = exec.any_program(program, ["--listen", "127.0.0.1:{port}", "--words", "tables.json"])
+  exec.any_program(program, ["--listen", "127.0.0.1:{port}", "--words", "tables.json"])
+}
+
+// A server that listens says so on its output, and runs until the timeout.
+fn check_refuses_to_start(port: net.Port, memory: Setting) {
+  options = exec.Start { settings: [exec.EnvVar { name: "STET_MEMORY", value: memory }] }
+  ended = exec.run(server_command(port), options, timeout: 10s) catch e { e.result }
+  if not ended.unchecked_output.is_empty() { panic("the server listened with too little memory") }
+  if ended.status is not :exited(2) { panic("the server didn't exit with 2") }
+  if not ended.error.contains("at least 64M") { panic("the server didn't say what it needs") }
+}
+
+fn with_server<E>(port: net.Port, variables: [exec.EnvVar], run: fn() fails E) {
   options = exec.Start { output: :pipe, error: :inherit, settings: variables }
-  :started(server) = exec.start(command, options) else panic("the server didn't start")
+  :started(server) = exec.start(server_command(port), options) else panic("the server didn't start")
   if Exec.stream(server, :output)?.next() is none { panic("the server didn't start") }
   run()
   if exec.stop(server, :term, 10s) is not :exited(0) { panic("the server didn't stop cleanly") }
@@ -193,6 +205,8 @@ fn with_server<E>(port: net.Port, variables: [exec.EnvVar], run: fn() fails E) {
 fn main() {
   port = settings.port("PORT") else panic("PORT isn't set")
   io.save("tables.json", words_json)
+  check_refuses_to_start(port, "16M")
+  check_refuses_to_start(port, "63M")
   with_server(port, [], () => {
     _ = tasks.map_index(256, max_tasks: 64, station => {
       with_connection(port, (edit connection) => run_short_session(edit connection, station))
