@@ -14,6 +14,9 @@ const words_json: [u8] = embed "../words.json"
 // longest messages.
 const little_memory = exec.EnvVar { name: "STET_MEMORY", value: "64M" }
 
+// These go from the least limit that the runtime takes to one byte short of 64M, in each unit.
+const too_little_memory: List<Setting> = ["16M", "32M", "48M", "63M", "65535K", "67108863"]
+
 // Sends a request, and returns the next line.
 fn reply_to(edit connection: Connection, request: Str) -> Text {
   connection.send(request)
@@ -154,6 +157,27 @@ fn recover_from_shortage(edit connection: Connection) {
   ask(edit connection, "INSTRUCTION\nSit.\n.\n", "OK message=1 ")
 }
 
+// A request copies its station, so a full one needs the most room. The least memory that the
+// server starts with has to be enough for that.
+fn use_full_station_in_shortage(edit connection: Connection) {
+  longest = "{"A. ".repeat(2500)}\n.\n"
+  ask(edit connection, "HELLO booth en 60\n", "OK ")
+  ask(edit connection, "PAUSE\n", "OK")
+  for kind in ["INSTRUCTION", "INSTRUCTION", "URGENT", "URGENT", "PROGRESS"] {
+    ask(edit connection, "{kind}\n{longest}", "OK message=")
+  }
+
+  for kind in ["INSTRUCTION", "URGENT"] {
+    check_reply(send_until_refused(edit connection, "{kind}\n{longest}"), "ERR no_memory")
+  }
+
+  ask(edit connection, "HELLO booth en 60\n", "OK ")
+  ask(edit connection, "STATUS\n", "OK now=")
+  ask(edit connection, "RESUME\n", "OK")
+  ask(edit connection, "CLOSE\n", "ERR busy")
+  ask(edit connection, "TRANSCRIPT\n", "OK lines=")
+}
+
 // A program that's turned away is told why, and those that have said HELLO keep their places.
 fn run_out_of_connections(port: net.Port) {
   var sockets = List<net.Conn>()
@@ -205,8 +229,8 @@ fn with_server<E>(port: net.Port, variables: [exec.EnvVar], run: fn() fails E) {
 fn main() {
   port = settings.port("PORT") else panic("PORT isn't set")
   io.save("tables.json", words_json)
-  check_refuses_to_start(port, "16M")
-  check_refuses_to_start(port, "63M")
+  for memory in too_little_memory { check_refuses_to_start(port, memory) }
+
   with_server(port, [], () => {
     _ = tasks.map_index(256, max_tasks: 64, station => {
       with_connection(port, (edit connection) => run_short_session(edit connection, station))
@@ -216,6 +240,7 @@ fn main() {
   })
 
   with_server(port, [little_memory], () => with_connection(port, run_short_of_memory))
+  with_server(port, [little_memory], () => with_connection(port, use_full_station_in_shortage))
   with_server(port, [little_memory], () => with_connection(port, recover_from_shortage))
   with_server(port, [little_memory], () => run_out_of_connections(port))
 }
