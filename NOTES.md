@@ -3,7 +3,6 @@
 ## Open questions
 - Should the inner hyphen of "-2--1", or of the prescription "-2.50-0.75", be a minus sign? Today the first is "minus two-- one" and the second is a range, since people type ranges as "2--5" and "-2-3".
 - Should a WAIT end when its program hangs up? Today it lasts until the voice is quiet, since the server can't tell that from a program that has only finished sending. So one that keeps giving up and reconnecting can take every connection (255 with 64M of memory), and then a new one gets `BYE full`, even for an urgent notice.
-- Should the server refuse to start with less than 64M? Today it starts, and at 16M a station with a full queue can have every request reset once memory is short.
 
 ## Rules that always hold
 1. I hear every instruction that the server accepted, whole and in the order sent.
@@ -17,6 +16,7 @@
 
 ## Other rules
 - Queues and transcripts outlast a lost connection, but not a restart of the server. A program can tell by the `opened` time that HELLO returns.
+- With a memory limit under 64M, the server doesn't listen. It exits with 2, and says on standard error that it needs at least 64M. For a `STET_MEMORY` under 16M, Stet's runtime does the refusing, also with 2, and its message names 16M.
 - Once 70% of the memory limit is in use, instructions, updates and repeats get `ERR no_memory`. An urgent notice gets it only if it might take that past 73%, so a long one is refused before a short one. A new station gets it at 73%, and the start of a pause or a silent period at 74%. Nothing else does.
 - Anyone who can reach the address can use any station.
 - The operator supplies the word tables, in a file. No native speaker has checked the Hindi one.

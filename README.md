@@ -56,7 +56,7 @@ A transcript line is `number start end event`, with times in milliseconds since 
 
 A message can have 8 KiB, and there can be 256 stations. At each, 5,000 sentences or 1 MiB of instructions can wait, and as much of urgent notices. A transcript keeps its latest 8 MiB.
 
-The server may use the machine's or the container's memory, or as much as `STET_MEMORY` says, which should be at least `64M`. When that runs short, other messages get `ERR no_memory` first, then urgent notices and new stations, and last `PAUSE` and `SILENCE ON`. You can still join a station, end its pause or silent period, hear what's queued, read its transcript and `CLOSE` it, which frees its memory.
+The server may use the machine's or the container's memory, or as much as `STET_MEMORY` says. It needs at least `64M`, and exits with 2 if it has less. When memory runs short, other messages get `ERR no_memory` first, then urgent notices and new stations, and last `PAUSE` and `SILENCE ON`. You can still join a station, end its pause or silent period, hear what's queued, read its transcript and `CLOSE` it, which frees its memory.
 
 ## Word tables
 words.json has English and Hindi, both in lakhs and crores. To add a language, add an entry with its words for 0 to 99, its scales, and its words for "point" and "minus". src/language.stet describes the optional fields. The server doesn't start if a table is malformed, or has a tag that `HELLO` couldn't ask for.
@@ -88,7 +88,7 @@ These are about one station (src/voice.stet and src/station.stet), for the times
 The proofs stop at the station's edge. These are only tested:
 - **Text.** Splitting sentences, reading numbers, spelling, and how long a sentence takes. Generated numbers are read back from their words, with their signs and fractions. Where sentences end, and what is heard between numbers, are tested on text that's generated from each kind of word and sign. The Hindi table's words are checked only for being distinct, apart from a few examples.
 - **The transcript's lines,** including a cut sentence's words, paging and discarding, and **which instruction is repeated and when.** A station's whole transcript is compared with a model's on generated sessions, at any rate and to the millisecond.
-- **The server.** That each command reaches its station at the right time, that `CLOSE` forgets only a station that's free to close, that a message within the limits is accepted, and what's refused when memory is short. test/run.stet runs the built server at its limits, and until it's out of memory and of connections.
+- **The server.** That each command reaches its station at the right time, that `CLOSE` forgets only a station that's free to close, that a message within the limits is accepted, and what's refused when memory is short. test/run.stet runs the built server at its limits, and until it's out of memory and of connections. It also checks that the server won't start with a `STET_MEMORY` under 64M.
 
 That a sentence takes some time, and that a station's clock never goes back, are checked at run time.
 
