@@ -1,9 +1,5 @@
 # Notes
 
-## Open questions
-- Should the inner hyphen of "-2--1", or of the prescription "-2.50-0.75", be a minus sign? Today the first is "minus two-- one" and the second is a range, since people type ranges as "2--5" and "-2-3".
-- Should a WAIT end when its program hangs up? Today it lasts until the voice is quiet, since the server can't tell that from a program that has only finished sending. So one that keeps giving up and reconnecting can take every connection (255 with 64M of memory), and then a new one gets `BYE full`, even for an urgent notice.
-
 ## Rules that always hold
 1. I hear every instruction that the server accepted, whole and in the order sent.
 2. If my instruction is interrupted, it goes on from the start of the sentence that I didn't hear to its end.
@@ -19,7 +15,7 @@
 - With a memory limit under 64M, the server doesn't listen. It exits with 2, and says on standard error that it needs at least 64M. For a `STET_MEMORY` under 16M, Stet's runtime does the refusing, also with 2, and its message names 16M.
 - Once 70% of the memory limit is in use, instructions, updates and repeats get `ERR no_memory`. An urgent notice gets it only if it might take that past 73%, so a long one is refused before a short one. A new station gets it at 73%, and the start of a pause or a silent period at 74%. Nothing else does.
 - Anyone who can reach the address can use any station.
-- The operator supplies the word tables, in a file. No native speaker has checked the Hindi one.
+- The operator supplies the word tables, in a file. What their words contain is up to the operator, beyond the checks at startup. No native speaker has checked the Hindi one.
 - A pause doesn't hold back urgent notices, since a participant who can't see has no other way to get one.
 - When a newer update replaces a half-spoken one, the sentence under way is finished, and the rest is replaced.
 - An urgent notice, a pause or a silent period cuts a sentence off at once. An instruction lets an update finish its sentence, and the rest of the update comes afterward.
@@ -28,6 +24,7 @@
 - A repeat comes after what's left of its original, and before later instructions. It keeps the original's language.
 - HELLO turns spelling off, and doesn't change what's already queued. A tag such as `hi-IN` falls back to `hi`.
 - A connection may be quiet for a minute before HELLO, and for any time after it.
+- A WAIT lasts until the voice is quiet, even if its program has hung up, since a program that has only finished sending must still get its replies.
 - A connection whose station was closed can use it again once anyone reopens it.
 - Every word takes the same time, and so does a spelled letter, or a sign that stands alone and isn't a stop. A sentence's time is rounded up to a whole millisecond, and its words share it equally. There's no gap between sentences.
 - A sentence ends at a blank line, at a danda, or at a word that ends in a stop and isn't one of the table's abbreviations. A single line break is a space.
@@ -39,6 +36,7 @@
 - Digits of any script are read. Fractions, numbers with a leading zero and those of over 18 digits are read digit by digit.
 - A dot straight after ₹ is never a decimal point, and stays as written. It counts as a stop between two numbers, so "₹.500 ₹.200" gets no comma. After any other currency's sign, as in $.50, it is a decimal point.
 - A hyphen or an en dash just before a number is a minus sign, unless it follows a letter, a number, a number's sign, another hyphen or a closing bracket. The sign − always is.
+- So the inner hyphen of "-2.50-0.75" or "-2--1" isn't a minus sign. Text can't settle that, and README.md says what to write instead.
 - A number's signs are those such as %, °, ½, a currency's and the marks for feet and inches, whether or not the table names them. + and = aren't, so 5+-3 has a minus.
 - Commas are part of a number where they group it as in 1,00,000 or 100,000. So a list such as 100, 200 needs its spaces.
 - Two numbers in a sentence are heard with a comma if only spaces and unspoken signs divide them, unless one of those is a comma, a colon, a semicolon or a stop. Urdu's comma and semicolon count too. That holds in every language and mode. An ordinal counts as the second number, but not as the first.

@@ -46,6 +46,8 @@ Lines are UTF-8, and end with LF or CR LF. Each command gets `OK …`, or `ERR r
 
 Several programs can join one station. They share its voice, and each has its own language, rate and spelling mode. Urgent notices go first, then instructions, then progress updates.
 
+An abandoned `WAIT` keeps its connection until the voice is quiet, even if its program has hung up. Enough of them can fill the server, and then a new connection gets `BYE full`. So a program should keep one connection open for urgent notices.
+
 A transcript line is `number start end event`, with times in milliseconds since the station opened. The events are:
 
     spoken KIND MESSAGE SENTENCE/COUNT WORDS

@@ -43,6 +43,15 @@ fn run_short_session(edit connection: Connection, station: Int) {
   if not line.ends_with("spoken instruction 1 1/1 पंक्ति तीन पढ़िए।") { panic("wrong transcript") }
 }
 
+fn wait_after_sending(edit connection: Connection) {
+  ask(edit connection, "HELLO booth-1 en 300\n", "OK ")
+  ask(edit connection, "INSTRUCTION\nLook straight ahead.\n.\n", "OK message=")
+  connection.send("WAIT\n")
+  connection.flush()
+  Net.shutdown(connection.socket)
+  if not connection.read_line(1024).contains(" speaking=nothing ") { panic("WAIT ended early") }
+}
+
 // These patterns make the most sentences, the most words and the longest numbers.
 fn send_largest_messages(edit connection: Connection) {
   ask(edit connection, "HELLO booth-0 hi 60\n", "OK ")
@@ -236,6 +245,7 @@ fn main() {
       with_connection(port, (edit connection) => run_short_session(edit connection, station))
     })
 
+    with_connection(port, wait_after_sending)
     with_connection(port, send_largest_messages)
   })
 
