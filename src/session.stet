@@ -19,7 +19,7 @@ const shutdown_check_interval = 1s
 const max_memory_percent_for_notices = 73
 const max_memory_percent_for_holds = 74
 
-// A queued message of one-letter sentences takes about 40 times the size of its text.
+// A queued message of one-letter sentences, such as "a|b|", takes about 55 times its text's size.
 const max_memory_per_byte = 64
 const memory_page_bytes = 4096
 

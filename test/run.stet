@@ -58,7 +58,7 @@ fn send_largest_messages(edit connection: Connection) {
   ask(edit connection, "HELLO one-too-many hi 60\n", "ERR too_many_stations")
   for switch in ["ON", "OFF"] {
     ask(edit connection, "SPELL {switch}\n", "OK")
-    for pattern in ["A. ", "a. ", "%", "9", "99,", "9-", "999999999999999999 "] {
+    for pattern in ["A|", "A. ", "a. ", "%", "9", "99,", "9-", "9(", "999999999999999999 "] {
       ask(edit connection, "PROGRESS\n{pattern.repeat(8191)[..8191]}\n.\n", "OK message=")
     }
   }
@@ -172,12 +172,14 @@ fn use_full_station_in_shortage(edit connection: Connection) {
   longest = "{"A. ".repeat(2500)}\n.\n"
   ask(edit connection, "HELLO booth en 60\n", "OK ")
   ask(edit connection, "PAUSE\n", "OK")
-  for kind in ["INSTRUCTION", "INSTRUCTION", "URGENT", "URGENT", "PROGRESS"] {
+  for kind in ["INSTRUCTION", "INSTRUCTION", "URGENT", "URGENT"] {
     ask(edit connection, "{kind}\n{longest}", "OK message=")
   }
 
+  densest = "{"A|".repeat(4095)}\n.\n"
+  ask(edit connection, "PROGRESS\n{densest}", "OK message=5 sentences=4095")
   for kind in ["INSTRUCTION", "URGENT"] {
-    check_reply(send_until_refused(edit connection, "{kind}\n{longest}"), "ERR no_memory")
+    check_reply(send_until_refused(edit connection, "{kind}\n{densest}"), "ERR no_memory")
   }
 
   ask(edit connection, "HELLO booth en 60\n", "OK ")
