@@ -3,25 +3,32 @@
 ## Rules that always hold
 1. I hear every instruction that the server accepted, whole and in the order sent.
 2. If my instruction is interrupted, it goes on from the start of the sentence that I didn't hear to its end.
-3. During a silent test period or a pause, I hear nothing but urgent notices.
-4. An urgent notice waits for nothing but earlier urgent notices, and nothing cuts it off.
+3. During a silent test period, a trial or a pause, I hear nothing but urgent notices.
+4. An urgent notice waits for nothing but earlier urgent notices, and nothing cuts it off. No trial delays one.
 5. Once there's a newer progress update, I never hear a sentence of an older one begin.
 6. The numbers that I hear are the numbers that were written, each apart from the next.
 7. The transcript says what I heard and when, and never has two sentences at once.
 8. Splitting my message into sentences loses, adds and reorders no word.
+9. A trial begins only once I've heard every instruction sent before it.
+10. A trial is called clean only if I heard nothing from its start to its end.
 
 ## Other rules
 - Queues and transcripts outlast a lost connection, but not a restart of the server. A program can tell by the `opened` time that HELLO returns.
 - With a memory limit under 64M, the server doesn't listen. It exits with 2, and says on standard error that it needs at least 64M. For a `STET_MEMORY` under 16M, Stet's runtime does the refusing, also with 2, and its message names 16M.
-- Once 70% of the memory limit is in use, instructions, updates and repeats get `ERR no_memory`. An urgent notice gets it only if it might take that past 73%, so a long one is refused before a short one. A new station gets it at 73%, and the start of a pause or a silent period at 74%. Nothing else does.
+- Once 70% of the memory limit is in use, instructions, updates, repeats and trials get `ERR no_memory`. An urgent notice gets it only if it might take that past 73%, so a long one is refused before a short one. A new station gets it at 73%, and the start of a pause or a silent period at 74%. Nothing else does.
 - Anyone who can reach the address can use any station.
 - The operator supplies the word tables, in a file. What their words contain is up to the operator, beyond the checks at startup. No native speaker has checked the Hindi one.
 - A pause doesn't hold back urgent notices, since a participant who can't see has no other way to get one.
 - When a newer update replaces a half-spoken one, the sentence under way is finished, and the rest is replaced.
-- An urgent notice, a pause or a silent period cuts a sentence off at once. An instruction lets an update finish its sentence, and the rest of the update comes afterward.
+- An urgent notice, a pause or a silent period cuts a sentence off at once. An instruction or a trial lets an update finish its sentence, and the rest of the update comes afterward.
 - An update that's cut off resumes as an instruction does, unless a newer one has come.
-- A silent period has no time limit, and outlasts the connection that began it.
-- A repeat comes after what's left of its original, and before later instructions. It keeps the original's language.
+- A silent period that `SILENCE ON` begins has no time limit, and outlasts the connection that began it.
+- A repeat comes after what's left of its original, and before later instructions and waiting trials. It keeps the original's language.
+- A trial begins exactly when an instruction in its place would. Updates, repeats, and later instructions and trials wait for its end.
+- A trial is spoiled by an urgent notice or a pause that begins while it runs, and still runs for its whole time. That includes its first millisecond, but not the one when its time is up. A notice that's refused spoils nothing.
+- `SILENCE ON` and `SILENCE OFF` neither spoil nor end a running trial, and its end lifts no pause and no `SILENCE ON`.
+- If a notice and a trial end together, the notice comes first in the transcript.
+- A trial's number is a message's, so 0 or less is out of range. As with any `ERR bad_command`, a number that's missing or out of range closes the connection.
 - HELLO turns spelling off, and doesn't change what's already queued. A tag such as `hi-IN` falls back to `hi`.
 - A connection may be quiet for a minute before HELLO, and for any time after it.
 - A WAIT lasts until the voice is quiet, even if its program has hung up, since a program that has only finished sending must still get its replies.
