@@ -3,12 +3,16 @@ import ./language { Languages }
 import ./refusal { Refusal }
 import ./speech { Style, Utterance }
 import ./transcript { Transcript }
+import ./trial { Length, Trial }
 import ./voice { Hold, Kind, Sentence, Source, Voice }
 
 // Each kind has this much room to itself, so instructions can't crowd out an urgent notice. Every
 // request copies its station's queues, which at these sizes takes about 100 microseconds.
 const max_waiting_sentences = 5000
 const max_waiting_bytes = 1 << 20
+
+// This counts the one that's running.
+const max_trials = 1000
 
 pub type Station {
   pub readonly opened: Moment,
@@ -20,7 +24,7 @@ pub type Station {
   // Messages are numbered as they arrive, so the voice can tell a newer update by its number.
   claim @voice.newest_update <= @message_count
 
-  // **Silence.** No message, repeat or passing of time ends a hold.
+  // **Silence.** No message, repeat, trial or passing of time ends a hold.
   claim every method except [set_hold] {
     @voice.is_paused == old @voice.is_paused and @voice.is_silent == old @voice.is_silent
   }
@@ -113,6 +117,14 @@ fn Station.latest_instruction(self) -> Frozen<Source>? {
   @transcript.last_instruction
 }
 
+// Returns the trial's number.
+pub fn Station.add_trial(edit self, duration_ms: Length) -> Int {
+  if @voice.queues.trial_count() >= max_trials { fail Refusal.queue_full }
+  @message_count += 1
+  @voice.add_trial(Trial { number: @message_count, duration_ms })
+  @message_count
+}
+
 pub fn Station.set_hold(edit self, hold: Hold, is_on: Bool) {
   claim @voice.is_paused == if hold is :pause { is_on } else { old @voice.is_paused }
   claim @voice.is_silent == if hold is :silence { is_on } else { old @voice.is_silent }
@@ -124,9 +136,11 @@ pub fn Station.set_hold(edit self, hold: Hold, is_on: Bool) {
 pub fn Station.can_close(self) -> Bool {
   spec queues = @voice.queues
   spec is_all_said = (queues.urgent + queues.instructions + queues.progress).is_empty()
-  claim result == (is_all_said and not @voice.is_paused and not @voice.is_silent)
+  spec has_trial = queues.running is not none or not queues.trials.is_empty()
+  claim result == (is_all_said and not has_trial and not @voice.is_paused and not @voice.is_silent)
 
-  @voice.turn is none and not @voice.is_paused and not @voice.is_silent
+  is_idle = @voice.turn is none and @voice.queues.running is none
+  is_idle and not @voice.is_paused and not @voice.is_silent
 }
 
 // Numbers a message's sentences, if there's room for all of them.

@@ -14,15 +14,19 @@ table Line | text: Str           | word_count: Int {
 
 type Lines = List<Line> where 1 <= it.size <= 3
 type Milliseconds = Int where 0 <= it <= 3000
+type TrialLength = Int where 100 <= it <= 3000
 type Offset = Int where -1 <= it <= 1
 
 type Step =
   | say(Kind, Lines, Rate)
   | hold(Hold, is_on: Bool)
   | repeat(Rate)
+  | trial(TrialLength)
   | wait(Milliseconds)
-  | wait_for_end(Offset)  // until just before, at or after the end of the sentence under way
+  | wait_for_end(Offset)    // until just before, at or after the end of the sentence under way
+  | wait_for_trial(Offset)  // or of the running trial
 
+// A message, or a trial, which is an instruction that has a time instead of lines.
 data Pending {
   id: Int,
   original: Int,
@@ -31,9 +35,10 @@ data Pending {
   rate: Int,
   finished: Int = 0,
   is_stale: Bool = false,
+  trial_ms: Int? = none,
 }
 
-fn Pending.is_over(self) -> Bool { @finished == @lines.size }
+fn Pending.is_over(self) -> Bool { @trial_ms is none and @finished == @lines.size }
 
 // The first whole millisecond by which the next sentence can have been said at this rate.
 fn Pending.duration(self) -> Int {
@@ -55,10 +60,13 @@ fn Pending.describe(self, elapsed: Int) -> Text {
 
 data Speaking { id: Int, start: Int, end: Int }
 
+data Running { id: Int, start: Int, end: Int, verdict: Text = "clean" }
+
 data Model {
   pending: List<Pending> = [],
   holds: Set<Hold> = Set(),
   speaking: Speaking? = none,
+  running: Running? = none,
   latest_instruction: Pending? = none,
   last_id: Int = 0,
   now: Int = 0,
@@ -84,6 +92,7 @@ fn Model.apply(edit self, step: Step) {
     :hold(hold, is_on) => if @holds.has(hold) != is_on {
       if is_on { _ = @holds.add(hold) } else { _ = @holds.swap_remove(hold) }
       if is_on { @interrupt() }
+      if is_on and hold is :pause { @spoil() }
       @write(@now, "{hold.name} {if is_on { "on" } else { "off" }}")
     }
     :repeat(rate) => {
@@ -93,7 +102,20 @@ fn Model.apply(edit self, step: Step) {
       @pending.insert(place, Pending { ..latest, id: @last_id, rate, finished: 0 })
       @write(@now, "repeat instruction {latest.original} as {@last_id}")
     }
+    :trial(ms) => {
+      @last_id += 1
+      id = @last_id
+      @pending.push(Pending {
+        id,
+        original: id,
+        kind: :instruction,
+        lines: [],
+        rate: 0,
+        trial_ms: ms,
+      })
+    }
     :wait(ms) => @wait(ms)
+    :wait_for_trial(offset) => if @running is some(running) { @wait(running.end + offset - @now) }
     :wait_for_end(offset) => if @speaking is some(speaking) { @wait(speaking.end + offset - @now) }
   }
 
@@ -117,16 +139,28 @@ fn Model.interrupt(edit self) {
   @speaking = none
 }
 
+fn Model.spoil(edit self) {
+  if edit @running is some(running) { running.verdict = "spoiled" }
+}
+
+fn Model.end_trial(edit self) {
+  running = @running.take() else return
+  @write(running.start, "{running.verdict} trial {running.id}")
+}
+
 fn Model.wait(edit self, ms: Int) {
   for _ in 0..ms {
     @now += 1
+    written = @transcript.size
     if @speaking is some(speaking) and speaking.end == @now {
       at = @place_of(speaking)
       @write(speaking.start, "spoken {@pending[at].describe(@now - speaking.start)}")
       @pending[at].finished += 1
       @speaking = none
-      @choose()
     }
+
+    if @running?.end == @now { @end_trial() }
+    if @transcript.size > written { @choose() }
   }
 }
 
@@ -135,9 +169,17 @@ fn Model.choose(edit self) {
   @pending.retain(each => not each.is_over() and (each.id == speaking or not each.is_stale))
   if speaking is not none { return }
   for kind in [Kind.urgent, Kind.instruction, Kind.progress] {
-    if not @holds.is_empty() and kind is not :urgent { return }
-    next = @pending.first_where(each => each.kind == kind) else continue
+    if (not @holds.is_empty() or @running is not none) and kind is not :urgent { return }
+    at = @pending.find_where(each => each.kind == kind) else continue
+    next = @pending[at]
+    if next.trial_ms is some(ms) {
+      @running = Running { id: next.id, start: @now, end: @now + ms }
+      _ = @pending.remove(at)
+      return
+    }
+
     @speaking = Speaking { id: next.id, start: @now, end: @now + next.duration() }
+    if kind is :urgent { @spoil() }
     if kind is :instruction { @latest_instruction = next }
     return
   }
@@ -149,7 +191,8 @@ fn expect_models_transcript(steps: [Step]) {
 
   // At the end, lift the holds and let everything be said.
   releases: List<Step> = [:hold(:pause, false), :hold(:silence, false)]
-  for step in steps + releases + List.filled(3 * steps.size, Step.wait_for_end(0)) {
+  waits: List<Step> = [:wait_for_end(0), :wait_for_trial(0)]
+  for step in steps + releases + List.filled_by(6 * steps.size, i => waits[i % 2]) {
     model.apply(step)
     match step {
       :say(kind, lines, rate) => {
@@ -164,13 +207,17 @@ fn expect_models_transcript(steps: [Step]) {
       :repeat(rate) => {
         expect station.repeat(Style { language: "en", rate }, languages).message == model.last_id
       }
-      :wait(_) | :wait_for_end(_) => station.catch_up(start + Duration.from_ms(model.now))
+      :trial(ms) => expect station.add_trial(ms) == model.last_id
+      :wait(_) | :wait_for_end(_) | :wait_for_trial(_) => {
+        station.catch_up(start + Duration.from_ms(model.now))
+      }
     }
 
-    expect station.can_close() == (model.pending.is_empty() and model.holds.is_empty())
+    is_idle = model.pending.is_empty() and model.running is none
+    expect station.can_close() == (is_idle and model.holds.is_empty())
   }
 
-  expect model.pending.is_empty()
+  expect model.pending.is_empty() and model.running is none
   expect all_lines(station.transcript) == model.transcript
 }
 
@@ -185,6 +232,23 @@ fn all_lines(transcript: Transcript) -> List<Text> {
 
 test "a participant hears the model's words at the model's times" (steps: List<Step>) {
   expect_models_transcript(steps)
+}
+
+// Generated times seldom tie. Here each sentence and trial takes a second.
+test "the model's times hold for any three events around the ends of two trials" {
+  second: List<Line> = [:one]
+  events: List<Step> = [
+    :say(:urgent, second, 60),
+    :say(:progress, second, 60),
+    :hold(:pause, true),
+    :hold(:silence, true),
+    :repeat(60),
+    :wait_for_trial(-1),
+    :wait(1000),
+  ]
+  instruction = Step.say(:instruction, second, 60)
+  queued: List<Step> = [instruction, :trial(1000), :trial(1000), instruction, :wait(1000)]
+  expect_models_transcript(queued + [each(events), each(events), each(events)])
 }
 
 test "a queue is limited by its bytes too" {

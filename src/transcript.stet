@@ -102,6 +102,7 @@ fn describe(entry: Entry) -> Text {
     :replaced(message) => "replaced progress {message}"
     :repeat(message, original) => "repeat instruction {original} as {message}"
     :hold(hold, is_on) => "{hold.name} {on_or_off(is_on)}"
+    :trial(number, outcome) => "{outcome.name} trial {number}"
   }
 }
 

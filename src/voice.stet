@@ -1,6 +1,7 @@
 // A station's simulated voice, and the queues that it speaks from. It has no clock: `advance` tells
 // it the time, in milliseconds. Each change returns the entries that it adds to the transcript.
 import ./speech { Utterance }
+import ./trial { Outcome, Run, Trial }
 
 pub type Kind = urgent | instruction | progress
 
@@ -25,6 +26,7 @@ pub type Event =
   | replaced(message: Int)
   | repeat(message: Int, original: Int)
   | hold(Hold, is_on: Bool)
+  | trial(number: Int, Outcome)
 
 pub data Entry { start: Int, end: Int, event: Event }
 
@@ -37,6 +39,8 @@ pub data Queues {
   urgent: List<Sentence> = [],
   instructions: List<Sentence> = [],
   progress: List<Sentence> = [],
+  trials: List<Trial> = [],  // the waiting ones
+  running: Run? = none,
 }
 
 pub fn Queues.of_kind(self, kind: Kind) -> [Sentence] {
@@ -47,15 +51,38 @@ pub fn Queues.of_kind(self, kind: Kind) -> [Sentence] {
   }
 }
 
-fn Queues.next_kind(self, is_held: Bool) -> Kind? {
-  if not @urgent.is_empty() { return :urgent }
-  if is_held { return none }
-  if not @instructions.is_empty() { return :instruction }
-  if @progress.is_empty() { none } else { :progress }
+pub fn Queues.trial_count(self) -> Int {
+  @trials.size + if @running is none { 0 } else { 1 }
 }
 
-fn Queues.next_turn(self, start: Int, is_held: Bool) -> Turn? {
-  Turn { kind: try @next_kind(is_held), start }
+// Begins whatever is next, and returns the voice's turn. A trial gives it none.
+fn Queues.begin_next(edit self, start: Int, is_held: Bool) -> Turn? {
+  if not @urgent.is_empty() { return Turn { kind: :urgent, start } }
+  if is_held or @running is not none { return none }
+  if @is_trial_next() {
+    next = @trials.remove(0)
+    @running = Run { number: next.number, start, end: start + next.duration_ms }
+    return none
+  }
+
+  if not @instructions.is_empty() { return Turn { kind: :instruction, start } }
+  if @progress.is_empty() { none } else { Turn { kind: :progress, start } }
+}
+
+// Trials and instructions go in the order of their numbers. A repeat goes by its original's, which
+// puts it ahead of every waiting trial.
+fn Queues.is_trial_next(self) -> Bool {
+  next = @trials.first() else return false
+  @instructions.is_empty() or next.number < @instructions[0].source.message
+}
+
+fn Queues.spoil_trial(edit self) {
+  if edit @running is some(run) { run.is_spoiled = true }
+}
+
+fn Queues.end_trial(edit self, end: Int) -> Entry {
+  run = @running.take() else panic("a trial is running")
+  Entry { start: run.start, end, event: :trial(run.number, run.outcome()) }
 }
 
 pub fn Queues.end_of(self, turn: Turn) -> Int {
@@ -104,12 +131,14 @@ pub type Voice {
   // **Urgent notices.** Whenever there is one, the voice is saying the oldest.
   claim if not @queues.urgent.is_empty() { @turn?.kind == :urgent }
 
-  // **Silence.** Nothing else is ever being spoken during a pause or a silent period.
-  claim if @is_paused or @is_silent { @turn is none or @turn?.kind == :urgent }
+  // **Silence.** Nothing else is ever being spoken during a pause, a silent period or a trial.
+  claim if @is_paused or @is_silent or @queues.running is not none {
+    @turn is none or @turn?.kind == :urgent
+  }
 
-  // At other times, the voice is never quiet while it has something to say.
-  claim if @turn is none and not (@is_paused or @is_silent) {
-    @queues.instructions.is_empty() and @queues.progress.is_empty()
+  // At other times, the voice is never quiet while it has something to say or a trial to begin.
+  claim if @turn is none and not (@is_paused or @is_silent or @queues.running is not none) {
+    @queues.instructions.is_empty() and @queues.progress.is_empty() and @queues.trials.is_empty()
   }
 
   // **Order.** No sentence of an update is begun while an instruction is waiting.
@@ -149,6 +178,10 @@ pub type Voice {
 
 spec fn is_speech(entry: Entry) -> Bool { entry.event is :spoken(_, _) | :cut(_, _) }
 
+spec fn is_notice(entry: Entry) -> Bool { entry.event is :spoken(:urgent, _) }
+
+spec fn is_trial(entry: Entry) -> Bool { entry.event is :trial(_, _) }
+
 spec fn may_follow(earlier: Entry, later: Entry) -> Bool {
   earlier.end <= if is_speech(earlier) and is_speech(later) { later.start } else { later.end }
 }
@@ -157,6 +190,7 @@ spec fn is_timed_truly(entry: Entry) -> Bool {
   match entry.event {
     :spoken(_, _) => is_whole(entry)
     :cut(_, sentence) => entry.end - entry.start < sentence.utterance.duration_ms
+    :trial(_, _) => entry.start <= entry.end
     :replaced(_) | :repeat(_, _) | :hold(_, _) => entry.start == entry.end
   }
 }
@@ -198,7 +232,16 @@ spec fn heard(entries: [Entry], kind: Kind) -> [Sentence] {
   }
 }
 
-// Speaks until the given time.
+// When a sentence has to begin, if these entries are all that has ended since the voice was as it
+// is now. A notice doesn't wait for a trial's end.
+spec fn Voice.start_after(self, ended: [Entry], kind: Kind) -> Int? {
+  is_overlapped = kind is :urgent and ended.last() is some(last) and is_trial(last)
+  count = if is_overlapped { ended.size - 1 } else { ended.size }
+  if count > 0 { return ended[count - 1].end }
+  if @turn?.kind == kind { @turn?.start } else { none }
+}
+
+// Speaks, and runs trials, until the given time.
 pub fn Voice.advance(edit self, now: Int) -> List<Entry> {
   require now >= @now
   claim @history == old @history + result
@@ -210,11 +253,12 @@ pub fn Voice.advance(edit self, now: Int) -> List<Entry> {
 
   // The voice keeps up, so a sentence whose time is over has been heard.
   claim @now == now and if @turn is some(turn) { now < @queues.end_of(turn) }
+  claim if @queues.running is some(run) { now < run.end }
 
   // **Silence.** Time doesn't end a hold, and only urgent notices are heard during one.
   claim @is_paused == old @is_paused and @is_silent == old @is_silent
   claim if @is_paused or @is_silent {
-    every entry in result { entry.event is :spoken(:urgent, _) }
+    every entry in result { is_notice(entry) or is_trial(entry) }
   }
 
   // **Progress.** Each sentence that it begins on the way is from the newest update.
@@ -234,45 +278,49 @@ pub fn Voice.advance(edit self, now: Int) -> List<Entry> {
   }
 
   // **Whole sentences.** Each takes its full time, even if it was cut off before.
-  claim every entry in result { is_whole(entry) and entry.end <= now }
+  claim every entry in result { (is_whole(entry) or is_trial(entry)) and entry.end <= now }
 
   // **One at a time.** Each begins as the one before it ends, and the first was already under way.
-  claim if not result.is_empty() {
-    old @turn is some(turn) and result[0].event is :spoken(kind, _) and kind == turn.kind
+  claim every i, entry in result {
+    if entry.event is :spoken(kind, _) { entry.start == (old self).start_after(result[..i], kind) }
   }
 
-  claim if not result.is_empty() { result[0].start == old @turn?.start }
-  claim if result.last() is some(last) {
-    @turn is none or @turn?.start == last.end
-  } else {
-    @turn == old @turn
-  }
+  claim if @turn is some(turn) { turn.start == (old self).start_after(result, turn.kind) }
+  claim if result.is_empty() { @turn == old @turn }
 
-  claim every i in 1..result.size { result[i].start == result[i - 1].end }
-
-  is_held = @is_held()
   var entries = List<Entry>()
-  while @turn is some(turn) and @queues.end_of(turn) <= now {
+  while @next_end() is some(end) and end <= now {
     invariant heard(entries, :instruction) + @queues.instructions == old @queues.instructions
-    invariant if entries.is_empty() {
-      @turn == old @turn
-    } else {
-      entries[0].start == old @turn?.start
-        and entries[0].event is :spoken(kind, _)
-        and kind == old @turn?.kind
-    }
 
-    invariant if entries.last() is some(last) and @turn is some(next) { next.start == last.end }
-
-    end = @queues.end_of(turn)
-    sentence = @queues.remove_first(turn.kind)
-    entries.push(Entry { start: turn.start, end, event: :spoken(turn.kind, sentence) })
-    @turn = @queues.next_turn(end, is_held)
+    entries.push(@end_next(end))
   }
 
   @now = now
-  @history = proof_only(@history + entries)
   entries
+}
+
+// The time when the sentence or the trial that's under way ends, whichever is sooner.
+pub fn Voice.next_end(self) -> Int? {
+  turn = @turn else return @queues.running?.end
+  run = @queues.running else return @queues.end_of(turn)
+  min(@queues.end_of(turn), run.end)
+}
+
+// If a notice and a trial end together, this ends the notice first.
+fn Voice.end_next(edit self, end: Int) -> Entry {
+  proved require end == @next_end()
+
+  is_held = @is_held()
+  entry = if @turn is some(turn) and @queues.end_of(turn) == end {
+    Entry { start: turn.start, end, event: :spoken(turn.kind, @queues.remove_first(turn.kind)) }
+  } else {
+    @queues.end_trial(end)
+  }
+
+  if entry.event is :spoken(_, _) or @turn is none { @turn = @queues.begin_next(end, is_held) }
+  @now = end
+  @history = proof_only(@history + [entry])
+  entry
 }
 
 spec fn is_whole(entry: Entry) -> Bool {
@@ -326,6 +374,7 @@ pub fn Voice.add(edit self, kind: Kind, message: [Sentence]) -> List<Entry> {
   match kind {
     :urgent => {
       @queues.urgent.extend(message)
+      @queues.spoil_trial()
       if @turn is some(turn) and turn.kind is not :urgent {
         entries = @queues.cut(turn, @now)
         @turn = none
@@ -344,7 +393,7 @@ pub fn Voice.add(edit self, kind: Kind, message: [Sentence]) -> List<Entry> {
     }
   }
 
-  if @turn is none { @turn = @queues.next_turn(@now, is_held) }
+  if @turn is none { @turn = @queues.begin_next(@now, is_held) }
   @history = proof_only(@history + entries)
   entries
 }
@@ -371,7 +420,7 @@ pub fn Voice.add_repeat(edit self, repeat: [Sentence]) -> List<Entry> {
   claim @now == old @now
   claim if old @turn is some(turn) {
     @turn == turn and @queues.of_kind(turn.kind)[0] == (old @queues).of_kind(turn.kind)[0]
-  } else if not @is_paused and not @is_silent {
+  } else if not @is_paused and not @is_silent and old @queues.running is none {
     @turn == Turn { kind: :instruction, start: @now }
   }
 
@@ -379,7 +428,7 @@ pub fn Voice.add_repeat(edit self, repeat: [Sentence]) -> List<Entry> {
   later = @queues.instructions.split_off(place_for_repeat(@queues.instructions, original))
   @queues.instructions.extend(repeat)
   @queues.instructions.append(later)
-  if @turn is none { @turn = @queues.next_turn(@now, @is_paused or @is_silent) }
+  if @turn is none { @turn = @queues.begin_next(@now, @is_paused or @is_silent) }
   entries: List<Entry> = [instant(@now, :repeat(repeat[0].message, original))]
   @history = proof_only(@history + entries)
   entries
@@ -387,6 +436,12 @@ pub fn Voice.add_repeat(edit self, repeat: [Sentence]) -> List<Entry> {
 
 fn place_for_repeat(instructions: [Sentence], original: Int) -> Size {
   instructions.find_where(sentence => sentence.source.message != original) else instructions.size
+}
+
+// Queues a trial behind the instructions and trials that are waiting.
+pub fn Voice.add_trial(edit self, added: Trial) {
+  @queues.trials.push(added)
+  if @turn is none { @turn = @queues.begin_next(@now, @is_paused or @is_silent) }
 }
 
 // Begins or ends a hold, at once.
@@ -411,6 +466,7 @@ pub fn Voice.set_hold(edit self, hold: Hold, is_on: Bool) -> List<Entry> {
   edit flag = if hold is :pause { @is_paused } else { @is_silent }
   if flag == is_on { return [] }
   flag = is_on
+  if hold is :pause and is_on { @queues.spoil_trial() }
 
   var entries = List<Entry>()
   if @turn is some(turn) and turn.kind is not :urgent {
@@ -418,7 +474,7 @@ pub fn Voice.set_hold(edit self, hold: Hold, is_on: Bool) -> List<Entry> {
     @turn = none
   }
 
-  if @turn is none { @turn = @queues.next_turn(@now, @is_paused or @is_silent) }
+  if @turn is none { @turn = @queues.begin_next(@now, @is_paused or @is_silent) }
   entries.push(instant(@now, :hold(hold, is_on)))
   @history = proof_only(@history + entries)
   entries

@@ -77,3 +77,29 @@ test "ending a hold that isn't in force interrupts nothing" {
   expect voice.set_hold(each(Hold.all), false).is_empty()
   expect voice.play_out() == "1.1@0"
 }
+
+fn Voice.add_second_long_trial(edit self, number: Int) {
+  @add_trial(Trial { number, duration_ms: 1000 })
+}
+
+test "a notice spoils a trial from its first millisecond until its time is up" {
+  var voice = Voice()
+  (at, outcome) = each((0, Outcome.spoiled), (999, Outcome.spoiled), (1000, Outcome.clean))
+  voice.add_second_long_trial(1)
+  entries = voice.advance(at) + voice.add(:urgent, message(2, 1)) + voice.advance(5000)
+  expect entries.size == 2
+  expect entries.has(Entry { start: 0, end: 1000, event: :trial(1, outcome) })
+  expect entries.has(Entry { start: at, end: at + 1000, event: :spoken(:urgent, message(2, 1)[0]) })
+}
+
+test "a notice that ends together with a trial comes first, and the next trial is clean" {
+  var voice = Voice()
+  voice.add_second_long_trial(1)
+  voice.add_second_long_trial(2)
+  _ = voice.add(:urgent, message(3, 1))
+  expect voice.advance(5000) == [
+    Entry { start: 0, end: 1000, event: :spoken(:urgent, message(3, 1)[0]) },
+    Entry { start: 0, end: 1000, event: :trial(1, :spoiled) },
+    Entry { start: 1000, end: 2000, event: :trial(2, :clean) },
+  ]
+}

@@ -1,0 +1,16 @@
+// A trial is a silent test period that waits its turn among the instructions, and ends by itself.
+
+// In milliseconds.
+pub type Length = Int where 100 <= it <= 600_000
+
+// One that's waiting. Trials are numbered along with messages.
+pub data Trial { number: Int, duration_ms: Length }
+
+// One that has begun, and is planned to end at `end`.
+pub data Run { number: Int, start: Int, end: Int, is_spoiled: Bool = false }
+
+pub type Outcome = clean | spoiled
+
+pub fn Run.outcome(self) -> Outcome {
+  if @is_spoiled { :spoiled } else { :clean }
+}
