@@ -66,7 +66,7 @@ test "only a program that has said HELLO may stay quiet" with scenarios {
 test "a program that hasn't said HELLO can do nothing at a station" with scenarios {
   with_server(() => {
     _ = send("a", hello + "SILENCE ON\n")
-    request = each("WAIT", "SILENCE OFF", "PAUSE", "REPEAT", "TRANSCRIPT", "CLOSE")
+    request = each("WAIT", "SILENCE OFF", "PAUSE", "REPEAT", "TRANSCRIPT", "CLOSE", "TRIAL 100")
     expect send("b", "{request}\n") == "ERR no_station\n"
     expect send("a", "STATUS\n").ends_with(" pause=off silence=on\n")
   })
@@ -82,6 +82,10 @@ test "a line that isn't a command closes the connection" with scenarios {
       "HELLO booth en 0",
       "SILENCE",
       "SILENCE off",
+      "TRIAL",
+      "TRIAL 99",
+      "TRIAL 600001",
+      "TRIAL 1s",
       "x".repeat(2000),
     )
     reply = write_bytes("a", "{line}\nHELLO booth en 60\n", 1s)
@@ -237,6 +241,7 @@ table Step    | request: Str {
   progress    | "PROGRESS\nHalf done.\n.\n"
   urgent      | "URGENT\nStop.\n.\n"
   repeat      | "REPEAT\n"
+  trial       | "TRIAL 1000\n"
   pause       | "PAUSE\n"
   resume      | "RESUME\n"
   silence_on  | "SILENCE ON\n"
@@ -258,7 +263,7 @@ test "whenever memory runs out, each request is answered and no accepted instruc
     for (step, is_short) in steps {
       runtime.simulate_memory_shortage(is_short)
       is_refused = is_short and match step {
-        :instruction | :progress | :urgent | :repeat => true
+        :instruction | :progress | :urgent | :repeat | :trial => true
         :pause => not is_paused
         :silence_on => not is_silent
         :resume | :silence_off | :status | :transcript | :join => false
@@ -428,11 +433,12 @@ test "a station closes only when all is said, and then opens afresh" with scenar
   })
 }
 
-test "a CLOSE that races an instruction or a hold never undoes one that was accepted"
+test "a CLOSE that races an instruction, a trial or a hold never undoes one that was accepted"
     with scenarios {
   with_server(() => {
     (request, status) = each(
       ("INSTRUCTION\n{"word ".repeat(60)}\n.\n", " instruction=1 "),
+      ("TRIAL 60000\n", " running=1\n"),
       ("PAUSE\n", " pause=on "),
       ("SILENCE ON\n", " silence=on\n"),
     )
@@ -448,5 +454,175 @@ test "a CLOSE that races an instruction or a hold never undoes one that was acce
     }
 
     expect send("reader", hello + "STATUS\n").contains(status) == is_accepted
+  })
+}
+
+// At this rate, each word takes half a second.
+const quick_hello = "HELLO booth en 120\n"
+
+// Sends an instruction, a trial and a question, and then any other requests, all at 0.
+fn begin_chart_test(requests: Str = "") {
+  script = "INSTRUCTION\nLook at the chart.\n.\nTRIAL 3000\nINSTRUCTION\nWhat did you see?\n.\n"
+  replies = send("a", quick_hello + script + requests).lines()[1..4].join(", ")
+  expect replies == "OK message=1 sentences=1, OK message=2, OK message=3 sentences=1"
+}
+
+// Waits until the booth's clock shows this time, or is just past it.
+fn wait_until(time: Int) {
+  now = send_timed("clock", quick_hello) + 100  // A send waits this long for more of its reply.
+  wait(Duration.from_ms(time - now))
+}
+
+// Sends text at about this time, and returns the exact one.
+fn send_at(time: Int, text: Str) -> Int {
+  wait_until(time)
+  at = send_timed("b", quick_hello + text)
+  expect time <= at < time + 50
+  at
+}
+
+fn read_final_transcript() -> List<Text> {
+  wait(20s)
+  read_transcript()
+}
+
+test "a trial waits its turn, outlasts its program and ends by itself" with scenarios {
+  with_server(() => {
+    begin_chart_test("PROGRESS\n1 done.\n.\n")
+    close("a")
+    wait_until(2500)
+    expect send("b", hello + "STATUS\n").ends_with(
+      " speaking=nothing urgent=0 instruction=1 progress=1 pause=off silence=off"
+        + " trials=1 running=2\n"
+    )
+    wait_until(5000)
+    expect send("b", "STATUS\n").ends_with(" silence=off\n")
+    expect read_final_transcript() == [
+      "1 0 2000 spoken instruction 1 1/1 Look at the chart.",
+      "2 2000 5000 clean trial 2",
+      "3 5000 7000 spoken instruction 3 1/1 What did you see?",
+      "4 7000 8000 spoken progress 4 1/1 one done.",
+    ]
+  })
+}
+
+test "a notice is spoken at once in a trial, and spoils it" with scenarios {
+  with_server(() => {
+    begin_chart_test()
+    at = send_at(4000, "URGENT\nPlease sit back.\n.\n")
+    expect read_final_transcript()[1..] == [
+      "2 2000 5000 spoiled trial 2",
+      "3 {at} {at + 1500} spoken urgent 4 1/1 Please sit back.",
+      "4 {at + 1500} {at + 3500} spoken instruction 3 1/1 What did you see?",
+    ]
+  })
+}
+
+test "a trial waits until an interrupted instruction has been heard whole" with scenarios {
+  with_server(() => {
+    begin_chart_test()
+    at = send_at(1200, "URGENT\nPlease sit back.\n.\n")
+    expect read_final_transcript()[..4] == [
+      "1 0 {at} cut instruction 1 1/1 Look at",
+      "2 {at} {at + 1500} spoken urgent 4 1/1 Please sit back.",
+      "3 {at + 1500} {at + 3500} spoken instruction 1 1/1 Look at the chart.",
+      "4 {at + 3500} {at + 6500} clean trial 2",
+    ]
+  })
+}
+
+test "a pause spoils a trial and SILENCE ON doesn't, and its end lifts neither" with scenarios {
+  with_server(() => {
+    (on, off, hold, outcome) = each(
+      ("PAUSE\n", "RESUME\n", "pause", "spoiled"),
+      ("SILENCE ON\n", "SILENCE OFF\n", "silence", "clean"),
+    )
+    begin_chart_test()
+    began = send_at(3000, on)
+    ended = send_at(6000, off)
+    expect read_final_transcript()[1..] == [
+      "2 {began} {began} {hold} on",
+      "3 2000 5000 {outcome} trial 2",
+      "4 {ended} {ended} {hold} off",
+      "5 {ended} {ended + 2000} spoken instruction 3 1/1 What did you see?",
+    ]
+  })
+}
+
+test "SILENCE OFF doesn't end a trial, and a refused notice doesn't spoil it" with scenarios {
+  with_server(() => {
+    begin_chart_test()
+    _ = send_at(2500, "SILENCE ON\n")
+    _ = send_at(3000, "SILENCE OFF\nURGENT\n.\n")
+    expect read_final_transcript()[3..]
+      == ["4 2000 5000 clean trial 2", "5 5000 7000 spoken instruction 3 1/1 What did you see?"]
+  })
+}
+
+test "a repeat goes ahead of a waiting trial" with scenarios {
+  with_server(() => {
+    begin_chart_test()
+    _ = send_at(1000, "REPEAT\n")
+    expect read_final_transcript()[2..4]
+      == ["3 2000 4000 spoken instruction 4 1/1 Look at the chart.", "4 4000 7000 clean trial 2"]
+  })
+}
+
+test "a repeat waits for a running trial, and doesn't spoil it" with scenarios {
+  with_server(() => {
+    begin_chart_test()
+    _ = send_at(3000, "REPEAT\n")
+    expect read_final_transcript()[2..] == [
+      "3 2000 5000 clean trial 2",
+      "4 5000 7000 spoken instruction 4 1/1 Look at the chart.",
+      "5 7000 9000 spoken instruction 3 1/1 What did you see?",
+    ]
+  })
+}
+
+test "trials let an update finish its sentence, and the next update waits for them" with scenarios {
+  with_server(() => {
+    _ = send("a", quick_hello + "PROGRESS\nWell done. Rest now.\n.\n")
+    _ = send_at(300, "TRIAL 1000\nTRIAL 500\n")
+    at = send_at(1500, "PROGRESS\nGood.\n.\n")
+    expect read_final_transcript() == [
+      "1 0 1000 spoken progress 1 1/2 Well done.",
+      "2 {at} {at} replaced progress 1",
+      "3 1000 2000 clean trial 2",
+      "4 2000 2500 clean trial 3",
+      "5 2500 3000 spoken progress 4 1/1 Good.",
+    ]
+  })
+}
+
+test "a station can't close until its trial is over, which REPEAT doesn't repeat" with scenarios {
+  with_server(() => {
+    _ = send("a", hello + "TRIAL 1000\n")
+    wait_until(500)
+    expect send("a", "CLOSE\nREPEAT\n") == "ERR busy\nERR nothing_to_repeat\n"
+    wait_until(1500)
+    expect send("a", "CLOSE\n") == "OK\n"
+  })
+}
+
+test "a plain WAIT answers as a trial begins" with scenarios {
+  with_server(() => {
+    begin_chart_test("WAIT\n")
+    wait(3s)
+    expect send("a", "")
+      == "OK now=2000 speaking=nothing urgent=0 instruction=1 progress=0 pause=off silence=off"
+        + " trials=1 running=2\n"
+  })
+}
+
+test "a station has room for 1,000 trials, apart from its instructions" with scenarios {
+  with_server(() => {
+    expect send("a", hello + "PAUSE\n" + "TRIAL 100\n".repeat(1000)).count("OK message=") == 1000
+    expect send("a", "STATUS\n").ends_with(" pause=on silence=off trials=1000 running=none\n")
+    expect send("a", "TRIAL 100\n") == "ERR queue_full\n"
+    expect send("a", "INSTRUCTION\nSit.\n.\n") == "OK message=1001 sentences=1\n"
+    expect send("a", "RESUME\nTRIAL 100\n") == "OK\nERR queue_full\n"
+    wait(100ms)
+    expect send("a", "TRIAL 600000\n") == "OK message=1002\n"
   })
 }

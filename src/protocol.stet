@@ -1,5 +1,6 @@
 // Parses the lines that station programs send.
 import unicode
+import ./trial { Length }
 import ./voice { Hold, Kind }
 
 const max_name_size = 64
@@ -10,6 +11,7 @@ pub data Hello { station: Text, languages: List<Text>, rate: Int }
 pub type Request =
   | hold(Hold, is_on: Bool)
   | repeat
+  | trial(Length)
   | spell(is_on: Bool)
   | transcript(first: Size?)
   | close
@@ -34,6 +36,7 @@ pub fn parse_command(line: [u8]) -> Command? {
     ["RESUME"] => :request(:hold(:pause, false))
     ["SILENCE", switch] => :request(:hold(:silence, try parse_switch(switch)))
     ["REPEAT"] => :request(:repeat)
+    ["TRIAL", ms] => :request(:trial(try Length.of(try ms.to_int())))
     ["SPELL", switch] => :request(:spell(try parse_switch(switch)))
     ["TRANSCRIPT"] => :request(:transcript(none))
     ["TRANSCRIPT", first] => :request(:transcript(try parse_positive(first)))

@@ -11,4 +11,4 @@ pub type Refusal =
   | queue_full         // Too much of this kind is waiting at the station.
   | no_memory          // The server is short of memory.
   | nothing_to_repeat  // No instruction has begun at the station.
-  | busy               // The station can't close while it's speaking, paused or in a silent period.
+  | busy               // A station can't close during speech, a pause, a silence or a trial.

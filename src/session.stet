@@ -9,7 +9,7 @@ import ./speech { Style }
 import ./state
 import ./station { Receipt }
 import ./transcript { on_or_off }
-import ./voice { Kind, Turn, Voice }
+import ./voice { Kind, Queues, Turn, Voice }
 
 const shutdown_check_interval = 1s
 
@@ -47,6 +47,10 @@ pub fn Session.answer(edit self, request: Request, languages: Languages) -> Text
     :repeat => {
       check_memory()
       accepted(state.change_station(@station, station => station.repeat(@style, languages)))
+    }
+    :trial(duration_ms) => {
+      check_memory()
+      "OK message={state.change_station(@station, station => station.add_trial(duration_ms))}\n"
     }
     :hold(hold, is_on) => {
       // Ending a hold is never refused, since a station can't be closed until it has ended.
@@ -123,5 +127,12 @@ fn status_reply(voice: Voice) -> Text {
   "OK now={voice.now} speaking={voice.turn?.kind.name else "nothing"}"
     + " urgent={queues.urgent.size} instruction={queues.instructions.size}"
     + " progress={queues.progress.size}"
-    + " pause={on_or_off(voice.is_paused)} silence={on_or_off(voice.is_silent)}\n"
+    + " pause={on_or_off(voice.is_paused)} silence={on_or_off(voice.is_silent)}"
+    + "{trial_fields(queues)}\n"
+}
+
+fn trial_fields(queues: Queues) -> Text {
+  if queues.trial_count() == 0 { return "" }
+  running = if queues.running is some(run) { "{run.number}" } else { "none" }
+  " trials={queues.trial_count()} running={running}"
 }
