@@ -7,6 +7,8 @@ import ./supplied
 // At this rate, each word takes a second.
 const hello = "HELLO booth en 60\n"
 
+const digits = ascii_set("0123456789")
+
 fn with_server(scenario: fn()) {
   scenarios.run(
     main,
@@ -22,9 +24,12 @@ fn send(connection: Str, text: Str) -> Text {
 }
 
 // Sends text, and returns the station's time as it arrives, since the network's delay varies.
-fn send_timed(connection: Str, text: Str) -> Int {
-  status = send(connection, text + "STATUS\n").cut_text("now=").1 else panic("there's no status")
-  status.cut(' ').0.to_int() else panic("the time isn't a number")
+fn send_timed(connection: Str, text: Str) -> Int { time_in(send(connection, text + "STATUS\n")) }
+
+// Returns the first time that the replies give.
+fn time_in(replies: Str) -> Int {
+  rest = replies.cut_text("now=").1 else panic("there's no time")
+  rest[..rest.bytes.skip(0, digits)].to_int() else panic("the time isn't a number")
 }
 
 // Returns the booth's transcript, without the reply's first line.
@@ -66,7 +71,8 @@ test "only a program that has said HELLO may stay quiet" with scenarios {
 test "a program that hasn't said HELLO can do nothing at a station" with scenarios {
   with_server(() => {
     _ = send("a", hello + "SILENCE ON\n")
-    request = each("WAIT", "SILENCE OFF", "PAUSE", "REPEAT", "TRANSCRIPT", "CLOSE", "TRIAL 100")
+    request =
+      each("WAIT", "SILENCE OFF", "PAUSE", "REPEAT", "TRANSCRIPT", "CLOSE", "TRIAL 100", "FINISH 1")
     expect send("b", "{request}\n") == "ERR no_station\n"
     expect send("a", "STATUS\n").ends_with(" pause=off silence=on\n")
   })
@@ -86,6 +92,8 @@ test "a line that isn't a command closes the connection" with scenarios {
       "TRIAL 99",
       "TRIAL 600001",
       "TRIAL 1s",
+      "FINISH",
+      "FINISH 0",
       "x".repeat(2000),
     )
     reply = write_bytes("a", "{line}\nHELLO booth en 60\n", 1s)
@@ -624,5 +632,56 @@ test "a station has room for 1,000 trials, apart from its instructions" with sce
     expect send("a", "RESUME\nTRIAL 100\n") == "OK\nERR queue_full\n"
     wait(100ms)
     expect send("a", "TRIAL 600000\n") == "OK message=1002\n"
+  })
+}
+
+test "FINISH ends a running trial, and the question begins" with scenarios {
+  with_server(() => {
+    begin_chart_test()
+    wait_until(3000)
+    reply = send("a", "FINISH 2\n")
+    at = time_in(reply)
+    expect reply == "OK trial=2 state=clean start=2000 end={at} now={at}\n"
+    expect send("a", "FINISH 2\n").starts_with("OK trial=2 state=clean start=2000 end={at} now=")
+    expect read_final_transcript()[1..] == [
+      "2 2000 {at} clean trial 2",
+      "3 {at} {at + 2000} spoken instruction 3 1/1 What did you see?",
+    ]
+  })
+}
+
+test "FINISH leaves a trial spoiled, and doesn't cut off the notice" with scenarios {
+  with_server(() => {
+    reply = send("a", hello + "TRIAL 3000\nURGENT\nStop.\n.\nFINISH 1\n")
+    expect reply.ends_with("OK trial=1 state=spoiled start=0 end=0 now=0\n")
+    expect read_final_transcript()
+      == ["1 0 0 spoiled trial 1", "2 0 1000 spoken urgent 2 1/1 Stop."]
+  })
+}
+
+test "FINISH cancels a waiting trial, and no message" with scenarios {
+  with_server(() => {
+    begin_chart_test()
+    wait_until(1000)
+    expect send("a", "FINISH 1\nFINISH 3\nFINISH 9\n") == "ERR no_trial\n".repeat(3)
+    reply = send("a", "FINISH 2\nFINISH 2\n")
+    at = time_in(reply)
+    expect reply == "OK trial=2 state=cancelled now={at}\n".repeat(2)
+    expect read_final_transcript() == [
+      "1 {at} {at} cancelled trial 2",
+      "2 0 2000 spoken instruction 1 1/1 Look at the chart.",
+      "3 2000 4000 spoken instruction 3 1/1 What did you see?",
+    ]
+  })
+}
+
+test "a station remembers the last 1,000 trials to end, whatever their numbers" with scenarios {
+  with_server(() => {
+    _ = send("a", hello + "TRIAL 100\n".repeat(1000) + "FINISH 500\nTRIAL 100\n")
+    wait(2m)
+    expect send("a", "FINISH 500\n") == "ERR no_trial\n"
+    expect send("a", "FINISH 1\n").starts_with("OK trial=1 state=clean start=0 end=100 ")
+    expect send("a", "TRIAL 100\nFINISH 1002\nFINISH 1\n").ends_with("\nERR no_trial\n")
+    expect send("a", "FINISH 2\n").starts_with("OK trial=2 state=clean start=100 end=200 ")
   })
 }

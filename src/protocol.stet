@@ -12,6 +12,7 @@ pub type Request =
   | hold(Hold, is_on: Bool)
   | repeat
   | trial(Length)
+  | finish(number: Int)
   | spell(is_on: Bool)
   | transcript(first: Size?)
   | close
@@ -37,6 +38,7 @@ pub fn parse_command(line: [u8]) -> Command? {
     ["SILENCE", switch] => :request(:hold(:silence, try parse_switch(switch)))
     ["REPEAT"] => :request(:repeat)
     ["TRIAL", ms] => :request(:trial(try Length.of(try ms.to_int())))
+    ["FINISH", number] => :request(:finish(try parse_positive(number)))
     ["SPELL", switch] => :request(:spell(try parse_switch(switch)))
     ["TRANSCRIPT"] => :request(:transcript(none))
     ["TRANSCRIPT", first] => :request(:transcript(try parse_positive(first)))

@@ -11,4 +11,5 @@ pub type Refusal =
   | queue_full         // Too much of this kind is waiting at the station.
   | no_memory          // The server is short of memory.
   | nothing_to_repeat  // No instruction has begun at the station.
+  | no_trial           // The number isn't a trial's, or the station has forgotten that trial.
   | busy               // A station can't close during speech, a pause, a silence or a trial.

@@ -9,6 +9,7 @@ import ./speech { Style }
 import ./state
 import ./station { Receipt }
 import ./transcript { on_or_off }
+import ./trial { Stage }
 import ./voice { Kind, Queues, Turn, Voice }
 
 const shutdown_check_interval = 1s
@@ -52,6 +53,10 @@ pub fn Session.answer(edit self, request: Request, languages: Languages) -> Text
       check_memory()
       "OK message={state.change_station(@station, station => station.add_trial(duration_ms))}\n"
     }
+    :finish(number) => state.change_station(@station, station => {
+      station.finish_trial(number)
+      trial_reply(number, station.stage_of(number), station.voice.now)
+    })
     :hold(hold, is_on) => {
       // Ending a hold is never refused, since a station can't be closed until it has ended.
       can_begin = has_memory(max_memory_percent_for_holds)
@@ -135,4 +140,15 @@ fn trial_fields(queues: Queues) -> Text {
   if queues.trial_count() == 0 { return "" }
   running = if queues.running is some(run) { "{run.number}" } else { "none" }
   " trials={queues.trial_count()} running={running}"
+}
+
+fn trial_reply(number: Int, stage: Stage, now: Int) -> Text {
+  fields = match stage {
+    :waiting => "state=waiting"
+    :running(run) => "state=running start={run.start} end={run.end}"
+    :over(ended) if ended.outcome is :cancelled => "state=cancelled"
+    :over(ended) => "state={ended.outcome.name} start={ended.start} end={ended.end}"
+  }
+
+  "OK trial={number} {fields} now={now}\n"
 }

@@ -3,7 +3,7 @@ import ./language { Languages }
 import ./refusal { Refusal }
 import ./speech { Style, Utterance }
 import ./transcript { Transcript }
-import ./trial { Length, Trial }
+import ./trial { Length, Stage, Trial }
 import ./voice { Hold, Kind, Sentence, Source, Voice }
 
 // Each kind has this much room to itself, so instructions can't crowd out an urgent notice. Every
@@ -123,6 +123,20 @@ pub fn Station.add_trial(edit self, duration_ms: Length) -> Int {
   @message_count += 1
   @voice.add_trial(Trial { number: @message_count, duration_ms })
   @message_count
+}
+
+pub fn Station.finish_trial(edit self, number: Int) {
+  @transcript.record(@voice.finish_trial(number))
+}
+
+pub fn Station.stage_of(self, number: Int) -> Stage {
+  if @voice.queues.running is some(run) and run.number == number { return :running(run) }
+  if @voice.queues.trials.any(waiting => waiting.number == number) { return :waiting }
+  for ended in @transcript.ended_trials {
+    if ended.number == number { return :over(ended) }
+  }
+
+  fail Refusal.no_trial
 }
 
 pub fn Station.set_hold(edit self, hold: Hold, is_on: Bool) {

@@ -15,6 +15,7 @@ table Line | text: Str           | word_count: Int {
 type Lines = List<Line> where 1 <= it.size <= 3
 type Milliseconds = Int where 0 <= it <= 3000
 type TrialLength = Int where 100 <= it <= 3000
+type Age = Int where 0 <= it <= 5  // how many numbers were given after this one
 type Offset = Int where -1 <= it <= 1
 
 type Step =
@@ -22,6 +23,7 @@ type Step =
   | hold(Hold, is_on: Bool)
   | repeat(Rate)
   | trial(TrialLength)
+  | finish(Age)
   | wait(Milliseconds)
   | wait_for_end(Offset)    // until just before, at or after the end of the sentence under way
   | wait_for_trial(Offset)  // or of the running trial
@@ -114,6 +116,7 @@ fn Model.apply(edit self, step: Step) {
         trial_ms: ms,
       })
     }
+    :finish(age) => @finish(@last_id - age)
     :wait(ms) => @wait(ms)
     :wait_for_trial(offset) => if @running is some(running) { @wait(running.end + offset - @now) }
     :wait_for_end(offset) => if @speaking is some(speaking) { @wait(speaking.end + offset - @now) }
@@ -146,6 +149,13 @@ fn Model.spoil(edit self) {
 fn Model.end_trial(edit self) {
   running = @running.take() else return
   @write(running.start, "{running.verdict} trial {running.id}")
+}
+
+fn Model.finish(edit self, id: Int) {
+  if @running?.id == id { @end_trial() }
+  at = @pending.find_where(each => each.id == id and each.trial_ms is not none) else return
+  _ = @pending.remove(at)
+  @write(@now, "cancelled trial {id}")
 }
 
 fn Model.wait(edit self, ms: Int) {
@@ -208,17 +218,38 @@ fn expect_models_transcript(steps: [Step]) {
         expect station.repeat(Style { language: "en", rate }, languages).message == model.last_id
       }
       :trial(ms) => expect station.add_trial(ms) == model.last_id
+      :finish(age) => station.finish_trial(model.last_id - age)
       :wait(_) | :wait_for_end(_) | :wait_for_trial(_) => {
         station.catch_up(start + Duration.from_ms(model.now))
       }
     }
 
+    for id in 1..=model.last_id { expect_models_stage(station, model, id) }
     is_idle = model.pending.is_empty() and model.running is none
     expect station.can_close() == (is_idle and model.holds.is_empty())
   }
 
   expect model.pending.is_empty() and model.running is none
   expect all_lines(station.transcript) == model.transcript
+}
+
+fn expect_models_stage(station: Station, model: Model, id: Int) {
+  line = model.transcript.first_where(line => line.ends_with(" trial {id}\n"))
+  is_waiting = model.pending.any(each => each.id == id and each.trial_ms is not none)
+  stage = station.stage_of(id) catch :no_trial {
+    expect line is none and not is_waiting and model.running?.id != id
+    return
+  }
+
+  expect match stage {
+    :waiting => is_waiting
+    :running(run) => {
+      model.running == Running { id, start: run.start, end: run.end, verdict: run.outcome().name }
+    }
+    :over(ended) => {
+      line?.cut(' ').1 == "{ended.start} {ended.end} {ended.outcome.name} trial {id}\n"
+    }
+  }
 }
 
 fn all_lines(transcript: Transcript) -> List<Text> {
@@ -243,6 +274,7 @@ test "the model's times hold for any three events around the ends of two trials"
     :hold(:pause, true),
     :hold(:silence, true),
     :repeat(60),
+    :finish(2),
     :wait_for_trial(-1),
     :wait(1000),
   ]

@@ -1,5 +1,6 @@
 // A station's numbered record of what was spoken.
 import ./refusal { Refusal }
+import ./trial { Ended }
 import ./voice { Entry, Kind, Sentence, Source }
 
 // This holds about a day of unbroken speech. Past it the oldest lines go, since a full
@@ -12,6 +13,8 @@ const page_bytes = 32 << 10
 // So does a block.
 const block_bytes = 8 << 10
 
+const max_ended_trials = 1000
+
 // A run of lines, which begins with the one that has this number.
 type Block { first_number: Int, lines: List<Text> = [], bytes: Int = 0 }
 
@@ -23,6 +26,7 @@ pub type Transcript {
   next_number: Int = 1,
   bytes: Int = 0,
   pub readonly last_instruction: Frozen<Source>? = none,  // kept even if its lines are discarded
+  pub readonly ended_trials: Deque<Ended> = Deque(),      // as are the latest of these
   pub readonly recorded: ProofOnly<List<Entry>> = proof_only([]),
 }
 
@@ -39,6 +43,11 @@ pub fn Transcript.record(edit self, entries: [Entry], max_bytes: Size = max_tran
     @add_line("{@next_number} {entry.start} {entry.end} {describe(entry)}\n")
     if entry.event is :spoken(:instruction, sentence) | :cut(:instruction, sentence) {
       @last_instruction = sentence.source
+    }
+
+    if entry.event is :trial(number, outcome) {
+      if @ended_trials.size == max_ended_trials { _ = @ended_trials.pop_front() }
+      @ended_trials.push_back(Ended { number, start: entry.start, end: entry.end, outcome })
     }
   }
 

@@ -9,7 +9,12 @@ pub data Trial { number: Int, duration_ms: Length }
 // One that has begun, and is planned to end at `end`.
 pub data Run { number: Int, start: Int, end: Int, is_spoiled: Bool = false }
 
-pub type Outcome = clean | spoiled
+pub type Outcome = clean | spoiled | cancelled
+
+// One that's over. If it was cancelled, both times are when that happened.
+pub data Ended { number: Int, start: Int, end: Int, outcome: Outcome }
+
+pub type Stage = waiting | running(Run) | over(Ended)
 
 pub fn Run.outcome(self) -> Outcome {
   if @is_spoiled { :spoiled } else { :clean }

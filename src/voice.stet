@@ -190,8 +190,8 @@ spec fn is_timed_truly(entry: Entry) -> Bool {
   match entry.event {
     :spoken(_, _) => is_whole(entry)
     :cut(_, sentence) => entry.end - entry.start < sentence.utterance.duration_ms
-    :trial(_, _) => entry.start <= entry.end
-    :replaced(_) | :repeat(_, _) | :hold(_, _) => entry.start == entry.end
+    :trial(_, :clean | :spoiled) => entry.start <= entry.end
+    :trial(_, :cancelled) | :replaced(_) | :repeat(_, _) | :hold(_, _) => entry.start == entry.end
   }
 }
 
@@ -442,6 +442,21 @@ fn place_for_repeat(instructions: [Sentence], original: Int) -> Size {
 pub fn Voice.add_trial(edit self, added: Trial) {
   @queues.trials.push(added)
   if @turn is none { @turn = @queues.begin_next(@now, @is_paused or @is_silent) }
+}
+
+// Ends a running trial at once, or cancels a waiting one. Any other number changes nothing.
+pub fn Voice.finish_trial(edit self, number: Int) -> List<Entry> {
+  var entries = List<Entry>()
+  if @queues.running?.number == number {
+    entries.push(@queues.end_trial(@now))
+    if @turn is none { @turn = @queues.begin_next(@now, @is_paused or @is_silent) }
+  } else if @queues.trials.find_where(waiting => waiting.number == number) is some(place) {
+    _ = @queues.trials.remove(place)
+    entries.push(instant(@now, :trial(number, :cancelled)))
+  }
+
+  @history = proof_only(@history + entries)
+  entries
 }
 
 // Begins or ends a hold, at once.
