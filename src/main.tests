@@ -29,8 +29,10 @@ fn send_timed(connection: Str, text: Str) -> Int { time_in(send(connection, text
 // Returns the first time that the replies give.
 fn time_in(replies: Str) -> Int {
   rest = replies.cut_text("now=").1 else panic("there's no time")
-  rest[..rest.bytes.skip(0, digits)].to_int() else panic("the time isn't a number")
+  number_in(rest[..rest.bytes.skip(0, digits)])
 }
+
+fn number_in(text: Str) -> Int { text.to_int() else panic("it isn't a number") }
 
 // Returns the booth's transcript, without the reply's first line.
 fn read_transcript() -> List<Text> {
@@ -71,8 +73,17 @@ test "only a program that has said HELLO may stay quiet" with scenarios {
 test "a program that hasn't said HELLO can do nothing at a station" with scenarios {
   with_server(() => {
     _ = send("a", hello + "SILENCE ON\n")
-    request =
-      each("WAIT", "SILENCE OFF", "PAUSE", "REPEAT", "TRANSCRIPT", "CLOSE", "TRIAL 100", "FINISH 1")
+    request = each(
+      "WAIT",
+      "SILENCE OFF",
+      "PAUSE",
+      "REPEAT",
+      "TRANSCRIPT",
+      "CLOSE",
+      "TRIAL 100",
+      "FINISH 1",
+      "WAIT END 1 0",
+    )
     expect send("b", "{request}\n") == "ERR no_station\n"
     expect send("a", "STATUS\n").ends_with(" pause=off silence=on\n")
   })
@@ -94,6 +105,10 @@ test "a line that isn't a command closes the connection" with scenarios {
       "TRIAL 1s",
       "FINISH",
       "FINISH 0",
+      "WAIT END 2",
+      "WAIT END 2 -1",
+      "WAIT BEGIN 2 600001",
+      "WAIT START 2 0",
       "x".repeat(2000),
     )
     reply = write_bytes("a", "{line}\nHELLO booth en 60\n", 1s)
@@ -420,7 +435,8 @@ test "WAIT answers at a pause, and shows what is still unspoken" with scenarios 
 
 test "a shutdown ends a WAIT" with scenarios {
   with_server(() => {
-    _ = send("a", hello + "INSTRUCTION\n{"word ".repeat(100)}\n.\nWAIT\n")
+    request = each("WAIT\n", "TRIAL 100\nWAIT END 2 600000\n")
+    _ = send("a", hello + "INSTRUCTION\n{"word ".repeat(100)}\n.\n" + request)
     since = checkpoint()
     send_sigterm()
     expect since.exit_codes() == [0]
@@ -683,5 +699,90 @@ test "a station remembers the last 1,000 trials to end, whatever their numbers" 
     expect send("a", "FINISH 1\n").starts_with("OK trial=1 state=clean start=0 end=100 ")
     expect send("a", "TRIAL 100\nFINISH 1002\nFINISH 1\n").ends_with("\nERR no_trial\n")
     expect send("a", "FINISH 2\n").starts_with("OK trial=2 state=clean start=100 end=200 ")
+  })
+}
+
+// Sends text, and waits for as long as a reply can take.
+fn send_and_wait(connection: Str, text: Str) -> Text {
+  reply = write_bytes_until(connection, text, 11m, sofar => sofar.bytes().ends_with("\n"))
+  reply.bytes().utf8_lossy()
+}
+
+test "a WAIT for a trial answers at its limit, or as the trial begins or ends" with scenarios {
+  with_server(() => {
+    begin_chart_test("WAIT BEGIN 2 500\n")
+    expect send_and_wait("a", "") == "OK trial=2 state=waiting now=500\n"
+    expect send_and_wait("a", "WAIT BEGIN 2 9000\n")
+      == "OK trial=2 state=running start=2000 end=5000 now=2000\n"
+    expect send_and_wait("a", "WAIT END 2 9000\n")
+      == "OK trial=2 state=clean start=2000 end=5000 now=5000\n"
+
+    reply = send("a", "WAIT BEGIN 2 9000\nFINISH 2\n")
+    expect reply == "OK trial=2 state=clean start=2000 end=5000 now={time_in(reply)}\n".repeat(2)
+    expect send("a", "WAIT END 1 0\nFINISH 3\nFINISH 9\n") == "ERR no_trial\n".repeat(3)
+    expect read_final_transcript()[2] == "3 5000 7000 spoken instruction 3 1/1 What did you see?"
+  })
+}
+
+test "a disturbed trial is running until the longest time is up" with scenarios {
+  with_server(() => {
+    reply = send("a", hello + "TRIAL 600000\nPAUSE\nWAIT END 1 0\nWAIT END 1 600000\n")
+    expect reply.ends_with("\nOK trial=1 state=running start=0 end=600000 now=0\n")
+    expect send_and_wait("a", "") == "OK trial=1 state=spoiled start=0 end=600000 now=600000\n"
+  })
+}
+
+test "FINISH answers another program's WAIT" with scenarios {
+  with_server(() => {
+    (time, milestone) = each((3000, "END"), (1000, "BEGIN"), (1000, "END"))
+    begin_chart_test("WAIT {milestone} 2 9000\n")
+    at = send_at(time, "FINISH 2\n")
+    fields = if time < 2000 { "cancelled" } else { "clean start=2000 end={at}" }
+    expect send("a", "") == "OK trial=2 state={fields} now={at}\n"
+  })
+}
+
+test "a WAIT follows a trial whose start another program moves" with scenarios {
+  with_server(() => {
+    (before, request, delay) = each(
+      ("PAUSE\nTRIAL 100\nTRIAL 100\n", "RESUME\n", 100),
+      ("TRIAL 9000\nTRIAL 100\n", "FINISH 1\n", 0),
+      ("PROGRESS\nWell done so far.\n.\nTRIAL 100\n", "PAUSE\nRESUME\n", 0),
+      ("PROGRESS\nWell done so far.\n.\nTRIAL 100\n", "URGENT\nStop.\n.\n", 500),
+    )
+    _ = send("a", hello + before + "WAIT BEGIN 2 9000\n")
+    start = send_at(1200, request) + delay
+    expect send_and_wait("a", "")
+      == "OK trial=2 state=running start={start} end={start + 100} now={start}\n"
+  })
+}
+
+test "programs that race in a trial all learn the outcome that the transcript has" with scenarios {
+  with_server(() => {
+    requests = ["WAIT END 1 9000\n", "FINISH 1\n", "WAIT END 1 9000\n", "URGENT\nStop.\n.\n"]
+    for i in 0..4 { _ = send("program-{i}", hello) }
+    _ = send("a", hello + "TRIAL 60000\n")
+    replies = simulate(only: [], () => tasks.map_index(4, i => {
+      send_and_wait("program-{i}", requests[i])
+    }))
+
+    lines = read_final_transcript()
+    [_, start, end, outcome, "trial", "1"] = lines[0].words().list() else panic("it isn't first")
+    [_, notice_start, _, "spoken", ..] = lines[1].words().list() else panic("there's no notice")
+    expect outcome == "spoiled" or number_in(notice_start) >= number_in(end)
+    for reply in replies[..3] {
+      expect reply.starts_with("OK trial=1 state={outcome} start={start} end={end} now=")
+    }
+  })
+}
+
+test "with no memory left, a trial can still be awaited and finished" with scenarios {
+  with_server(() => {
+    _ = send("a", hello + "TRIAL 60000\nTRIAL 60000\n")
+    runtime.simulate_memory_shortage(true)
+    expect send("a", "WAIT BEGIN 1 0\n").starts_with("OK trial=1 state=running ")
+    expect send("a", "FINISH 2\n").starts_with("OK trial=2 state=cancelled ")
+    expect send_and_wait("a", "WAIT END 1 60000\n").starts_with("OK trial=1 state=clean ")
+    runtime.simulate_memory_shortage(false)
   })
 }

@@ -1,11 +1,14 @@
 // Parses the lines that station programs send.
 import unicode
-import ./trial { Length }
+import ./trial { Length, Milestone }
 import ./voice { Hold, Kind }
 
 const max_name_size = 64
+const max_wait_ms = 600_000
 
 pub data Hello { station: Text, languages: List<Text>, rate: Int }
+
+pub data TrialWait { milestone: Milestone, number: Int, limit: Duration }
 
 // A command that takes one line, and that a station answers at once.
 pub type Request =
@@ -24,6 +27,7 @@ pub type Command =
   | message(Kind)  // The lines of its text come next.
   | request(Request)
   | wait
+  | wait_for_trial(TrialWait)
   | quit
 
 pub fn parse_command(line: [u8]) -> Command? {
@@ -45,6 +49,8 @@ pub fn parse_command(line: [u8]) -> Command? {
     ["STATUS"] => :request(:status)
     ["CLOSE"] => :request(:close)
     ["WAIT"] => :wait
+    ["WAIT", "BEGIN", number, limit] => :wait_for_trial(try parse_wait(:begin, number, limit))
+    ["WAIT", "END", number, limit] => :wait_for_trial(try parse_wait(:end, number, limit))
     ["QUIT"] => :quit
     else => none
   }
@@ -54,6 +60,12 @@ fn parse_hello(station: Str, languages: Str, rate_text: Str) -> Hello? {
   rate = try parse_positive(rate_text)
   if not is_station_name(station) { return none }
   Hello { station, languages: languages.split(',').map(tag => copy tag), rate }
+}
+
+fn parse_wait(milestone: Milestone, number: Str, limit: Str) -> TrialWait? {
+  ms = try limit.to_int()
+  if ms < 0 or ms > max_wait_ms { return none }
+  TrialWait { milestone, number: try parse_positive(number), limit: Duration.from_ms(ms) }
 }
 
 table parse_switch(word: Str) -> Bool? {

@@ -3,7 +3,7 @@ import serving
 import server/config
 import server/listener
 import ./language { Languages }
-import ./protocol { Hello, Request }
+import ./protocol { Hello, Request, TrialWait }
 import ./refusal { Refusal }
 import ./speech { Style }
 import ./state
@@ -92,16 +92,46 @@ pub fn Session.wait_for_quiet(self, edit connection: listener.Connection) -> Tex
       station => (status_reply(station.voice), turn_and_time_left(station.voice)),
     )
     (turn, time_left) = speaking else return status
-    connection.mark_idle()
-    if listener.is_draining() { fail listener.EndReason.draining }
-
-    // A program that has closed only its sending side still gets its replies.
-    _ = connection.wait_for(
-      state.changes_to(@station),
-      min(time_left, shutdown_check_interval),
-      () => state.has_ended(@station, turn),
-    )
+    @wait_for_change(edit connection, time_left, () => state.has_ended(@station, turn))
   }
+}
+
+// Replies with a trial's state once it has reached the milestone, or the limit has passed.
+pub fn Session.wait_for_trial(self, edit connection: listener.Connection, wait: TrialWait) -> Text {
+  deadline = Clock.monotonic() + wait.limit
+  connection.flush()
+  loop {
+    time_left = deadline - Clock.monotonic()
+    (stage, now, outlook) = state.change_station(
+      @station,
+      station => (station.stage_of(wait.number), station.voice.now, station.outlook()),
+    )
+    if stage.has_reached(wait.milestone) or time_left <= 0s {
+      return trial_reply(wait.number, stage, now)
+    }
+
+    until_next_end = outlook.next_end.map(end => Duration.from_ms(end - now)) else forever
+    timeout = min(time_left, until_next_end)
+    @wait_for_change(edit connection, timeout, () => state.has_changed(@station, outlook))
+  }
+}
+
+// This may return early, so its callers look at the station again.
+fn Session.wait_for_change(
+  self,
+  edit connection: listener.Connection,
+  timeout: Duration,
+  has_changed: concurrent nonblocking fn() -> Bool,
+) {
+  connection.mark_idle()
+  if listener.is_draining() { fail listener.EndReason.draining }
+
+  // A program that has closed only its sending side still gets its replies.
+  _ = connection.wait_for(
+    state.changes_to(@station),
+    min(timeout, shutdown_check_interval),
+    has_changed,
+  )
 }
 
 fn turn_and_time_left(voice: Voice) -> (Turn, Duration)? {

@@ -2,7 +2,7 @@
 import shared_state { SharedState, Table, Visitor }
 import tasks
 import ./refusal { Refusal }
-import ./station { Station }
+import ./station { Outlook, Station }
 import ./voice { Turn }
 
 const max_stations = 256
@@ -55,4 +55,8 @@ pub fn changes_to(name: Str) -> tasks.Notify { station_changed.derive_from_text(
 // Whether a change has ended this turn of the station's voice.
 pub fn has_ended(name: Str, turn: Turn) -> Bool {
   shared_state.read(Shared, state => state.stations.get(name)?.voice.turn != turn)
+}
+
+pub fn has_changed(name: Str, outlook: Outlook) -> Bool {
+  shared_state.read(Shared, state => state.stations.get(name)?.outlook() != outlook)
 }

@@ -35,6 +35,9 @@ pub type Station {
 // An accepted message's number, and how many sentences it has.
 pub data Receipt { message: Int, sentences: Size }
 
+// No trial begins or ends before `next_end`, unless a request changes one of these.
+pub data Outlook { next_end: Int?, running_trial: Int?, last_ended_trial: Int? }
+
 pub fn Station.new(opened: Moment, now: MonotonicTime) -> Station {
   Station { opened, time_zero: now }
 }
@@ -137,6 +140,14 @@ pub fn Station.stage_of(self, number: Int) -> Stage {
   }
 
   fail Refusal.no_trial
+}
+
+pub fn Station.outlook(self) -> Outlook {
+  Outlook {
+    next_end: @voice.next_end(),
+    running_trial: @voice.queues.running?.number,
+    last_ended_trial: @transcript.ended_trials.last()?.number,
+  }
 }
 
 pub fn Station.set_hold(edit self, hold: Hold, is_on: Bool) {

@@ -61,6 +61,9 @@ fn answer(
       joined.answer(request, languages)
     }
     :wait => (current else fail Refusal.no_station).wait_for_quiet(edit connection)
+    :wait_for_trial(wait) => {
+      (current else fail Refusal.no_station).wait_for_trial(edit connection, wait)
+    }
     :quit => "OK\n"
   }
 }

@@ -19,3 +19,14 @@ pub type Stage = waiting | running(Run) | over(Ended)
 pub fn Run.outcome(self) -> Outcome {
   if @is_spoiled { :spoiled } else { :clean }
 }
+
+pub type Milestone = begin | end
+
+// A cancelled trial counts as past both, since there's nothing left to wait for.
+pub fn Stage.has_reached(self, milestone: Milestone) -> Bool {
+  match self {
+    :waiting => false
+    :running(_) => milestone is :begin
+    :over(_) => true
+  }
+}
