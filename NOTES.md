@@ -32,6 +32,7 @@
 - HELLO turns spelling off, and doesn't change what's already queued. A tag such as `hi-IN` falls back to `hi`.
 - A connection may be quiet for a minute before HELLO, and for any time after it.
 - A WAIT lasts until the voice is quiet, even if its program has hung up, since a program that has only finished sending must still get its replies.
+- So does a `WAIT BEGIN` or `WAIT END`, until its trial or its limit ends it. It gets its trial's state even if another program closes the station as the trial ends. It gets `ERR no_trial` if 1,000 more trials are ended in one burst before it can reply.
 - A connection whose station was closed can use it again once anyone reopens it.
 - Every word takes the same time, and so does a spelled letter, or a sign that stands alone and isn't a stop. A sentence's time is rounded up to a whole millisecond, and its words share it equally. There's no gap between sentences.
 - A sentence ends at a blank line, at a danda, or at a word that ends in a stop and isn't one of the table's abbreviations. A single line break is a space.

@@ -786,3 +786,25 @@ test "with no memory left, a trial can still be awaited and finished" with scena
     runtime.simulate_memory_shortage(false)
   })
 }
+
+test "a WAIT learns how its trial went, even if the station closes at once" with scenarios {
+  with_server(() => {
+    afterward = each("", hello + "TRIAL 60000\n")
+    _ = send("a", hello + "TRIAL 60000\nWAIT END 1 60000\n")
+    _ = send("b", hello)
+    replies = send("b", "FINISH 1\nCLOSE\n" + afterward).lines().map(line => "{line}\n")
+    expect replies[1] == "OK\n"
+    expect send("a", "") == replies[0]
+  })
+}
+
+test "two programs that wait for a trial's end and then close both learn of it" with scenarios {
+  with_server(() => {
+    _ = send("a", hello + "TRIAL 1000\nWAIT END 1 9000\nCLOSE\n")
+    _ = send("b", hello + "WAIT END 1 9000\nCLOSE\n")
+    wait(2s)
+    replies = ["a", "b"].map(name => send(name, "")).sorted()
+    ended = "OK trial=1 state=clean start=0 end=1000 now=1000\n"
+    expect replies == [ended + "ERR no_station\n", ended + "OK\n"]
+  })
+}

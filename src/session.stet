@@ -100,19 +100,18 @@ pub fn Session.wait_for_quiet(self, edit connection: listener.Connection) -> Tex
 pub fn Session.wait_for_trial(self, edit connection: listener.Connection, wait: TrialWait) -> Text {
   deadline = Clock.monotonic() + wait.limit
   connection.flush()
+  watcher = state.watch_station(@station)
   loop {
     time_left = deadline - Clock.monotonic()
-    (stage, now, outlook) = state.change_station(
-      @station,
-      station => (station.stage_of(wait.number), station.voice.now, station.outlook()),
-    )
+    (stage, now, outlook) =
+      watcher.look(station => (station.stage_of(wait.number), station.voice.now, station.outlook()))
     if stage.has_reached(wait.milestone) or time_left <= 0s {
       return trial_reply(wait.number, stage, now)
     }
 
     until_next_end = outlook.next_end.map(end => Duration.from_ms(end - now)) else forever
     timeout = min(time_left, until_next_end)
-    @wait_for_change(edit connection, timeout, () => state.has_changed(@station, outlook))
+    @wait_for_change(edit connection, timeout, () => watcher.has_news(outlook))
   }
 }
 

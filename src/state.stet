@@ -10,7 +10,17 @@ const station_changed = tasks.Notify.new()
 
 pub shared port Shared = SharedState<State>
 
-pub type State { stations: Table<Text, Station> = Table() }
+// A WAIT for a trial. Its station can be closed as soon as the trial is over, before the WAIT has
+// had its turn to look. Then it's left the station as it was.
+type Watch { station: Text, closed: Frozen<Station>? = none }
+
+pub type State {
+  stations: Table<Text, Station> = Table(),
+
+  // This isn't a Table, since that takes no new rows when memory is short.
+  watches: Frozen<Map<Int, Watch>> = Frozen.of(Map()),
+  watch_count: Int = 0,
+}
 
 fn State.visit_tables(edit self, edit visitor: Visitor) { @stations.visit(edit visitor) }
 
@@ -37,7 +47,14 @@ fn State.caught_up(edit self, name: Str) -> edit Station fails Refusal {
 
 pub fn close_station(name: Str) {
   shared_state.change(Shared, (state, _) => {
-    if not state.caught_up(name).can_close() { fail Refusal.busy }
+    station = Frozen.of(state.caught_up(name))
+    if not station.can_close() { fail Refusal.busy }
+    state.watches.edit_value((edit watches) => {
+      for _, edit watch in watches {
+        if watch.station == name and watch.closed is none { watch.closed = station }
+      }
+    })
+
     state.stations.remove(name)
   })
 }
@@ -57,6 +74,39 @@ pub fn has_ended(name: Str, turn: Turn) -> Bool {
   shared_state.read(Shared, state => state.stations.get(name)?.voice.turn != turn)
 }
 
-pub fn has_changed(name: Str, outlook: Outlook) -> Bool {
-  shared_state.read(Shared, state => state.stations.get(name)?.outlook() != outlook)
+pub unique type Watcher { id: Int } cleanup end_watch(id)
+
+pub fn watch_station(name: Str) -> Watcher {
+  id = shared_state.change(Shared, (state, _) => {
+    next = state.watch_count + 1
+    state.watch_count = next
+    state.watches.edit_value((edit watches) => { watches[next] = Watch { station: name } })
+    next
+  })
+
+  Watcher { id }
+}
+
+fn end_watch(id: Int) {
+  shared_state.change(Shared, (state, _) => {
+    state.watches.edit_value((edit watches) => { _ = watches.swap_remove(id) })
+  })
+}
+
+fn State.watch_of(self, watcher: Watcher) -> read Watch {
+  @watches.get(watcher.id) else panic("a watch lasts as long as its watcher")
+}
+
+pub fn Watcher.look<R: Owned>(self, view: pure fn(Station) -> R fails Refusal) -> R {
+  shared_state.change(Shared, (state, _) => {
+    watch = state.watch_of(self)
+    if watch.closed is some(station) { view(station) } else { view(state.caught_up(watch.station)) }
+  })
+}
+
+pub fn Watcher.has_news(self, outlook: Outlook) -> Bool {
+  shared_state.read(Shared, state => {
+    watch = state.watch_of(self)
+    watch.closed is not none or state.stations.get(watch.station)?.outlook() != outlook
+  })
 }
