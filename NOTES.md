@@ -16,6 +16,7 @@
 - Queues and transcripts outlast a lost connection, but not a restart of the server. A program can tell by the `opened` time that HELLO returns.
 - With a memory limit under 64M, the server doesn't listen. It exits with 2, and says on standard error that it needs at least 64M. For a `STET_MEMORY` under 16M, Stet's runtime does the refusing, also with 2, and its message names 16M.
 - Once 70% of the memory limit is in use, instructions, updates, repeats and trials get `ERR no_memory`. An urgent notice gets it only if it might take that past 73%, so a long one is refused before a short one. A new station gets it at 73%, and the start of a pause or a silent period at 74%. Nothing else does.
+- A waiting trial already holds the memory that its transcript line and its result will take, so there's always room for it to end.
 - Anyone who can reach the address can use any station.
 - The operator supplies the word tables, in a file. What their words contain is up to the operator, beyond the checks at startup. No native speaker has checked the Hindi one.
 - A pause doesn't hold back urgent notices, since a participant who can't see has no other way to get one.

@@ -124,7 +124,7 @@ fn Station.latest_instruction(self) -> Frozen<Source>? {
 pub fn Station.add_trial(edit self, duration_ms: Length) -> Int {
   if @voice.queues.trial_count() >= max_trials { fail Refusal.queue_full }
   @message_count += 1
-  @voice.add_trial(Trial { number: @message_count, duration_ms })
+  @voice.add_trial(Trial(@message_count, duration_ms))
   @message_count
 }
 

@@ -43,6 +43,12 @@ fn run_short_session(edit connection: Connection, station: Int) {
   if not line.ends_with("spoken instruction 1 1/1 पंक्ति तीन पढ़िए।") { panic("wrong transcript") }
 }
 
+fn run_short_trial(edit connection: Connection, station: Int) {
+  ask(edit connection, "HELLO booth-{station} en 300\n", "OK ")
+  ask(edit connection, "TRIAL 100\n", "OK message=2")
+  ask(edit connection, "WAIT END 2 600000\n", "OK trial=2 state=clean start=")
+}
+
 fn wait_after_sending(edit connection: Connection) {
   ask(edit connection, "HELLO booth-1 en 300\n", "OK ")
   ask(edit connection, "INSTRUCTION\nLook straight ahead.\n.\n", "OK message=")
@@ -189,6 +195,33 @@ fn use_full_station_in_shortage(edit connection: Connection) {
   ask(edit connection, "TRANSCRIPT\n", "OK lines=")
 }
 
+// Queues the most trials at one station after another, and returns how many each accepted.
+fn queue_trials_until_refused(edit connection: Connection) -> List<Size> {
+  var counts = List<Size>()
+  for station in 0..256 {
+    ask(edit connection, "HELLO trials-{station} en 60\n", "OK ")
+    connection.send("TRIAL 600000\n".repeat(1000))
+    replies = List.filled_by(1000, _ => connection.read_line(1024).utf8_lossy())
+    counts.push(replies.count(reply => reply.starts_with("OK message=")))
+    if replies.has("ERR no_memory") { return counts }
+  }
+
+  panic("memory never ran short")
+}
+
+// A trial's line and its result take memory, so every accepted trial has to have room to end.
+fn end_trials_in_shortage(edit connection: Connection) {
+  for station, count in queue_trials_until_refused(edit connection) {
+    ask(edit connection, "HELLO trials-{station} en 60\n", "OK ")
+    for number in reverse 1..=count { connection.send("FINISH {number}\nWAIT END {number} 0\n") }
+    for _ in 0..2 * count {
+      check_reply(connection.read_line(1024).utf8_lossy(), "OK trial=")
+    }
+  }
+
+  ask(edit connection, "URGENT\nStop.\n.\n", "OK message=")
+}
+
 // A program that's turned away is told why, and those that have said HELLO keep their places.
 fn run_out_of_connections(port: net.Port) {
   var sockets = List<net.Conn>()
@@ -245,6 +278,7 @@ fn main() {
   with_server(port, [], () => {
     _ = tasks.map_index(256, max_tasks: 64, station => {
       with_connection(port, (edit connection) => run_short_session(edit connection, station))
+      with_connection(port, (edit connection) => run_short_trial(edit connection, station))
     })
 
     with_connection(port, wait_after_sending)
@@ -254,5 +288,6 @@ fn main() {
   with_server(port, [little_memory], () => with_connection(port, run_short_of_memory))
   with_server(port, [little_memory], () => with_connection(port, use_full_station_in_shortage))
   with_server(port, [little_memory], () => with_connection(port, recover_from_shortage))
+  with_server(port, [little_memory], () => with_connection(port, end_trials_in_shortage))
   with_server(port, [little_memory], () => run_out_of_connections(port))
 }
