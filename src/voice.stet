@@ -128,6 +128,8 @@ pub type Voice {
       and 0 <= @now - turn.start < sentence.utterance.duration_ms
   }
 
+  claim if @queues.running is some(run) { run.start <= @now <= run.end }
+
   // **Urgent notices.** Whenever there is one, the voice is saying the oldest.
   claim if not @queues.urgent.is_empty() { @turn?.kind == :urgent }
 
@@ -163,10 +165,21 @@ pub type Voice {
   // An outdated sentence has the newest update behind it, which is how `cut` can tell.
   claim if @queues.progress.last() is some(last) { last.message == @newest_update }
 
-  // **Transcript.** Its entries are in the order that they ended, and no two sentences overlap.
+  // **Trials.** A running one is spoiled if anything has been heard since it began, and only urgent
+  // notices have been.
+  claim if @queues.running is some(run) {
+    (run.is_spoiled or @turn is none) and every entry in @history {
+      if takes_time(entry) and not (run.is_spoiled and is_notice(entry)) { entry.end <= run.start }
+    }
+  }
+
+  // **Transcript.** Its entries are in the order that they ended. No two sentences or trials
+  // overlap, apart from an urgent notice and a trial that's called spoiled.
   claim every entry in @history {
     entry.start <= entry.end <= @now
-      and if is_speech(entry) and @turn is some(turn) { entry.end <= turn.start }
+      and if takes_time(entry) and @turn is some(turn) {
+        entry.end <= turn.start or (is_spoiled(entry) and turn.kind is :urgent)
+      }
   }
 
   claim every j, later in @history {
@@ -180,10 +193,22 @@ spec fn is_speech(entry: Entry) -> Bool { entry.event is :spoken(_, _) | :cut(_,
 
 spec fn is_notice(entry: Entry) -> Bool { entry.event is :spoken(:urgent, _) }
 
-spec fn is_trial(entry: Entry) -> Bool { entry.event is :trial(_, _) }
+// A trial that ran, and wasn't cancelled.
+spec fn is_trial(entry: Entry) -> Bool { entry.event is :trial(_, :clean | :spoiled) }
+
+spec fn is_spoiled(entry: Entry) -> Bool { entry.event is :trial(_, :spoiled) }
+
+spec fn takes_time(entry: Entry) -> Bool { is_speech(entry) or is_trial(entry) }
+
+spec fn may_overlap(a: Entry, b: Entry) -> Bool {
+  not takes_time(a)
+    or not takes_time(b)
+    or (is_notice(a) and is_spoiled(b))
+    or (is_spoiled(a) and is_notice(b))
+}
 
 spec fn may_follow(earlier: Entry, later: Entry) -> Bool {
-  earlier.end <= if is_speech(earlier) and is_speech(later) { later.start } else { later.end }
+  earlier.end <= if may_overlap(earlier, later) { later.end } else { later.start }
 }
 
 spec fn is_timed_truly(entry: Entry) -> Bool {
@@ -280,6 +305,11 @@ pub fn Voice.advance(edit self, now: Int) -> List<Entry> {
   // **Whole sentences.** Each takes its full time, even if it was cut off before.
   claim every entry in result { (is_whole(entry) or is_trial(entry)) and entry.end <= now }
 
+  // **Trials.** A running one stays as it is until its time is up, and ends just then.
+  claim if old @queues.running is some(run) {
+    if now < run.end { @queues.running == run } else { result.has(ending(run, run.end)) }
+  }
+
   // **One at a time.** Each begins as the one before it ends, and the first was already under way.
   claim every i, entry in result {
     if entry.event is :spoken(kind, _) { entry.start == (old self).start_after(result[..i], kind) }
@@ -291,6 +321,20 @@ pub fn Voice.advance(edit self, now: Int) -> List<Entry> {
   var entries = List<Entry>()
   while @next_end() is some(end) and end <= now {
     invariant heard(entries, :instruction) + @queues.instructions == old @queues.instructions
+    invariant if not entries.is_empty() and @turn?.kind == :progress {
+      @queues.instructions.is_empty()
+    }
+
+    invariant if @turn is some(turn) { turn.start == (old self).start_after(entries, turn.kind) }
+    invariant if @turn is not none and entries.last() is some(last) and is_trial(last) {
+      @queues.running is none
+    }
+
+    invariant every i, entry in entries {
+      if entry.event is :spoken(kind, _) {
+        entry.start == (old self).start_after(entries[..i], kind)
+      }
+    }
 
     entries.push(@end_next(end))
   }
@@ -323,6 +367,34 @@ fn Voice.end_next(edit self, end: Int) -> Entry {
   entry
 }
 
+spec fn ending(run: Run, end: Int) -> Entry {
+  outcome = if run.is_spoiled { Outcome.spoiled } else { Outcome.clean }
+  Entry { start: run.start, end, event: :trial(run.number, outcome) }
+}
+
+// Whether a trial that was running still is, with the same times, and is spoiled only if it was
+// already or has now been disturbed.
+spec fn Voice.keeps_running(self, before: Run?, is_disturbed: Bool) -> Bool {
+  run = before else return true
+  @queues.running == Run { ..run, is_spoiled: run.is_spoiled or is_disturbed }
+}
+
+// Whether its messages, its holds and any sentence under way are as they were.
+spec fn Voice.keeps_speech(self, before: Voice) -> Bool {
+  @queues.urgent == before.queues.urgent
+    and @queues.instructions == before.queues.instructions
+    and @queues.progress == before.queues.progress
+    and @newest_update == before.newest_update
+    and @is_paused == before.is_paused
+    and @is_silent == before.is_silent
+    and @now == before.now
+    and if before.turn is none {
+      @turn is none or @turn?.start == @now
+    } else {
+      @turn == before.turn
+    }
+}
+
 spec fn is_whole(entry: Entry) -> Bool {
   entry.event is :spoken(_, sentence) and entry.end - entry.start == sentence.utterance.duration_ms
 }
@@ -338,6 +410,7 @@ pub fn Voice.add(edit self, kind: Kind, message: [Sentence]) -> List<Entry> {
   claim @queues.instructions
     == old @queues.instructions + if kind is :instruction { message } else { [] }
   claim @queues.urgent == old @queues.urgent + if kind is :urgent { message } else { [] }
+  claim @keeps_running(old @queues.running, is_disturbed: kind is :urgent)
   claim @is_paused == old @is_paused and @is_silent == old @is_silent
 
   // **Progress.** Of older updates, only the sentence that's being spoken is left.
@@ -411,6 +484,7 @@ pub fn Voice.add_repeat(edit self, repeat: [Sentence]) -> List<Entry> {
   spec place = place_for_repeat(before, repeat[0].source.message)
   claim @queues.instructions == before[..place] + repeat + before[place..]
   claim @queues.urgent == old @queues.urgent and @queues.progress == old @queues.progress
+  claim @keeps_running(old @queues.running, is_disturbed: false)
   claim @newest_update == old @newest_update
   claim @is_paused == old @is_paused and @is_silent == old @is_silent
   claim @history == old @history + result
@@ -440,12 +514,20 @@ fn place_for_repeat(instructions: [Sentence], original: Int) -> Size {
 
 // Queues a trial behind the instructions and trials that are waiting.
 pub fn Voice.add_trial(edit self, added: Trial) {
+  claim @keeps_speech(old self) and @history == old @history
+  claim @keeps_running(old @queues.running, is_disturbed: false)
+
   @queues.trials.push(added)
   if @turn is none { @turn = @queues.begin_next(@now, @is_paused or @is_silent) }
 }
 
 // Ends a running trial at once, or cancels a waiting one. Any other number changes nothing.
 pub fn Voice.finish_trial(edit self, number: Int) -> List<Entry> {
+  claim @keeps_speech(old self) and @history == old @history + result
+  claim if old @queues.running is some(run) {
+    if run.number == number { result == [ending(run, @now)] } else { @queues.running == run }
+  }
+
   var entries = List<Entry>()
   if @queues.running?.number == number {
     entries.push(@queues.end_trial(@now))
@@ -467,6 +549,7 @@ pub fn Voice.set_hold(edit self, hold: Hold, is_on: Bool) -> List<Entry> {
   claim @queues.progress
     == if is_on { (old self).progress_after_cut() } else { old @queues.progress }
   claim @newest_update == old @newest_update
+  claim @keeps_running(old @queues.running, is_disturbed: @is_paused and not old @is_paused)
   claim if old @turn?.kind == :urgent { @turn == old @turn }
   claim @now == old @now and (@turn is none or @turn == old @turn or @turn?.start == @now)
 
