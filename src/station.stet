@@ -21,8 +21,8 @@ pub type Station {
   time_zero: MonotonicTime,
   message_count: Int = 0,
 }
-  // Messages are numbered as they arrive, so the voice can tell a newer update by its number.
-  claim @voice.newest_update <= @message_count
+  // Messages and trials are numbered as they arrive, so the voice can tell the newer by its number.
+  claim @voice.newest_update <= @message_count and @voice.newest_number <= @message_count
 
   // **Silence.** No message, repeat, trial or passing of time ends a hold.
   claim every method except [set_hold] {
@@ -122,6 +122,9 @@ fn Station.latest_instruction(self) -> Frozen<Source>? {
 
 // Returns the trial's number.
 pub fn Station.add_trial(edit self, duration_ms: Length) -> Int {
+  claim fails == ((old @voice.queues).trial_count() >= max_trials)
+  claim if fails { identical(self, old self) } else { result == old @message_count + 1 }
+
   if @voice.queues.trial_count() >= max_trials { fail Refusal.queue_full }
   @message_count += 1
   @voice.add_trial(Trial(@message_count, duration_ms))

@@ -15,7 +15,7 @@ pub data Sentence {
   count: Int,
   utterance: Frozen<Utterance>,
   source: Frozen<Source>,
-}
+} where source.message <= message
 
 // A reason to say nothing but urgent notices. Ending one leaves the other in force.
 pub type Hold = pause | silence
@@ -119,7 +119,9 @@ pub type Voice {
   pub readonly is_paused: Bool = false,
   pub readonly is_silent: Bool = false,
 
-  // For proofs only: the newest update's message number, and every entry that has been returned.
+  // For proofs only: the newest number of any message or trial, that of the newest update, and
+  // every entry that has been returned.
+  pub readonly newest_number: ProofOnly<Int> = proof_only(0),
   pub readonly newest_update: ProofOnly<Int> = proof_only(0),
   pub readonly history: ProofOnly<List<Entry>> = proof_only([]),
 }
@@ -143,9 +145,30 @@ pub type Voice {
     @queues.instructions.is_empty() and @queues.progress.is_empty() and @queues.trials.is_empty()
   }
 
-  // **Order.** No sentence of an update is begun while an instruction is waiting.
+  // **Order.** No sentence of an update is begun while an instruction or a trial is waiting.
   claim every method {
-    if @turn != old @turn and @turn?.kind == :progress { @queues.instructions.is_empty() }
+    if @turn != old @turn and @turn?.kind == :progress {
+      @queues.instructions.is_empty() and @queues.trials.is_empty()
+    }
+  }
+
+  // Instructions are queued in the order of their originals' numbers.
+  claim every j, later in @queues.instructions {
+    later.message <= @newest_number and every i in 0..j {
+      @queues.instructions[i].source.message <= later.source.message
+    }
+  }
+
+  claim every waiting in @queues.trials { waiting.number <= @newest_number }
+
+  // Once a trial has begun, no instruction that was sent before it is left, or is ever heard again.
+  claim if @queues.running is some(run) { @has_only_instructions_after(run.number) }
+  claim every entry in @history {
+    if entry.event is :trial(number, :clean | :spoiled) { @has_only_instructions_after(number) }
+  }
+
+  claim every j, later in @history {
+    every i in 0..j { not is_overtaking(@history[i], later) }
   }
 
   // **Progress.** Only the newest update is ever waiting. An older one may have a sentence under
@@ -211,6 +234,13 @@ spec fn may_follow(earlier: Entry, later: Entry) -> Bool {
   earlier.end <= if may_overlap(earlier, later) { later.end } else { later.start }
 }
 
+// Whether a trial ran ahead of an instruction that was sent before it.
+spec fn is_overtaking(earlier: Entry, later: Entry) -> Bool {
+  earlier.event is :trial(number, :clean | :spoiled)
+    and later.event is :spoken(:instruction, sentence) | :cut(:instruction, sentence)
+    and sentence.message <= number
+}
+
 spec fn is_timed_truly(entry: Entry) -> Bool {
   match entry.event {
     :spoken(_, _) => is_whole(entry)
@@ -227,6 +257,11 @@ pub fn Voice.has_hold(self, hold: Hold) -> Bool {
 }
 
 fn Voice.is_held(self) -> Bool { @is_paused or @is_silent }
+
+// This covers the instructions that are yet to be sent, too.
+spec fn Voice.has_only_instructions_after(self, number: Int) -> Bool {
+  number <= @newest_number and every sentence in @queues.instructions { sentence.message > number }
+}
 
 spec fn Voice.has_outdated_sentence(self) -> Bool {
   @queues.progress.first() is some(first) and first.message != @newest_update
@@ -287,7 +322,7 @@ pub fn Voice.advance(edit self, now: Int) -> List<Entry> {
   }
 
   // **Progress.** Each sentence that it begins on the way is from the newest update.
-  claim @newest_update == old @newest_update
+  claim @newest_update == old @newest_update and @newest_number == old @newest_number
   claim every i in 1..result.size {
     if result[i].event is :spoken(:progress, sentence) { sentence.message == @newest_update }
   }
@@ -402,11 +437,14 @@ spec fn is_whole(entry: Entry) -> Bool {
 // Queues the sentences of one message.
 pub fn Voice.add(edit self, kind: Kind, message: [Sentence]) -> List<Entry> {
   require not message.is_empty()
-  proved require if kind is :progress {
-    message[0].message > @newest_update
-      and every sentence in message { sentence.message == message[0].message }
+  proved require if kind is :progress { message[0].message > @newest_update }
+  proved require every sentence in message {
+    sentence.message == message[0].message
+      and sentence.source.message == sentence.message
+      and sentence.message > @newest_number
   }
 
+  claim @newest_number == message[0].message
   claim @queues.instructions
     == old @queues.instructions + if kind is :instruction { message } else { [] }
   claim @queues.urgent == old @queues.urgent + if kind is :urgent { message } else { [] }
@@ -467,6 +505,7 @@ pub fn Voice.add(edit self, kind: Kind, message: [Sentence]) -> List<Entry> {
   }
 
   if @turn is none { @turn = @queues.begin_next(@now, is_held) }
+  @newest_number = proof_only(message[0].message)
   @history = proof_only(@history + entries)
   entries
 }
@@ -479,6 +518,14 @@ pub fn Voice.add_repeat(edit self, repeat: [Sentence]) -> List<Entry> {
   proved require if @turn?.kind == :instruction {
     repeat[0].source.message == @queues.instructions[0].source.message
   }
+
+  proved require every sentence in repeat {
+    sentence.message == repeat[0].message
+      and sentence.source.message == repeat[0].source.message
+      and sentence.message > @newest_number
+  }
+
+  claim @newest_number == repeat[0].message
 
   spec before = old @queues.instructions
   spec place = place_for_repeat(before, repeat[0].source.message)
@@ -504,20 +551,24 @@ pub fn Voice.add_repeat(edit self, repeat: [Sentence]) -> List<Entry> {
   @queues.instructions.append(later)
   if @turn is none { @turn = @queues.begin_next(@now, @is_paused or @is_silent) }
   entries: List<Entry> = [instant(@now, :repeat(repeat[0].message, original))]
+  @newest_number = proof_only(repeat[0].message)
   @history = proof_only(@history + entries)
   entries
 }
 
 fn place_for_repeat(instructions: [Sentence], original: Int) -> Size {
-  instructions.find_where(sentence => sentence.source.message != original) else instructions.size
+  instructions.find_where(sentence => sentence.source.message > original) else instructions.size
 }
 
 // Queues a trial behind the instructions and trials that are waiting.
 pub fn Voice.add_trial(edit self, added: Trial) {
+  proved require added.number > @newest_number
+  claim @newest_number == added.number
   claim @keeps_speech(old self) and @history == old @history
   claim @keeps_running(old @queues.running, is_disturbed: false)
 
   @queues.trials.push(added)
+  @newest_number = proof_only(added.number)
   if @turn is none { @turn = @queues.begin_next(@now, @is_paused or @is_silent) }
 }
 
