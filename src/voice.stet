@@ -355,20 +355,15 @@ pub fn Voice.advance(edit self, now: Int) -> List<Entry> {
 
   var entries = List<Entry>()
   while @next_end() is some(end) and end <= now {
+    // What has been heard, followed by what's left, is what there was.
     invariant heard(entries, :instruction) + @queues.instructions == old @queues.instructions
     invariant if not entries.is_empty() and @turn?.kind == :progress {
       @queues.instructions.is_empty()
     }
 
-    invariant if @turn is some(turn) { turn.start == (old self).start_after(entries, turn.kind) }
+    // A notice outlasts at most one trial, since the next has to wait for it.
     invariant if @turn is not none and entries.last() is some(last) and is_trial(last) {
       @queues.running is none
-    }
-
-    invariant every i, entry in entries {
-      if entry.event is :spoken(kind, _) {
-        entry.start == (old self).start_after(entries[..i], kind)
-      }
     }
 
     entries.push(@end_next(end))
