@@ -36,17 +36,20 @@ Lines are UTF-8, and end with LF or CR LF. Each command gets `OK …`, or `ERR r
 | `INSTRUCTION`, `PROGRESS`, `URGENT` | Queues the lines that follow, up to one that's only a dot. Double the dot that begins any other line. |
 | `PAUSE`, `RESUME` | Begins or ends a pause. |
 | `SILENCE ON`, `SILENCE OFF` | Begins or ends a silent test period. |
+| `TRIAL milliseconds` | Queues a silent test period of 100 to 600000 ms among the instructions, and gives its number as `message=N`. |
+| `WAIT BEGIN N limit`, `WAIT END N limit` | Gives trial N's state once it has begun or ended, or is cancelled, or `limit` milliseconds (0 to 600000) have passed. Your later commands wait too. |
+| `FINISH N` | Ends trial N now if it's running, or cancels it if it's waiting, and gives its state. |
 | `REPEAT` | Says the instruction that was begun last once more, at your rate and in your spelling mode. |
 | `SPELL ON`, `SPELL OFF` | Sets whether your next messages are spelled out. Urgent notices never are. |
-| `STATUS` | Gives the time, what's being spoken, and how many sentences of each kind are unfinished. |
-| `WAIT` | Gives the status once the voice is quiet, which may be because of a pause. Your later commands wait too, so use another connection for urgent notices. |
+| `STATUS` | Gives the time, what's being spoken, and how many sentences of each kind are unfinished. While there are waiting or running trials, it ends with `trials=COUNT running=N`, or `running=none`. |
+| `WAIT` | Gives the status once the voice is quiet, which may be because of a pause or a trial. Your later commands wait too, so use another connection for urgent notices. |
 | `TRANSCRIPT [number]` | Gives a page of the transcript, from that line or the oldest. `remaining` counts the lines after the page. |
-| `CLOSE` | Forgets the station and its transcript, unless it's speaking, paused or in a silent period. |
+| `CLOSE` | Forgets the station and its transcript, unless it's speaking, paused or in a silent period, or has a waiting or running trial. |
 | `QUIT` | Ends the connection. The station goes on speaking. |
 
 Several programs can join one station. They share its voice, and each has its own language, rate and spelling mode. Urgent notices go first, then instructions, then progress updates.
 
-An abandoned `WAIT` keeps its connection until the voice is quiet, even if its program has hung up. Enough of them can fill the server, and then a new connection gets `BYE full`. So a program should keep one connection open for urgent notices.
+An abandoned `WAIT` keeps its connection until the voice is quiet, even if its program has hung up, and one for a trial keeps it for up to its limit. Enough of them can fill the server, and then a new connection gets `BYE full`. So a program should keep one connection open for urgent notices.
 
 A transcript line is `number start end event`, with times in milliseconds since the station opened. The events are:
 
@@ -55,10 +58,46 @@ A transcript line is `number start end event`, with times in milliseconds since 
     replaced progress MESSAGE
     repeat instruction MESSAGE as NEW-MESSAGE
     pause on, pause off, silence on, silence off
+    clean trial N, spoiled trial N, cancelled trial N
 
-A message can have 8 KiB, and there can be 256 stations. At each, 5,000 sentences or 1 MiB of instructions can wait, and as much of urgent notices. A transcript keeps its latest 8 MiB.
+A message can have 8 KiB, and there can be 256 stations. At each, 5,000 sentences or 1 MiB of instructions can wait, and as much of urgent notices. A station can also have 1,000 waiting or running trials, and remembers the last 1,000 to end or be cancelled. A transcript keeps its latest 8 MiB.
 
-The server may use the machine's or the container's memory, or as much as `STET_MEMORY` says. It needs at least `64M`, and exits with 2 if it has less. When memory runs short, other messages get `ERR no_memory` first, then urgent notices and new stations, and last `PAUSE` and `SILENCE ON`. You can still join a station, end its pause or silent period, hear what's queued, read its transcript and `CLOSE` it, which frees its memory.
+The server may use the machine's or the container's memory, or as much as `STET_MEMORY` says. It needs at least `64M`, and exits with 2 if it has less. When memory runs short, other messages and trials get `ERR no_memory` first, then urgent notices and new stations, and last `PAUSE` and `SILENCE ON`. You can still join a station, end its pause or silent period, hear what's queued, wait for or finish its trials, read its transcript and `CLOSE` it, which frees its memory.
+
+## Trials
+A trial is a silent test period that waits its turn and ends by itself. This queues an instruction, three seconds of silence and a question, and learns when to show the picture and how the trial went:
+
+    exec 3<>/dev/tcp/127.0.0.1/6560
+    printf '%s\n' 'HELLO booth-2 en 120' INSTRUCTION 'Look at the chart.' . 'TRIAL 3000' \
+      INSTRUCTION 'What did you see?' . 'WAIT BEGIN 2 9000' 'WAIT END 2 9000' WAIT TRANSCRIPT QUIT >&3
+    cat <&3
+
+Apart from the exact times, that prints:
+
+    OK language=en rate=120 opened=2027-01-08T09:00:00.123456Z
+    OK message=1 sentences=1
+    OK message=2
+    OK message=3 sentences=1
+    OK trial=2 state=running start=2000 end=5000 now=2000
+    OK trial=2 state=clean start=2000 end=5000 now=5000
+    OK now=7000 speaking=nothing urgent=0 instruction=0 progress=0 pause=off silence=off
+    OK lines=3 remaining=0
+    1 0 2000 spoken instruction 1 1/1 Look at the chart.
+    2 2000 5000 clean trial 2
+    3 5000 7000 spoken instruction 3 1/1 What did you see?
+    OK
+
+A trial begins when an instruction in its place would, and outlasts its connection. While it runs, only urgent notices are spoken. `REPEAT` never repeats one, and a repeat goes ahead of those that are waiting.
+
+| State | What it means |
+|-|-|
+| `waiting` | It hasn't begun, so it has no `start` or `end`. |
+| `running` | `end` is its planned end. It stays `running` even if it's disturbed. |
+| `clean` | It's over, and no urgent notice or pause began while it ran. |
+| `spoiled` | It's over, and one did. |
+| `cancelled` | `FINISH` came before it began, so it has no `start` or `end`. |
+
+A trial gets its line in the transcript once it's over. A number that isn't a trial's, or whose trial has been forgotten, gets `ERR no_trial`.
 
 ## Word tables
 words.json has English and Hindi, both in lakhs and crores. To add a language, add an entry with its words for 0 to 99, its scales, and its words for "point" and "minus". src/language.stet describes the optional fields. The server doesn't start if a table is malformed, or has a tag that `HELLO` couldn't ask for.
@@ -79,22 +118,26 @@ These are about one station (src/voice.stet and src/station.stet), for the times
 - An accepted message's sentences are all queued, in order. An instruction or an urgent notice goes behind the others of its kind, and a refused message changes nothing.
 - An instruction's or an urgent notice's sentence leaves its queue only by being spoken to its end, in the queue's order. A repeat is queued as an instruction. It removes and reorders none, and doesn't displace the sentence under way.
 - An interruption leaves the instructions as they were, so the unfinished sentence is the next of them, and it takes its full time again.
-- During a pause or a silent period, only urgent notices are spoken. Each lasts until it's ended itself.
-- A station is free to close exactly when it has nothing left to say, and is in neither a pause nor a silent period.
-- While there's an urgent notice, the voice is saying the oldest, and nothing cuts it off.
-- Once there's a newer progress update, no sentence of an older one is begun. One that's under way is dropped if it's cut off. No other message, and no pause or silent period, drops any of the newest update.
-- No sentence of an update is begun while an instruction is waiting.
-- The voice is never quiet while it has something that it may say.
+- During a pause, a silent period or a trial, only urgent notices are spoken. A pause or a `SILENCE ON` lasts until it's ended itself.
+- Once a trial has begun, no instruction that was sent before it is left to be heard, or is heard later.
+- Nothing is spoken between a clean trial's start and its end, and no two trials overlap.
+- A running trial goes on until its planned end, or until it's finished. An urgent notice or the start of a pause spoils it, and nothing else does.
+- A station is free to close exactly when it has nothing left to say, has no waiting or running trial, and is in neither a pause nor a silent period.
+- While there's an urgent notice, the voice is saying the oldest, even in a trial, and nothing cuts it off.
+- Once there's a newer progress update, no sentence of an older one is begun. One that's under way is dropped if it's cut off. No other message, and no pause, silent period or trial, drops any of the newest update.
+- No sentence of an update is begun while an instruction or a trial is waiting.
+- The voice is never quiet while it has something that it may say, or a trial that may begin.
 - Every sentence that ends or is cut off is given to the transcript once, with the times when it began and stopped. It counts as spoken only if it had its full time. No two overlap in the whole life of the station.
 
 The proofs stop at the station's edge. These are only tested:
 - **Text.** Splitting sentences, reading numbers, spelling, and how long a sentence takes. Generated numbers are read back from their words, with their signs and fractions. Where sentences end, and what is heard between numbers, are tested on text that's generated from each kind of word and sign. The Hindi table's words are checked only for being distinct, apart from a few examples.
 - **The transcript's lines,** including a cut sentence's words, paging and discarding, and **which instruction is repeated and when.** A station's whole transcript is compared with a model's on generated sessions, at any rate and to the millisecond.
+- **The rest of a trial's life.** That an accepted trial runs unless it's cancelled, that it's planned for the time that was asked, that later instructions and trials wait for it to begin, and which state is reported for it. These are compared with the same model. What `WAIT BEGIN` and `WAIT END` reply, and when, is tested over the wire.
 - **The server.** That each command reaches its station at the right time, that `CLOSE` forgets only a station that's free to close, that a message within the limits is accepted, and what's refused when memory is short. test/run.stet runs the built server at its limits, and until it's out of memory and of connections. It also checks that the server won't start with a `STET_MEMORY` under 64M.
 
-That a sentence takes some time, and that a station's clock never goes back, are checked at run time.
+That a sentence takes some time, that a repeat's number is no lower than its original's, and that a station's clock never goes back, are checked at run time.
 
 ## The source
 - **main**, **talk**, **protocol** and **session** start the server, and read, parse and answer requests.
-- **state** has the open stations. A **station** has a **voice** and a **transcript**.
+- **state** has the open stations. A **station** has a **voice** and a **transcript**. The voice also runs each **trial**.
 - **speech** prepares a message, using **sentences**, **reading**, **numbers** and a **language**'s table.
