@@ -196,6 +196,13 @@ pub type Voice {
     }
   }
 
+  // Each begins unspoiled.
+  claim every method {
+    if @queues.running is some(run) and run.number != old @queues.running?.number {
+      not run.is_spoiled
+    }
+  }
+
   // **Transcript.** Its entries are in the order that they ended. No two sentences or trials
   // overlap, apart from an urgent notice and a trial that's called spoiled.
   claim every entry in @history {
@@ -383,6 +390,9 @@ pub fn Voice.next_end(self) -> Int? {
 // If a notice and a trial end together, this ends the notice first.
 fn Voice.end_next(edit self, end: Int) -> Entry {
   proved require end == @next_end()
+  claim if old @queues.running is some(run) {
+    if is_trial(result) { result == ending(run, run.end) } else { @queues.running == run }
+  }
 
   is_held = @is_held()
   entry = if @turn is some(turn) and @queues.end_of(turn) == end {
