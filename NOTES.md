@@ -1,7 +1,13 @@
 # Notes
 
+## Open questions
+The ticket for `RATE` says that the sentence under way is cut off and begins again. In three cases an older rule says otherwise, and is kept.
+- Should `RATE` cut off an urgent notice? Today it doesn't, by rule 4. The sentence under way ends at its old rate, and the rest take the new one.
+- Should an update's sentence begin again if a newer update has come? Today it's cut off and replaced, by rule 5.
+- Should an update's sentence begin again ahead of an instruction or a trial that was waiting for it to end? Today it's cut off and begins again after them, as it does after a pause, since no sentence of an update is begun while they wait.
+
 ## Rules that always hold
-1. I hear every instruction that the server accepted, whole and in the order sent.
+1. I hear every instruction that the server accepted, whole and in the order sent, however often the rate changes.
 2. If my instruction is interrupted, it goes on from the start of the sentence that I didn't hear to its end.
 3. During a silent test period, a trial or a pause, I hear nothing but urgent notices.
 4. An urgent notice waits for nothing but earlier urgent notices, and nothing cuts it off. No trial delays one.
@@ -15,7 +21,7 @@
 ## Other rules
 - Queues and transcripts outlast a lost connection, but not a restart of the server. A program can tell by the `opened` time that HELLO returns.
 - With a memory limit under 64M, the server doesn't listen. It exits with 2, and says on standard error that it needs at least 64M. For a `STET_MEMORY` under 16M, Stet's runtime does the refusing, also with 2, and its message names 16M.
-- Once 70% of the memory limit is in use, instructions, updates, repeats and trials get `ERR no_memory`. An urgent notice gets it only if it might take that past 73%, so a long one is refused before a short one. A new station gets it at 73%, and the start of a pause or a silent period at 74%. Nothing else does.
+- Once 70% of the memory limit is in use, instructions, updates, repeats, trials and `RATE` get `ERR no_memory`. An urgent notice gets it only if it might take that past 73%, so a long one is refused before a short one. A new station gets it at 73%, and the start of a pause or a silent period at 74%. Nothing else does.
 - A waiting trial already holds the memory that its transcript line and its result will take, so there's always room for it to end.
 - Anyone who can reach the address can use any station.
 - The operator supplies the word tables, in a file. What their words contain is up to the operator, beyond the checks at startup. No native speaker has checked the Hindi one.
@@ -30,6 +36,10 @@
 - `SILENCE ON` and `SILENCE OFF` neither spoil nor end a running trial, and its end lifts no pause and no `SILENCE ON`.
 - If a notice and a trial end together, the notice comes first in the transcript.
 - A trial's number is a message's, so 0 or less is out of range. As with any `ERR bad_command`, a number that's missing or out of range closes the connection.
+- `RATE` gives its rate to every queued sentence, whoever sent it, and to its own connection's later messages and repeats. A refused one changes neither.
+- It cuts off the sentence under way, unless that's an urgent notice's or would take the same number of milliseconds. The `cut` line has the words that were finished at the old rate, and the `rate` line comes last.
+- It ends no pause, silent period or trial, and neither spoils a trial nor changes its length.
+- Its number is read as HELLO's is, so one over 2^56 gets `ERR bad_command`.
 - HELLO turns spelling off, and doesn't change what's already queued. A tag such as `hi-IN` falls back to `hi`.
 - A connection may be quiet for a minute before HELLO, and for any time after it.
 - A WAIT lasts until the voice is quiet, even if its program has hung up, since a program that has only finished sending must still get its replies.
