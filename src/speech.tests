@@ -6,27 +6,27 @@ test "a sentence is timed by its words, once its numbers are expanded" {
   style = Style { language: "en", rate: 120 }
   prepared = prepare("Sit. Count to 105.", style, Map.of_pairs([("en", english)]))
   expect prepared.map(each => each.words) == ["Sit.", "Count to one hundred five."]
-  expect prepared.map(each => each.duration_ms) == [500, 2500]
+  expect prepared.map(each => each.duration_ms(120)) == [500, 2500]
 }
 
-fn counting(count: Int, rate: Rate) -> Utterance {
-  style = Style { language: "en", rate }
+fn counting(count: Int) -> Utterance {
+  style = Style { language: "en", rate: 60 }
   prepare("go ".repeat(count), style, Map.of_pairs([("en", english)]))[0]
 }
 
 // At this rate, a word takes 857 ms and a seventh.
 test "a sentence's time is rounded up once, and not for each word" {
-  expect [1, 2, 7, 8].map(count => counting(count, 70).duration_ms) == [858, 1715, 6000, 6858]
+  expect [1, 2, 7, 8].map(count => counting(count).duration_ms(70)) == [858, 1715, 6000, 6858]
 }
 
 test "at any rate, a word counts as heard within a millisecond after it has been said" {
+  utterance = counting(7)
   for rate in slowest_rate..=fastest_rate {
-    utterance = counting(7, rate)
-    expect 0 <= utterance.duration_ms * rate - 7 * 60_000 < rate
+    expect 0 <= utterance.duration_ms(rate) * rate - 7 * 60_000 < rate
     for count in 1..=7 {
       said = (count * 60_000).ceil_div(rate)
-      expect utterance.words_within(said - 1).words().count() == count - 1
-      expect utterance.words_within(said + 1).words().count() == count
+      expect utterance.words_within(said - 1, rate).words().count() == count - 1
+      expect utterance.words_within(said + 1, rate).words().count() == count
     }
   }
 }
@@ -107,7 +107,7 @@ test "a hyphen is heard as a minus sign just where it is one, however it's typed
 test "a number in brackets isn't heard as part of the one before" {
   style = Style { language: "en", rate: 60 }
   expect prepare("Read line 100 (5) now.", style, Map.of_pairs([("en", english)]))
-    == [Utterance { words: "Read line one hundred, (five) now.", duration_ms: 6000 }]
+    == [Utterance { words: "Read line one hundred, (five) now.", word_count: 6 }]
 }
 
 expect heard("Trial 3 | Block 2") == ["Trial three|", "Block two"]

@@ -1,7 +1,7 @@
 // One testing station. It belongs to no connection, so it carries on if its program reconnects.
 import ./language { Languages }
 import ./refusal { Refusal }
-import ./speech { Style, Utterance }
+import ./speech { Rate, Style, Utterance }
 import ./transcript { Transcript }
 import ./trial { Length, Stage, Trial }
 import ./voice { Hold, Kind, Sentence, Source, Voice }
@@ -61,7 +61,7 @@ pub fn Station.say(
 
   // **Nothing is dropped.** An accepted message is queued whole, behind the others of its kind.
   claim if succeeds {
-    ends_with_message(@voice.queues.of_kind(kind), prepared, result.message)
+    ends_with_message(@voice.queues.of_kind(kind), prepared, style.rate, result.message)
   }
 
   claim if succeeds and kind is not :progress {
@@ -74,7 +74,8 @@ pub fn Station.say(
   claim if fails { identical(self, old self) }
 
   source = Frozen.of(Source { message: @message_count + 1, text, language: style.language })
-  message = @admit(kind, source, speech.prepare(text, style_for(kind, style), languages))
+  utterances = speech.prepare(text, style_for(kind, style), languages)
+  message = @admit(kind, source, utterances, style.rate)
   @transcript.record(@voice.add(kind, message))
   Receipt { message: @message_count, sentences: message.size }
 }
@@ -84,11 +85,17 @@ fn style_for(kind: Kind, style: Style) -> Style {
   if kind is :urgent { Style { ..style, mode: :words } } else { style }
 }
 
-spec fn ends_with_message(queue: [Sentence], utterances: [Utterance], message: Int) -> Bool {
+spec fn ends_with_message(
+  queue: [Sentence],
+  utterances: [Utterance],
+  rate: Rate,
+  message: Int,
+) -> Bool {
   first = queue.size - utterances.size
   first >= 0 and every i, utterance in utterances {
     sentence = queue[first + i]
     sentence.utterance == Frozen.of(utterance)
+      and sentence.rate == rate
       and sentence.message == message
       and sentence.number == i + 1
       and sentence.count == utterances.size
@@ -110,7 +117,7 @@ pub fn Station.repeat(edit self, style: Style, languages: Languages) -> Receipt 
 
   source = @latest_instruction() else fail Refusal.nothing_to_repeat
   utterances = speech.prepare(source.text, Style { ..style, language: source.language }, languages)
-  message = @admit(:instruction, source, utterances)
+  message = @admit(:instruction, source, utterances, style.rate)
   @transcript.record(@voice.add_repeat(message))
   Receipt { message: @message_count, sentences: message.size }
 }
@@ -177,13 +184,15 @@ fn Station.admit(
   kind: Kind,
   source: Frozen<Source>,
   utterances: [Utterance],
+  rate: Rate,
 ) -> List<Sentence> {
   if utterances.is_empty() { fail Refusal.empty }
   message = List.filled_by(utterances.size, i => Sentence {
     message: @message_count + 1,
-    number: i + 1,
-    count: utterances.size,
+    number: u32(i + 1),
+    count: u32(utterances.size),
     utterance: Frozen.of(utterances[i]),
+    rate,
     source,
   })
 

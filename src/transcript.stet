@@ -105,7 +105,7 @@ fn describe(entry: Entry) -> Text {
   match entry.event {
     :spoken(kind, sentence) => "spoken {label(kind, sentence)} {sentence.utterance.words}"
     :cut(kind, sentence) => {
-      heard = sentence.utterance.words_within(entry.end - entry.start)
+      heard = sentence.utterance.words_within(entry.end - entry.start, sentence.rate)
       "cut {label(kind, sentence)} {heard}".trim_end()
     }
     :replaced(message) => "replaced progress {message}"

@@ -1,9 +1,9 @@
 import ./speech { Utterance }
 
 fn sentence() -> Sentence {
-  utterance = Frozen.of(Utterance { words: "Cover one eye.", duration_ms: 1500 })
+  utterance = Frozen.of(Utterance { words: "Cover one eye.", word_count: 3 })
   source = Frozen.of(voice.Source { message: 7, text: "Sit. Cover 1 eye. Read.", language: "en" })
-  Sentence { message: 7, number: 2, count: 3, utterance, source }
+  Sentence { message: 7, number: 2, count: 3, utterance, rate: 120, source }
 }
 
 fn replacements(count: Size) -> List<Entry> {
@@ -56,7 +56,7 @@ test "from any line on, a page has the latest lines that fit the limit" (
 ) {
   var transcript = Transcript(), written = List<Text>(), discarded = 0
   for count in word_counts {
-    utterance = Frozen.of(Utterance { words: "go ".repeat(count).trim(), duration_ms: 1 })
+    utterance = Frozen.of(Utterance { words: "go ".repeat(count).trim(), word_count: count })
     event = voice.Event.spoken(:urgent, Sentence { ..sentence(), utterance })
     transcript.record([Entry { start: 0, end: 1, event }], max_bytes)
     written.push("{written.size + 1} 0 1 spoken urgent 7 2/3 {utterance.words}\n")

@@ -1,6 +1,6 @@
 // A station's simulated voice, and the queues that it speaks from. It has no clock: `advance` tells
 // it the time, in milliseconds. Each change returns the entries that it adds to the transcript.
-import ./speech { Utterance }
+import ./speech { Rate, Utterance }
 import ./trial { Outcome, Run, Trial }
 
 pub type Kind = urgent | instruction | progress
@@ -8,14 +8,18 @@ pub type Kind = urgent | instruction | progress
 // A message as it was sent, which its repeats share.
 pub data Source { message: Int, text: Text, language: Text }
 
-// Sentence `number` of the `count` that a message has.
+// Sentence `number` of the `count` that a message has. Its rate is kept out of its utterance, so
+// that changing it copies no words. Its two u32s save memory, since a station can hold thousands.
 pub data Sentence {
   message: Int,
-  number: Int,
-  count: Int,
+  number: u32,
+  count: u32,
   utterance: Frozen<Utterance>,
+  rate: Rate,
   source: Frozen<Source>,
 } where source.message <= message
+
+fn Sentence.duration_ms(self) -> Int { @utterance.duration_ms(@rate) }
 
 // A reason to say nothing but urgent notices. Ending one leaves the other in force.
 pub type Hold = pause | silence
@@ -85,9 +89,7 @@ fn Queues.end_trial(edit self, end: Int) -> Entry {
   Entry { start: run.start, end, event: :trial(run.number, run.outcome()) }
 }
 
-pub fn Queues.end_of(self, turn: Turn) -> Int {
-  turn.start + @of_kind(turn.kind)[0].utterance.duration_ms
-}
+pub fn Queues.end_of(self, turn: Turn) -> Int { turn.start + @of_kind(turn.kind)[0].duration_ms() }
 
 fn Queues.remove_first(edit self, kind: Kind) -> Sentence {
   match kind {
@@ -127,7 +129,7 @@ pub type Voice {
 }
   claim if @turn is some(turn) {
     @queues.of_kind(turn.kind).first() is some(sentence)
-      and 0 <= @now - turn.start < sentence.utterance.duration_ms
+      and 0 <= @now - turn.start < sentence.duration_ms()
   }
 
   claim if @queues.running is some(run) { run.start <= @now <= run.end }
@@ -251,7 +253,7 @@ spec fn is_overtaking(earlier: Entry, later: Entry) -> Bool {
 spec fn is_timed_truly(entry: Entry) -> Bool {
   match entry.event {
     :spoken(_, _) => is_whole(entry)
-    :cut(_, sentence) => entry.end - entry.start < sentence.utterance.duration_ms
+    :cut(_, sentence) => entry.end - entry.start < sentence.duration_ms()
     :trial(_, :clean | :spoiled) => entry.start <= entry.end
     :trial(_, :cancelled) | :replaced(_) | :repeat(_, _) | :hold(_, _) => entry.start == entry.end
   }
@@ -436,7 +438,7 @@ spec fn Voice.keeps_speech(self, before: Voice) -> Bool {
 }
 
 spec fn is_whole(entry: Entry) -> Bool {
-  entry.event is :spoken(_, sentence) and entry.end - entry.start == sentence.utterance.duration_ms
+  entry.event is :spoken(_, sentence) and entry.end - entry.start == sentence.duration_ms()
 }
 
 // Queues the sentences of one message.

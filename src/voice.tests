@@ -1,8 +1,15 @@
 // A message whose sentences take a second each.
-fn message(id: Int, count: Size) -> List<Sentence> {
-  utterance = Frozen.of(Utterance { words: "word", duration_ms: 1000 })
+fn message(id: Int, count: u32) -> List<Sentence> {
+  utterance = Frozen.of(Utterance { words: "word", word_count: 1 })
   source = Frozen.of(Source { message: id, text: "word", language: "en" })
-  List.filled_by(count, i => Sentence { message: id, number: i + 1, count, utterance, source })
+  List.filled_by(count, i => Sentence {
+    message: id,
+    number: u32(i + 1),
+    count,
+    utterance,
+    rate: 60,
+    source,
+  })
 }
 
 // Lists each sentence that the voice goes on to finish, as "message.number@start".
