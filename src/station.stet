@@ -24,7 +24,7 @@ pub type Station {
   // Messages and trials are numbered as they arrive, so the voice can tell the newer by its number.
   claim @voice.newest_update <= @message_count and @voice.newest_number <= @message_count
 
-  // **Silence.** No message, repeat, trial or passing of time ends a hold.
+  // **Silence.** No message, repeat, trial, new rate or passing of time ends a hold.
   claim every method except [set_hold] {
     @voice.is_paused == old @voice.is_paused and @voice.is_silent == old @voice.is_silent
   }
@@ -166,6 +166,8 @@ pub fn Station.set_hold(edit self, hold: Hold, is_on: Bool) {
 
   @transcript.record(@voice.set_hold(hold, is_on))
 }
+
+pub fn Station.set_rate(edit self, rate: Rate) { @transcript.record(@voice.set_rate(rate)) }
 
 // Closing a station mustn't be a way to drop a message, or to get around a silent period.
 pub fn Station.can_close(self) -> Bool {

@@ -22,6 +22,7 @@ type Step =
   | say(Kind, Lines, Rate)
   | hold(Hold, is_on: Bool)
   | repeat(Rate)
+  | rate(Rate)
   | trial(TrialLength)
   | finish(Age)
   | wait(Milliseconds)
@@ -49,9 +50,10 @@ fn Pending.duration(self) -> Int {
   ms
 }
 
-fn Pending.describe(self, elapsed: Int) -> Text {
+fn Pending.describe(self, speaking: Speaking, now: Int) -> Text {
   line = @lines[@finished]
-  duration = @duration()
+  duration = speaking.end - speaking.start
+  elapsed = now - speaking.start
   var text = "{@kind.name} {@id} {@finished + 1}/{@lines.size}"
   for i, word in line.text.words().list() {
     if (i + 1) * duration <= elapsed * line.word_count { text.add(" {word}") }
@@ -104,6 +106,16 @@ fn Model.apply(edit self, step: Step) {
       @pending.insert(place, Pending { ..latest, id: @last_id, rate, finished: 0 })
       @write(@now, "repeat instruction {latest.original} as {@last_id}")
     }
+    :rate(rate) => {
+      for edit each in @pending { each.rate = rate }
+      if @speaking is some(speaking) {
+        if speaking.start + @pending[@place_of(speaking)].duration() != speaking.end {
+          @interrupt()
+        }
+      }
+
+      @write(@now, "rate {rate}")
+    }
     :trial(ms) => {
       @last_id += 1
       id = @last_id
@@ -137,7 +149,7 @@ fn Model.interrupt(edit self) {
   speaking = @speaking else return
   message = @pending[@place_of(speaking)]
   if message.kind is :urgent { return }
-  @write(speaking.start, "cut {message.describe(@now - speaking.start)}")
+  @write(speaking.start, "cut {message.describe(speaking, @now)}")
   if message.is_stale { @write(@now, "replaced progress {message.id}") }
   @speaking = none
 }
@@ -164,7 +176,7 @@ fn Model.wait(edit self, ms: Int) {
     written = @transcript.size
     if @speaking is some(speaking) and speaking.end == @now {
       at = @place_of(speaking)
-      @write(speaking.start, "spoken {@pending[at].describe(@now - speaking.start)}")
+      @write(speaking.start, "spoken {@pending[at].describe(speaking, @now)}")
       @pending[at].finished += 1
       @speaking = none
     }
@@ -217,6 +229,7 @@ fn expect_models_transcript(steps: [Step]) {
       :repeat(rate) => {
         expect station.repeat(Style { language: "en", rate }, languages).message == model.last_id
       }
+      :rate(rate) => station.set_rate(rate)
       :trial(ms) => expect station.add_trial(ms) == model.last_id
       :finish(age) => station.finish_trial(model.last_id - age)
       :wait(_) | :wait_for_end(_) | :wait_for_trial(_) => {
@@ -281,6 +294,22 @@ test "the model's times hold for any three events around the ends of two trials"
   instruction = Step.say(:instruction, second, 60)
   queued: List<Step> = [instruction, :trial(1000), :trial(1000), instruction, :wait(1000)]
   expect_models_transcript(queued + [each(events), each(events), each(events)])
+}
+
+test "the model's times hold for a new rate, or the same one, after any three events" {
+  two_seconds: List<Line> = [:one, :one]
+  events: List<Step> = [
+    :say(:urgent, two_seconds, 60),
+    :say(:instruction, two_seconds, 60),
+    :say(:progress, two_seconds, 60),
+    :hold(:silence, true),
+    :repeat(60),
+    :trial(1000),
+    :rate(120),
+    :wait_for_end(-1),
+    :wait_for_end(0),
+  ]
+  expect_models_transcript([each(events), each(events), each(events), :rate(each(60, 120))])
 }
 
 test "a queue is limited by its bytes too" {

@@ -112,6 +112,7 @@ fn describe(entry: Entry) -> Text {
     :repeat(message, original) => "repeat instruction {original} as {message}"
     :hold(hold, is_on) => "{hold.name} {on_or_off(is_on)}"
     :trial(number, outcome) => "{outcome.name} trial {number}"
+    :rate(rate) => "rate {rate}"
   }
 }
 

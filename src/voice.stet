@@ -31,6 +31,7 @@ pub type Event =
   | repeat(message: Int, original: Int)
   | hold(Hold, is_on: Bool)
   | trial(number: Int, Outcome)
+  | rate(Rate)
 
 pub data Entry { start: Int, end: Int, event: Event }
 
@@ -110,6 +111,16 @@ fn Queues.cut(edit self, turn: Turn, now: Int) -> List<Entry> {
   }
 
   entries
+}
+
+// The sentence of a notice that's under way keeps its rate, since it can't be begun again.
+fn Queues.set_rate(edit self, rate: Rate) {
+  for i, edit sentence in @urgent {
+    if i > 0 { sentence.rate = rate }
+  }
+
+  for edit sentence in @instructions { sentence.rate = rate }
+  for edit sentence in @progress { sentence.rate = rate }
 }
 
 fn instant(now: Int, event: Event) -> Entry { Entry { start: now, end: now, event } }
@@ -255,7 +266,8 @@ spec fn is_timed_truly(entry: Entry) -> Bool {
     :spoken(_, _) => is_whole(entry)
     :cut(_, sentence) => entry.end - entry.start < sentence.duration_ms()
     :trial(_, :clean | :spoiled) => entry.start <= entry.end
-    :trial(_, :cancelled) | :replaced(_) | :repeat(_, _) | :hold(_, _) => entry.start == entry.end
+    :trial(_, :cancelled) | :replaced(_) | :repeat(_, _) | :hold(_, _) | :rate(_) =>
+      entry.start == entry.end
   }
 }
 
@@ -632,6 +644,24 @@ pub fn Voice.set_hold(edit self, hold: Hold, is_on: Bool) -> List<Entry> {
 
   if @turn is none { @turn = @queues.begin_next(@now, @is_paused or @is_silent) }
   entries.push(instant(@now, :hold(hold, is_on)))
+  @history = proof_only(@history + entries)
+  entries
+}
+
+// Gives the queued sentences a new rate, at once.
+pub fn Voice.set_rate(edit self, rate: Rate) -> List<Entry> {
+  var entries = List<Entry>()
+  if @turn is some(turn) and turn.kind is not :urgent {
+    sentence = @queues.of_kind(turn.kind)[0]
+    if sentence.utterance.duration_ms(rate) != sentence.duration_ms() {
+      entries = @queues.cut(turn, @now)
+      @turn = none
+    }
+  }
+
+  @queues.set_rate(rate)
+  if @turn is none { @turn = @queues.begin_next(@now, @is_paused or @is_silent) }
+  entries.push(instant(@now, :rate(rate)))
   @history = proof_only(@history + entries)
   entries
 }

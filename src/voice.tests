@@ -108,3 +108,41 @@ test "a notice that ends together with a trial comes first, and the next trial i
     Entry { start: 1000, end: 2000, event: :trial(2, :clean) },
   ]
 }
+
+test "a new rate doesn't cut off a notice, whose later sentences take it" {
+  var voice = Voice()
+  _ = voice.add(:urgent, message(1, 2))
+  _ = voice.add(:urgent, message(2, 2))
+  _ = voice.advance(900)
+  expect voice.set_rate(300) == [instant(900, :rate(300))]
+  expect voice.play_out() == "1.1@0 1.2@1000 2.1@1200 2.2@1400"
+}
+
+test "a new rate doesn't begin an outdated update's sentence again" {
+  var voice = Voice()
+  _ = voice.add(:progress, message(1, 1))
+  _ = voice.add(:progress, message(2, 2))
+  _ = voice.advance(300)
+  cut = Entry { start: 0, end: 300, event: :cut(:progress, message(1, 1)[0]) }
+  expect voice.set_rate(120) == [cut, instant(300, :replaced(1)), instant(300, :rate(120))]
+  expect voice.play_out() == "2.1@300 2.2@800"
+}
+
+test "an update that a new rate cuts off begins again after a waiting instruction" {
+  var voice = Voice()
+  _ = voice.add(:progress, message(1, 1))
+  _ = voice.add(:instruction, message(2, 1))
+  _ = voice.advance(300)
+  _ = voice.set_rate(120)
+  expect voice.play_out() == "2.1@300 1.1@800"
+}
+
+// At rates 296 and 297, one word takes 203 ms.
+test "a sentence carries on at another rate that gives it the same time" {
+  var voice = Voice()
+  _ = voice.add(:instruction, message(1, 2))
+  _ = voice.set_rate(296)
+  _ = voice.advance(100)
+  expect voice.set_rate(297) == [instant(100, :rate(297))]
+  expect voice.play_out() == "1.1@0 1.2@203"
+}
