@@ -32,7 +32,7 @@ Lines are UTF-8, and end with LF or CR LF. Each command gets `OK …`, or `ERR r
 | Command | What it does |
 |-|-|
 | `LANGUAGES` | Lists the languages that have word tables. |
-| `HELLO station languages rate` | Opens or joins a station, whose name is up to 64 of `a-z 0-9 - _`. You get the first of your languages that has a table, and the nearest rate from 60 to 300 words a minute. Send it again to change them. |
+| `HELLO station languages rate` | Opens or joins a station, whose name is up to 64 of `a-z 0-9 - _`. You get the first of your languages that has a table, and the nearest rate from 60 to 300 words a minute. Send it again to change them for your later messages. |
 | `INSTRUCTION`, `PROGRESS`, `URGENT` | Queues the lines that follow, up to one that's only a dot. Double the dot that begins any other line. |
 | `PAUSE`, `RESUME` | Begins or ends a pause. |
 | `SILENCE ON`, `SILENCE OFF` | Begins or ends a silent test period. |
@@ -40,6 +40,7 @@ Lines are UTF-8, and end with LF or CR LF. Each command gets `OK …`, or `ERR r
 | `WAIT BEGIN N limit`, `WAIT END N limit` | Gives trial N's state once it has begun or ended, or is cancelled, or `limit` milliseconds (0 to 600000) have passed. Your later commands wait too. |
 | `FINISH N` | Ends trial N now if it's running, or cancels it if it's waiting, and gives its state. |
 | `REPEAT` | Says the instruction that was begun last once more, at your rate and in your spelling mode. |
+| `RATE number` | Gives the nearest rate from 60 to 300 to all that the station has queued, whoever sent it, and to your later messages and repeats. It replies `OK rate=N`. |
 | `SPELL ON`, `SPELL OFF` | Sets whether your next messages are spelled out. Urgent notices never are. |
 | `STATUS` | Gives the time, what's being spoken, and how many sentences of each kind are unfinished. While there are waiting or running trials, it ends with `trials=COUNT running=N`, or `running=none`. |
 | `WAIT` | Gives the status once the voice is quiet, which may be because of a pause or a trial. Your later commands wait too, so use another connection for urgent notices. |
@@ -48,6 +49,10 @@ Lines are UTF-8, and end with LF or CR LF. Each command gets `OK …`, or `ERR r
 | `QUIT` | Ends the connection. The station goes on speaking. |
 
 Several programs can join one station. They share its voice, and each has its own language, rate and spelling mode. Urgent notices go first, then instructions, then progress updates.
+
+`RATE` takes effect at once. The sentence under way is cut off and begins again at the new rate, unless that gives it the same time as before, so sending a rate twice does no harm. Pauses, silent periods and trials go on as they were. There are two exceptions:
+- An urgent notice is never cut off. Its sentence under way ends at the old rate.
+- An update that's cut off waits behind any instructions and trials, and is replaced if a newer one has come.
 
 An abandoned `WAIT` keeps its connection until the voice is quiet, even if its program has hung up, and one for a trial keeps it for up to its limit. Enough of them can fill the server, and then a new connection gets `BYE full`. So a program should keep one connection open for urgent notices.
 
@@ -58,11 +63,12 @@ A transcript line is `number start end event`, with times in milliseconds since 
     replaced progress MESSAGE
     repeat instruction MESSAGE as NEW-MESSAGE
     pause on, pause off, silence on, silence off
+    rate N
     clean trial N, spoiled trial N, cancelled trial N
 
 A message can have 8 KiB, and there can be 256 stations. At each, 5,000 sentences or 1 MiB of instructions can wait, and as much of urgent notices. A station can also have 1,000 waiting or running trials, and remembers the last 1,000 to end or be cancelled. A transcript keeps its latest 8 MiB.
 
-The server may use the machine's or the container's memory, or as much as `STET_MEMORY` says. It needs at least `64M`, and exits with 2 if it has less. When memory runs short, other messages and trials get `ERR no_memory` first, then urgent notices and new stations, and last `PAUSE` and `SILENCE ON`. You can still join a station, end its pause or silent period, hear what's queued, wait for or finish its trials, read its transcript and `CLOSE` it, which frees its memory.
+The server may use the machine's or the container's memory, or as much as `STET_MEMORY` says. It needs at least `64M`, and exits with 2 if it has less. When memory runs short, other messages, trials and `RATE` get `ERR no_memory` first, then urgent notices and new stations, and last `PAUSE` and `SILENCE ON`. You can still join a station, end its pause or silent period, hear what's queued, wait for or finish its trials, read its transcript and `CLOSE` it, which frees its memory.
 
 ## Trials
 A trial is a silent test period that waits its turn and ends by itself. This queues an instruction, three seconds of silence and a question, and learns when to show the picture and how the trial went:

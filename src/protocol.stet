@@ -14,6 +14,7 @@ pub data TrialWait { milestone: Milestone, number: Int, limit: Duration }
 pub type Request =
   | hold(Hold, is_on: Bool)
   | repeat
+  | rate(wanted: Int)
   | trial(Length)
   | finish(number: Int)
   | spell(is_on: Bool)
@@ -41,6 +42,7 @@ pub fn parse_command(line: [u8]) -> Command? {
     ["RESUME"] => :request(:hold(:pause, false))
     ["SILENCE", switch] => :request(:hold(:silence, try parse_switch(switch)))
     ["REPEAT"] => :request(:repeat)
+    ["RATE", wanted] => :request(:rate(try parse_positive(wanted)))
     ["TRIAL", ms] => :request(:trial(try Length.of(try ms.to_int())))
     ["FINISH", number] => :request(:finish(try parse_positive(number)))
     ["SPELL", switch] => :request(:spell(try parse_switch(switch)))

@@ -49,6 +49,13 @@ pub fn Session.answer(edit self, request: Request, languages: Languages) -> Text
       check_memory()
       accepted(state.change_station(@station, station => station.repeat(@style, languages)))
     }
+    :rate(wanted) => {
+      check_memory()
+      rate = speech.negotiate_rate(wanted)
+      state.change_station(@station, station => station.set_rate(rate))
+      @style.rate = rate
+      "OK rate={rate}\n"
+    }
     :trial(duration_ms) => {
       check_memory()
       "OK message={state.change_station(@station, station => station.add_trial(duration_ms))}\n"
