@@ -974,3 +974,26 @@ test "when programs race to change the rate, all is heard in order at the last o
     ]
   })
 }
+
+test "a WAIT follows a sentence whose end another program's RATE moves" with scenarios {
+  with_server(() => {
+    begin_chart_test(each("WAIT\n", "WAIT BEGIN 2 9000\n"))
+    (rate, duration) = each((60, 4000), (300, 800))
+    at = send_at(1100, "RATE {rate}\n")
+    expect time_in(send_and_wait("a", "")) == at + duration
+  })
+}
+
+// The trial's end lets both programs go on in the same millisecond.
+test "WAIT answers on time if RATE comes just as the last sentence begins" with scenarios {
+  with_server(() => {
+    requests = each(["WAIT\n", "RATE 300\n"], ["RATE 300\n", "WAIT\n"])
+    _ = send("a", hello + "TRIAL 900\nINSTRUCTION\nSit.\n.\n")
+    for i, request in requests {
+      _ = send("program-{i}", hello + "WAIT END 1 9000\n" + request)
+    }
+
+    wait(5s)
+    expect (send("program-0", "") + send("program-1", "")).contains("OK now=1100 speaking=nothing ")
+  })
+}

@@ -10,7 +10,7 @@ import ./state
 import ./station { Receipt }
 import ./transcript { on_or_off }
 import ./trial { Stage }
-import ./voice { Kind, Queues, Turn, Voice }
+import ./voice { Kind, Queues, Voice }
 
 const shutdown_check_interval = 1s
 
@@ -96,10 +96,10 @@ pub fn Session.wait_for_quiet(self, edit connection: listener.Connection) -> Tex
   loop {
     (status, speaking) = state.change_station(
       @station,
-      station => (status_reply(station.voice), turn_and_time_left(station.voice)),
+      station => (status_reply(station.voice), end_and_time_left(station.voice)),
     )
-    (turn, time_left) = speaking else return status
-    @wait_for_change(edit connection, time_left, () => state.has_ended(@station, turn))
+    (end, time_left) = speaking else return status
+    @wait_for_change(edit connection, time_left, () => state.has_end_changed(@station, end))
   }
 }
 
@@ -140,9 +140,9 @@ fn Session.wait_for_change(
   )
 }
 
-fn turn_and_time_left(voice: Voice) -> (Turn, Duration)? {
-  turn = try voice.turn
-  (turn, Duration.from_ms(voice.queues.end_of(turn) - voice.now))
+fn end_and_time_left(voice: Voice) -> (Int, Duration)? {
+  end = try voice.sentence_end()
+  (end, Duration.from_ms(end - voice.now))
 }
 
 fn check_memory() {

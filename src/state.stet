@@ -3,7 +3,6 @@ import shared_state { SharedState, Table, Visitor }
 import tasks
 import ./refusal { Refusal }
 import ./station { Outlook, Station }
-import ./voice { Turn }
 
 const max_stations = 256
 const station_changed = tasks.Notify.new()
@@ -69,9 +68,9 @@ pub fn change_station<R: Owned>(name: Str, act: pure fn(edit Station) -> R fails
 
 pub fn changes_to(name: Str) -> tasks.Notify { station_changed.derive_from_text(name) }
 
-// Whether a change has ended this turn of the station's voice.
-pub fn has_ended(name: Str, turn: Turn) -> Bool {
-  shared_state.read(Shared, state => state.stations.get(name)?.voice.turn != turn)
+// Whether a change has stopped the sentence that was to end at this time, or moved its end.
+pub fn has_end_changed(name: Str, end: Int) -> Bool {
+  shared_state.read(Shared, state => state.stations.get(name)?.voice.sentence_end() != end)
 }
 
 pub unique type Watcher { id: Int } cleanup end_watch(id)

@@ -90,7 +90,7 @@ fn Queues.end_trial(edit self, end: Int) -> Entry {
   Entry { start: run.start, end, event: :trial(run.number, run.outcome()) }
 }
 
-pub fn Queues.end_of(self, turn: Turn) -> Int { turn.start + @of_kind(turn.kind)[0].duration_ms() }
+fn Queues.end_of(self, turn: Turn) -> Int { turn.start + @of_kind(turn.kind)[0].duration_ms() }
 
 fn Queues.remove_first(edit self, kind: Kind) -> Sentence {
   match kind {
@@ -393,6 +393,8 @@ pub fn Voice.advance(edit self, now: Int) -> List<Entry> {
   @now = now
   entries
 }
+
+pub fn Voice.sentence_end(self) -> Int? { @queues.end_of(try @turn) }
 
 // The time when the sentence or the trial that's under way ends, whichever is sooner.
 pub fn Voice.next_end(self) -> Int? {
