@@ -76,6 +76,8 @@ fn send_largest_messages(edit connection: Connection) {
       ask(edit connection, "{kind}\n{"A. ".repeat(2500)}\n.\n", expected)
     }
   }
+
+  ask(edit connection, "RATE 300\n", "OK rate=300")
 }
 
 // Sends a message at one station after another, and returns the first reply that refuses it.
@@ -100,7 +102,7 @@ fn run_short_of_memory(edit connection: Connection) {
   check_reply(send_until_refused(edit connection, "INSTRUCTION\n{longest}"), "ERR no_memory")
 
   ask(edit connection, "HELLO booth en 300\n", "OK ")
-  for request in ["INSTRUCTION\nQUIT\n.\n", "PROGRESS\nQUIT\n.\n", "REPEAT\n"] {
+  for request in ["INSTRUCTION\nQUIT\n.\n", "PROGRESS\nQUIT\n.\n", "REPEAT\n", "RATE 60\n"] {
     ask(edit connection, request, "ERR no_memory")
   }
 
@@ -195,6 +197,28 @@ fn use_full_station_in_shortage(edit connection: Connection) {
   ask(edit connection, "TRANSCRIPT\n", "OK lines=")
 }
 
+// Each queue is near both of its limits, and RATE has to be answered for as long as memory fills.
+fn change_rate_until_shortage(edit connection: Connection) {
+  ask(edit connection, "HELLO booth en 60\n", "OK ")
+  wordy = "{"{"X".repeat(100)}|".repeat(50)}\n.\n"
+  for kind in ["INSTRUCTION", "URGENT"] {
+    for _ in 0..100 { ask(edit connection, "{kind}\n{wordy}", "OK message=") }
+  }
+
+  densest = "PROGRESS\n{"A|".repeat(4095)}\n.\n"
+  ask(edit connection, densest, "OK message=201 sentences=4095")
+  for station in 0..240 {
+    ask(edit connection, "HELLO filler-{station} en 60\n", "OK ")
+    _ = reply_to(edit connection, densest)
+    ask(edit connection, "HELLO booth en 60\n", "OK ")
+    reply = reply_to(edit connection, "RATE {61 + station}\n")
+    if reply == "ERR no_memory" { return ask(edit connection, "STATUS\n", "OK now=") }
+    check_reply(reply, "OK rate={61 + station}")
+  }
+
+  panic("memory never ran short")
+}
+
 // Queues the most trials at one station after another, and returns how many each accepted.
 fn queue_trials_until_refused(edit connection: Connection) -> List<Size> {
   var counts = List<Size>()
@@ -287,6 +311,7 @@ fn main() {
 
   with_server(port, [little_memory], () => with_connection(port, run_short_of_memory))
   with_server(port, [little_memory], () => with_connection(port, use_full_station_in_shortage))
+  with_server(port, [little_memory], () => with_connection(port, change_rate_until_shortage))
   with_server(port, [little_memory], () => with_connection(port, recover_from_shortage))
   with_server(port, [little_memory], () => with_connection(port, end_trials_in_shortage))
   with_server(port, [little_memory], () => run_out_of_connections(port))
