@@ -124,13 +124,15 @@ These are about one station (src/voice.stet and src/station.stet), for the times
 - An accepted message's sentences are all queued, in order. An instruction or an urgent notice goes behind the others of its kind, and a refused message changes nothing.
 - An instruction's or an urgent notice's sentence leaves its queue only by being spoken to its end, in the queue's order. A repeat is queued as an instruction. It removes and reorders none, and doesn't displace the sentence under way.
 - An interruption leaves the instructions as they were, so the unfinished sentence is the next of them, and it takes its full time again.
+- A new rate goes to every queued sentence but an urgent notice's that's under way. It changes nothing else about them, and drops none but an outdated update's that it cuts off.
+- It cuts off the sentence under way exactly when that isn't a notice's and its time would change. An instruction's then begins again at once. One that isn't cut off ends when it would have.
 - During a pause, a silent period or a trial, only urgent notices are spoken. A pause or a `SILENCE ON` lasts until it's ended itself.
 - Once a trial has begun, no instruction that was sent before it is left to be heard, or is heard later.
 - Nothing is spoken between a clean trial's start and its end, and no two trials overlap.
 - A running trial goes on until its planned end, or until it's finished. An urgent notice or the start of a pause spoils it, and nothing else does.
 - A station is free to close exactly when it has nothing left to say, has no waiting or running trial, and is in neither a pause nor a silent period.
 - While there's an urgent notice, the voice is saying the oldest, even in a trial, and nothing cuts it off.
-- Once there's a newer progress update, no sentence of an older one is begun. One that's under way is dropped if it's cut off. No other message, and no pause, silent period or trial, drops any of the newest update.
+- Once there's a newer progress update, no sentence of an older one is begun. One that's under way is dropped if it's cut off. No other message, and no pause, silent period, trial or new rate, drops any of the newest update.
 - No sentence of an update is begun while an instruction or a trial is waiting.
 - The voice is never quiet while it has something that it may say, or a trial that may begin.
 - Every sentence that ends or is cut off is given to the transcript once, with the times when it began and stopped. It counts as spoken only if it had its full time. No two overlap in the whole life of the station.
@@ -139,7 +141,7 @@ The proofs stop at the station's edge. These are only tested:
 - **Text.** Splitting sentences, reading numbers, spelling, and how long a sentence takes. Generated numbers are read back from their words, with their signs and fractions. Where sentences end, and what is heard between numbers, are tested on text that's generated from each kind of word and sign. The Hindi table's words are checked only for being distinct, apart from a few examples.
 - **The transcript's lines,** including a cut sentence's words, paging and discarding, and **which instruction is repeated and when.** A station's whole transcript is compared with a model's on generated sessions, at any rate and to the millisecond.
 - **The rest of a trial's life.** That an accepted trial runs unless it's cancelled, that it's planned for the time that was asked, that later instructions and trials wait for it to begin, and which state is reported for it. These are compared with the same model. What `WAIT BEGIN` and `WAIT END` reply, and when, is tested over the wire.
-- **The server.** That each command reaches its station at the right time, that `CLOSE` forgets only a station that's free to close, that a message within the limits is accepted, and what's refused when memory is short. test/run.stet runs the built server at its limits, and until it's out of memory and of connections. It also checks that the server won't start with a `STET_MEMORY` under 64M.
+- **The server.** That each command reaches its station at the right time, that `CLOSE` forgets only a station that's free to close, that `RATE` sets its own connection's rate and no other's, that a message within the limits is accepted, and what's refused when memory is short. test/run.stet runs the built server at its limits, and until it's out of memory and of connections. It also checks that the server won't start with a `STET_MEMORY` under 64M.
 
 That a sentence takes some time, that a repeat's number is no lower than its original's, and that a station's clock never goes back, are checked at run time.
 

@@ -16,17 +16,17 @@ pub fn negotiate_rate(wanted: Int) -> Rate { wanted.clamp(slowest_rate, fastest_
 pub data Style { language: Text, rate: Rate, mode: reading.Mode = :words }
 
 // One sentence, ready to be spoken at any rate.
-pub data Utterance { words: Text, word_count: Size } where word_count > 0
+pub data Utterance { words: Text, word_count: u32 } where word_count > 0
 
 pub fn prepare(text: Str, style: Style, languages: Languages) -> List<Utterance> {
   words_table = languages.get(style.language) else panic("the language was negotiated")
   sentences.split(reading.as_seen(text), words_table).map(sentence => {
     words = reading.read_aloud(sentence, words_table, style.mode)
-    Utterance { words, word_count: words.words().count() }
+    Utterance { words, word_count: u32(words.words().count()) }
   })
 }
 
-pub fn Utterance.duration_ms(self, rate: Rate) -> Int { (@word_count * 60_000).ceil_div(rate) }
+pub fn Utterance.duration_ms(self, rate: Rate) -> Int { (Int(@word_count) * 60_000).ceil_div(rate) }
 
 // Returns the words that the voice has finished after this long. Each takes the same time.
 pub fn Utterance.words_within(self, elapsed_ms: Int, rate: Rate) -> Text {

@@ -167,7 +167,12 @@ pub fn Station.set_hold(edit self, hold: Hold, is_on: Bool) {
   @transcript.record(@voice.set_hold(hold, is_on))
 }
 
-pub fn Station.set_rate(edit self, rate: Rate) { @transcript.record(@voice.set_rate(rate)) }
+pub fn Station.set_rate(edit self, rate: Rate) {
+  // **Nothing is dropped.** Every instruction keeps its words and its place.
+  claim voice.is_at_rate(@voice.queues.instructions, old @voice.queues.instructions, rate, from: 0)
+
+  @transcript.record(@voice.set_rate(rate))
+}
 
 // Closing a station mustn't be a way to drop a message, or to get around a silent period.
 pub fn Station.can_close(self) -> Bool {

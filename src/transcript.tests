@@ -56,7 +56,7 @@ test "from any line on, a page has the latest lines that fit the limit" (
 ) {
   var transcript = Transcript(), written = List<Text>(), discarded = 0
   for count in word_counts {
-    utterance = Frozen.of(Utterance { words: "go ".repeat(count).trim(), word_count: count })
+    utterance = Frozen.of(Utterance { words: "go ".repeat(count).trim(), word_count: u32(count) })
     event = voice.Event.spoken(:urgent, Sentence { ..sentence(), utterance })
     transcript.record([Entry { start: 0, end: 1, event }], max_bytes)
     written.push("{written.size + 1} 0 1 spoken urgent 7 2/3 {utterance.words}\n")

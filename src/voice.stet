@@ -172,7 +172,12 @@ pub type Voice {
     }
   }
 
-  claim every waiting in @queues.trials { waiting.number <= @newest_number }
+  // So are trials, and none that's waiting is ahead of the instruction under way.
+  claim every j, later in @queues.trials {
+    later.number <= @newest_number and every i in 0..j { @queues.trials[i].number < later.number }
+  }
+
+  claim if @turn?.kind == :instruction { not @queues.is_trial_next() }
 
   // Once a trial has begun, no instruction that was sent before it is left, or is ever heard again.
   claim if @queues.running is some(run) { @has_only_instructions_after(run.number) }
@@ -652,6 +657,34 @@ pub fn Voice.set_hold(edit self, hold: Hold, is_on: Bool) -> List<Entry> {
 
 // Gives the queued sentences a new rate, at once.
 pub fn Voice.set_rate(edit self, rate: Rate) -> List<Entry> {
+  spec is_cut = (old self).is_cut_by(rate)
+
+  // **Nothing is dropped.** Only the rates change, unless an outdated update is cut off.
+  claim is_at_rate(@queues.instructions, old @queues.instructions, rate, from: 0)
+  claim is_at_rate(@queues.urgent, old @queues.urgent, rate, from: 1)
+  spec updates = if is_cut { (old self).progress_after_cut() } else { old @queues.progress }
+  claim is_at_rate(@queues.progress, updates, rate, from: 0)
+  claim @newest_update == old @newest_update and @newest_number == old @newest_number
+
+  // **Silence.** It ends no hold, and neither ends nor spoils a trial.
+  claim @is_paused == old @is_paused and @is_silent == old @is_silent
+  claim @keeps_running(old @queues.running, is_disturbed: false)
+
+  // A sentence either ends when it would have, or gets no credit for time that has already passed.
+  claim @now == old @now
+  claim if not is_cut {
+    @turn == old @turn and @sentence_end() == (old self).sentence_end()
+  } else if old @turn?.kind == :instruction {
+    @turn == Turn { kind: :instruction, start: @now }
+  } else {
+    @turn is none or @turn?.start == @now
+  }
+
+  // **Transcript.** It's told of the sentence that was cut off, as it was, and then of the rate.
+  claim @history == old @history + result
+  claim result
+    == (if is_cut { (old self).interruption() } else { [] }) + [instant(@now, :rate(rate))]
+
   var entries = List<Entry>()
   if @turn is some(turn) and turn.kind is not :urgent {
     sentence = @queues.of_kind(turn.kind)[0]
@@ -666,4 +699,17 @@ pub fn Voice.set_rate(edit self, rate: Rate) -> List<Entry> {
   entries.push(instant(@now, :rate(rate)))
   @history = proof_only(@history + entries)
   entries
+}
+
+spec fn Voice.is_cut_by(self, rate: Rate) -> Bool {
+  turn = @turn else return false
+  sentence = @queues.of_kind(turn.kind)[0]
+  turn.kind is not :urgent and Sentence { ..sentence, rate }.duration_ms() != sentence.duration_ms()
+}
+
+// Whether a queue is as it was before, except that its sentences from this place on have the rate.
+pub spec fn is_at_rate(queue: [Sentence], before: [Sentence], rate: Rate, from: Int) -> Bool {
+  queue.size == before.size and every i, sentence in before {
+    queue[i] == if i < from { sentence } else { Sentence { ..sentence, rate } }
+  }
 }
