@@ -120,24 +120,35 @@ words.json has English and Hindi, both in lakhs and crores. To add a language, a
 - The dots in a date such as 15.01.2027 are read as decimal points.
 
 ## What's proved
-These are about one station (src/voice.stet and src/station.stet), for the times that it's given and the sentences that its messages were split into.
+These rules are proved for one station's voice (src/voice.stet and src/station.stet), given the times, sentences and commands that reach it.
+
+Messages:
 - An accepted message's sentences are all queued, in order. An instruction or an urgent notice goes behind the others of its kind, and a refused message changes nothing.
-- An instruction's or an urgent notice's sentence leaves its queue only by being spoken to its end, in the queue's order. A repeat is queued as an instruction. It removes and reorders none, and doesn't displace the sentence under way.
-- An interruption leaves the instructions as they were, so the unfinished sentence is the next of them, and it takes its full time again.
-- A new rate goes to every queued sentence but an urgent notice's that's under way. It changes nothing else about them, and drops none but an outdated update's that it cuts off.
-- It cuts off the sentence under way exactly when that isn't a notice's and its time would change. An instruction's then begins again at once. One that isn't cut off ends when it would have.
-- During a pause, a silent period or a trial, only urgent notices are spoken. A pause or a `SILENCE ON` lasts until it's ended itself.
-- Once a trial has begun, no instruction that was sent before it is left to be heard, or is heard later.
-- Nothing is spoken between a clean trial's start and its end, and no two trials overlap.
-- A running trial goes on until its planned end, or until it's finished. An urgent notice or the start of a pause spoils it, and nothing else does.
-- A station is free to close exactly when it has nothing left to say, has no waiting or running trial, and is in neither a pause nor a silent period.
+- A sentence of an instruction or an urgent notice leaves its queue only by being spoken to its end, in the queue's order.
+- An interrupted instruction keeps its place, and its unfinished sentence takes its full time again.
+- A repeat is queued as an instruction. It removes and reorders no others, and doesn't interrupt the sentence under way.
 - While there's an urgent notice, the voice is saying the oldest, even in a trial, and nothing cuts it off.
-- Once there's a newer progress update, no sentence of an older one is begun. One that's under way is dropped if it's cut off. No other message, and no pause, silent period, trial or new rate, drops any of the newest update.
+- Once there's a newer progress update, no sentence of an older one is begun. An older one's sentence under way is dropped if it's cut off. None of the newest update is ever dropped.
 - No sentence of an update is begun while an instruction or a trial is waiting.
 - The voice is never quiet while it has something that it may say, or a trial that may begin.
-- Every sentence that ends or is cut off is given to the transcript once, with the times when it began and stopped. It counts as spoken only if it had its full time. No two overlap in the whole life of the station.
 
-The proofs stop at the station's edge. These are only tested:
+A new rate:
+- Every queued sentence takes it, except an urgent notice's sentence that's under way. Their words and order stay the same.
+- It cuts off the sentence under way, unless that's an urgent notice's or would take the same time. An instruction's sentence then begins again at once. A sentence that isn't cut off ends when it would have.
+- It drops nothing, unless it cuts off an update that already has a newer one behind it.
+
+Silence and trials:
+- During a pause, a silent period or a trial, only urgent notices are spoken. Only `RESUME` ends a pause, and only `SILENCE OFF` ends a `SILENCE ON`.
+- A trial begins only once every instruction that was sent before it has been heard. A later `REPEAT` can still say one again after the trial.
+- Nothing is spoken between a clean trial's start and its end, and no two trials overlap.
+- A running trial goes on until its planned end, or until the voice is told to finish it. An urgent notice or the start of a pause spoils it, and nothing else does.
+
+The transcript, and closing:
+- Every sentence that ends or is cut off is given to the transcript once, with the times when it began and stopped. It counts as spoken only if it had its full time. No two ever overlap.
+- A station is free to close exactly when it has nothing left to say, has no waiting or running trial, and is in neither a pause nor a silent period.
+
+These are only tested:
+- **What reaches the voice.** That every accepted `RATE` does, even when no instruction is queued. That `FINISH` ends the trial that it names, and that no other command ends one early.
 - **Text.** Splitting sentences, reading numbers, spelling, and how long a sentence takes. Generated numbers are read back from their words, with their signs and fractions. Where sentences end, and what is heard between numbers, are tested on text that's generated from each kind of word and sign. The Hindi table's words are checked only for being distinct, apart from a few examples.
 - **The transcript's lines,** including a cut sentence's words, paging and discarding, and **which instruction is repeated and when.** A station's whole transcript is compared with a model's on generated sessions, at any rate and to the millisecond.
 - **The rest of a trial's life.** That an accepted trial runs unless it's cancelled, that it's planned for the time that was asked, that later instructions and trials wait for it to begin, and which state is reported for it. These are compared with the same model. What `WAIT BEGIN` and `WAIT END` reply, and when, is tested over the wire.
