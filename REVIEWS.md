@@ -41,3 +41,52 @@ These follow the written rules, but could hurt a participant or the study. I saw
 - **More minus signs are added or lost.** "Time:-10 minutes.", with the Indian ":-", is "Time: minus ten minutes." "50 %-60 %" is "fifty percent minus sixty percent". "-₹500" has no "minus", and "₹500-₹600" has no "to".
 - **The Hindi table has "No." but not "नं.".** So "कमरा नं. 5 में जाइए।" is two sentences, and after an interruption the participant hears only "पाँच में जाइए।" Likewise "Pay ₹. 500 now." splits after "₹.".
 - **A list with no spaces can be one number.** "25,50,100" is "twenty-five lakh fifty thousand one hundred". NOTES.md says so, but README.md doesn't.
+
+## 2027-01-08, at dde779c (a second look at the same code)
+Five more bugs. The code hasn't changed, so the four above are still open.
+
+### What I tried
+All of it was on the built server, where the review above didn't look.
+- Memory *after* work is accepted, while up to 250 stations speak their queues for up to 25 minutes. Opening and closing 200,000 stations leaked nothing.
+- Two programs that wait at one station, and 1,000 that wait for one trial.
+- About 25 word files, including ones that were cut short, doubled, linked or replaced while in use, and tables with other scales, signs, ordinals and tags. Those that were broken exited with 2.
+- About 220 more phrases, with fractions, lists, prescriptions and money, and spelling in eight scripts.
+- Connections that were idle, stalled, half closed or sent a byte at a time, a 3 MB line, and stopping or suspending the server during a wait. Ten kinds of flood at one station delayed another's urgent notice by at most 2 ms.
+
+### Bugs, worst first
+**1. Speaking repeats that were accepted can overrun memory, and then no program can join any station.** Unlike bug 1 above, this takes only one connection, and doesn't pass. It does need a very full server.
+- Input: start with `STET_MEMORY=64M`. On one connection, for N from 0 to 249, send `HELLO sN hi 300`, an instruction that is "कुर्सी पर बैठिए। " 20 times, and `PAUSE`. Go round the stations with `HELLO` and `REPEAT` until the first `ERR no_memory`, after about 15,200 repeats. `RESUME` each station. Then, every 30 seconds, send each only `HELLO` and `STATUS`, and reconnect after a reset.
+- Right answer: `OK` to all of those. README.md says that when memory is short you can still join a station, hear what's queued, read its transcript and `CLOSE` it.
+- What it did: in seven runs of seven, resets began after 9 to 10 minutes, and by about 11 no station answered. Standard error had `Panic … "the shared state can't grow, because the process is near its memory limit"`. After three idle minutes, `HELLO` was still reset, even for an unrelated station, so no new connection could read a transcript or `CLOSE` anything. A program that had stayed connected to that unrelated station was reset for `TRANSCRIPT`, and got `ERR no_memory` for the notice "Stop." Its `CLOSE` worked, but didn't help.
+- With only 58 rounds of repeats, there were some resets, and the server recovered. With no requests until the speech was over, it stuck in one run of two, and with 128M, 139 of 250 transcripts couldn't be read. New instructions in place of the repeats were fine.
+
+**2. `WAIT` can miss the quiet, and answer for the next participant's session.**
+- Input: A and B both send `HELLO w en 120`. A sends the instruction "Thank you.", and then, in one write, `WAIT`, `CLOSE`, `HELLO w en 120` and the instruction "Now look at the chart." B sends `WAIT` 300 ms later.
+- Right answer: B gets its status at 1000, as A does. `WAIT` "gives the status once the voice is quiet", and it was quiet, or `CLOSE` would have been refused.
+- What it did: in 18 runs of 20, B waited until 3.5 seconds, and got `OK now=2501 …` or so, from the new session's clock, with no sign that its own had ended. If A sends only `WAIT` and the next instruction, B misses the quiet as often. If A sends only `WAIT` and `CLOSE`, B got `ERR no_station` in 16 of 20. It never happened when A read each reply before it sent more.
+
+**3. A negative fraction such as -½ loses its minus.**
+- Input: the instruction "The lens is -½ D." Likewise "-¾", and in Hindi or spelling mode.
+- Right answer: "minus", by rule 6, and since NOTES.md says that a hyphen just before a number is a minus sign. "-1½" and "−½" get one, and "+½" gets "plus".
+- What it did: "The lens is -½ D.", where the hyphen is unspoken. With `"½": "half"` in the table's `symbols`, it's "The lens is -half D.", beside "The lens is plus half D."
+
+**4. A stop after a bracket, a quote or % turns the next number into a fraction,** if the space after it is left out.
+- Input: "Cover one eye (the left).15 trials are left.", "You scored 80%.20 trials are left." and `Say "yes".3 more to go.`
+- Right answer: "fifteen", "twenty" and "three", by rule 6, as "Cover one eye.15 trials are left." gets. No reader takes those dots for decimal points, and neither README.md nor NOTES.md warns of it.
+- What it did: "(the left) point one five trials are left.", "eighty percent point two zero trials are left." and `Say "yes" point three more to go.`
+
+**5. A table's sign is ignored without warning if Unicode counts it as a letter.** This is minor, and the supplied tables have none.
+- Input: add `"Δ": "prism dioptres"` to English's `symbols`, and `"x": "by"` to its `between_numbers`. Send "Use 5Δ now." and "5x3".
+- Right answer: "five prism dioptres" and "five by three", or a refusal to start. src/language.stet, to which README.md sends the operator, calls these "characters that are always read" and "those that are read between two".
+- What it did: it started, and said "Use five Δ now." and "five x three". A longer key, such as "cm", is also accepted and never used.
+
+### For the owner to decide
+These follow the written rules, or the rules don't say. I saw each of them.
+- **500 rupees can still be half a rupee.** "₹ .500", "Rs .500" and "₨.500", with the older rupee sign, are all "point five zero zero".
+- **Some notation changes its meaning.** "1-1/2 metres" is "one to one by two metres". The acuity "6/6-2" is "six by six to two". "SPH-2.50 CYL-0.75" has no "minus". "Time-10-15 minutes" has no "to". "500,1,000" is "five hundred, one, zero zero zero".
+- **Abbreviations must match in case.** "room no. 5", "ROOM NO. 5", "DR. SHARMA" and "RS. 500" each split in two, so an interrupted "Go to room no. 5 now." would resume at "five now."
+- **A refused instruction doesn't hold back its trial.** I sent an instruction that got `ERR bad_text`, with `TRIAL` behind it in the same write, as README.md's example does. The trial ran without its instruction, and was `clean`.
+- **One program's `SILENCE OFF` ends another's silent period,** even if each sent its own `SILENCE ON`.
+- **A tag falls back only to its first part.** With tables for `hi`, `hi-Latn` and `ta-IN`, `hi-Latn-IN` gets `hi`. `ta,en` and `hi_IN,en` get English.
+- **A table's ordinal matches only its own digits.** With "2रा" in the Hindi table, "२रा" is still "दो रा". The supplied Hindi table has no ordinals, so "5वीं" is "पाँच वीं".
+- **With 64M, the 257th connection gets `BYE full`.** So 256 stations can't each keep the spare connection for notices that README.md advises.
