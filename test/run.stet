@@ -1,38 +1,13 @@
 // Tries the built server on real sockets and a real clock, with the most stations and the largest
-// messages that it allows, and then with little memory. This starts in an empty folder, with
-// PROGRAM and PORT set.
+// messages that it allows, and then with little memory.
 import exec
-import io
 import net
-import settings
 import tasks
 import server/listener { Connection }
-
-const words_json: [u8] = embed "../words.json"
-
-// This much memory has room for at most 256 connections, and for about 160 of the
-// longest messages.
-const little_memory = exec.EnvVar { name: "STET_MEMORY", value: "64M" }
+import ./client { ask, check_reply, little_memory, reply_to, with_connection, with_server }
 
 // These go from the least limit that the runtime takes to one byte short of 64M, in each unit.
 const too_little_memory: List<Setting> = ["16M", "32M", "48M", "63M", "65535K", "67108863"]
-
-// Sends a request, and returns the next line.
-fn reply_to(edit connection: Connection, request: Str) -> Text {
-  connection.send(request)
-  connection.read_line(1 << 20).utf8_lossy()
-}
-
-fn check_reply(reply: Str, expected: Str) {
-  if not reply.starts_with(expected) {
-    Log.line("expected {expected}, but got {reply.first_bytes(200)}")
-    panic("wrong reply")
-  }
-}
-
-fn ask(edit connection: Connection, request: Str, expected: Str) {
-  check_reply(reply_to(edit connection, request), expected)
-}
 
 fn run_short_session(edit connection: Connection, station: Int) {
   ask(edit connection, "HELLO booth-{station} hi 300\n", "OK language=hi rate=300 ")
@@ -266,37 +241,17 @@ fn run_out_of_connections(port: net.Port) {
   }
 }
 
-fn with_connection<E>(port: net.Port, talk: fn(edit Connection) fails E) {
-  socket = net.connect("127.0.0.1", port)
-  var connection = listener.wrap_outgoing(socket.id(), 30s)
-  talk(edit connection)
-}
-
-fn server_command(port: net.Port) -> exec.Command {
-  program = Env.get("PROGRAM") else panic("PROGRAM isn't set")
-  exec.any_program(program, ["--listen", "127.0.0.1:{port}", "--words", "tables.json"])
-}
-
 // A server that listens says so on its output, and runs until the timeout.
 fn check_refuses_to_start(port: net.Port, memory: Setting) {
   options = exec.Start { settings: [exec.EnvVar { name: "STET_MEMORY", value: memory }] }
-  ended = exec.run(server_command(port), options, timeout: 10s) catch e { e.result }
+  ended = exec.run(client.server_command(port), options, timeout: 10s) catch e { e.result }
   if not ended.unchecked_output.is_empty() { panic("the server listened with too little memory") }
   if ended.status is not :exited(2) { panic("the server didn't exit with 2") }
   if not ended.error.contains("at least 64M") { panic("the server didn't say what it needs") }
 }
 
-fn with_server<E>(port: net.Port, variables: [exec.EnvVar], run: fn() fails E) {
-  options = exec.Start { output: :pipe, error: :inherit, settings: variables }
-  :started(server) = exec.start(server_command(port), options) else panic("the server didn't start")
-  if Exec.stream(server, :output)?.next() is none { panic("the server didn't start") }
-  run()
-  if exec.stop(server, :term, 10s) is not :exited(0) { panic("the server didn't stop cleanly") }
-}
-
 fn main() {
-  port = settings.port("PORT") else panic("PORT isn't set")
-  io.save("tables.json", words_json)
+  port = client.set_up()
   for memory in too_little_memory { check_refuses_to_start(port, memory) }
 
   with_server(port, [], () => {

@@ -1,0 +1,55 @@
+// Starts the built server and talks to it, for the scripts. Those start in an empty folder, with
+// PROGRAM and PORT set.
+import exec
+import io
+import net
+import settings
+import server/listener { Connection }
+
+const words_json: [u8] = embed "../words.json"
+
+// This much memory has room for at most 256 connections, and for about 160 of the
+// longest messages.
+pub const little_memory = exec.EnvVar { name: "STET_MEMORY", value: "64M" }
+
+// Sends a request, and returns the next line.
+pub fn reply_to(edit connection: Connection, request: Str) -> Text {
+  connection.send(request)
+  connection.read_line(1 << 20).utf8_lossy()
+}
+
+pub fn check_reply(reply: Str, expected: Str) {
+  if not reply.starts_with(expected) {
+    Log.line("expected {expected}, but got {reply.first_bytes(200)}")
+    panic("wrong reply")
+  }
+}
+
+pub fn ask(edit connection: Connection, request: Str, expected: Str) {
+  check_reply(reply_to(edit connection, request), expected)
+}
+
+pub fn with_connection<E>(port: net.Port, talk: fn(edit Connection) fails E) {
+  socket = net.connect("127.0.0.1", port)
+  var connection = listener.wrap_outgoing(socket.id(), 30s)
+  talk(edit connection)
+}
+
+pub fn server_command(port: net.Port) -> exec.Command {
+  program = Env.get("PROGRAM") else panic("PROGRAM isn't set")
+  exec.any_program(program, ["--listen", "127.0.0.1:{port}", "--words", "tables.json"])
+}
+
+pub fn with_server<E>(port: net.Port, variables: [exec.EnvVar], run: fn() fails E) {
+  options = exec.Start { output: :pipe, error: :inherit, settings: variables }
+  :started(server) = exec.start(server_command(port), options) else panic("the server didn't start")
+  if Exec.stream(server, :output)?.next() is none { panic("the server didn't start") }
+  run()
+  if exec.stop(server, :term, 10s) is not :exited(0) { panic("the server didn't stop cleanly") }
+}
+
+// Writes the word tables where the server will look for them, and returns the port for it.
+pub fn set_up() -> net.Port {
+  io.save("tables.json", words_json)
+  settings.port("PORT") else panic("PORT isn't set")
+}
