@@ -29,10 +29,31 @@ pub fn ask(edit connection: Connection, request: Str, expected: Str) {
   check_reply(reply_to(edit connection, request), expected)
 }
 
+// Reads the reply to a TRANSCRIPT that has been sent, and returns its lines.
+pub fn read_page(edit connection: Connection) -> List<Text> {
+  heading = connection.read_line(1024).utf8_lossy()
+  check_reply(heading, "OK lines=")
+  count = heading.words().list()[1].trim_prefix("lines=").to_int() else panic("it has no count")
+  List.filled_by(count, _ => connection.read_line(1 << 20).utf8_lossy())
+}
+
 pub fn with_connection<E>(port: net.Port, talk: fn(edit Connection) fails E) {
-  socket = net.connect("127.0.0.1", port)
+  talk_on(net.connect("127.0.0.1", port), talk)
+}
+
+// `talk` has to read every reply that it asks for, since what has arrived isn't kept for the next.
+pub fn talk_on<R: Owned, E>(socket: net.Conn, talk: fn(edit Connection) -> R fails E) -> R {
   var connection = listener.wrap_outgoing(socket.id(), 30s)
   talk(edit connection)
+}
+
+// Returns a new connection that has said HELLO, or none if the server is full.
+pub fn join(port: net.Port, station: Str) -> net.Conn? {
+  socket = net.connect("127.0.0.1", port)
+  reply = talk_on(socket, (edit connection) => reply_to(edit connection, "HELLO {station} en 120\n"))
+  if reply is "BYE full" | "ERR no_memory" { return none }
+  check_reply(reply, "OK language=en ")
+  socket
 }
 
 pub fn server_command(port: net.Port) -> exec.Command {
