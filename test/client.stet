@@ -6,11 +6,13 @@ import net
 import settings
 import server/listener { Connection }
 
-const words_json: [u8] = embed "../words.json"
+pub const words_json: Str = embed "../words.json"
 
 // This much memory has room for at most 256 connections, and for about 160 of the
 // longest messages.
 pub const little_memory = exec.EnvVar { name: "STET_MEMORY", value: "64M" }
+
+pub const look_up: Text = "{"Look up. ".repeat(100)}\n.\n"
 
 // Sends a request, and returns the next line.
 pub fn reply_to(edit connection: Connection, request: Str) -> Text {
@@ -27,6 +29,25 @@ pub fn check_reply(reply: Str, expected: Str) {
 
 pub fn ask(edit connection: Connection, request: Str, expected: Str) {
   check_reply(reply_to(edit connection, request), expected)
+}
+
+// Returns false if the server had no memory for it.
+pub fn offer(edit connection: Connection, request: Str) -> Bool {
+  reply = reply_to(edit connection, request)
+  if reply == "ERR no_memory" { return false }
+  check_reply(reply, "OK")
+  true
+}
+
+// Gives the booth the most sentences that a station can have, and leaves it paused.
+pub fn fill_station(edit connection: Connection) {
+  ask(edit connection, "HELLO booth en 120\n", "OK ")
+  ask(edit connection, "PAUSE\n", "OK")
+  for kind in ["INSTRUCTION", "URGENT"] {
+    for _ in 0..50 { ask(edit connection, "{kind}\n{look_up}", "OK message=") }
+  }
+
+  ask(edit connection, "PROGRESS\n{"A|".repeat(4095)}\n.\n", "OK message=")
 }
 
 // Reads the reply to a TRANSCRIPT that has been sent, and returns its lines.
@@ -50,7 +71,8 @@ pub fn talk_on<R: Owned, E>(socket: net.Conn, talk: fn(edit Connection) -> R fai
 // Returns a new connection that has said HELLO, or none if the server is full.
 pub fn join(port: net.Port, station: Str) -> net.Conn? {
   socket = net.connect("127.0.0.1", port)
-  reply = talk_on(socket, (edit connection) => reply_to(edit connection, "HELLO {station} en 120\n"))
+  reply =
+    talk_on(socket, (edit connection) => reply_to(edit connection, "HELLO {station} en 120\n"))
   if reply is "BYE full" | "ERR no_memory" { return none }
   check_reply(reply, "OK language=en ")
   socket
@@ -70,7 +92,7 @@ pub fn with_server<E>(port: net.Port, variables: [exec.EnvVar], run: fn() fails 
 }
 
 // Writes the word tables where the server will look for them, and returns the port for it.
-pub fn set_up() -> net.Port {
-  io.save("tables.json", words_json)
+pub fn set_up(tables: Str = words_json) -> net.Port {
+  io.save("tables.json", tables)
   settings.port("PORT") else panic("PORT isn't set")
 }

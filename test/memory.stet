@@ -1,17 +1,8 @@
 // Fills the built server's memory, and checks that it still answers every request.
 import net
 import tasks
-import server/listener { Connection }
-import ./client { ask, check_reply, join, little_memory, read_page, reply_to, talk_on }
-
-const look_up: Text = "{"Look up. ".repeat(100)}\n.\n"
-
-// Returns false if the server had no memory for it.
-fn offer(edit connection: Connection, request: Str) -> Bool {
-  reply = reply_to(edit connection, request)
-  if reply == "ERR no_memory" { return false }
-  check_reply(reply, "OK")
-  true
+import ./client {
+  ask, check_reply, join, little_memory, look_up, offer, read_page, reply_to, talk_on,
 }
 
 fn fill_with_a_station_on_each_connection(port: net.Port) {
@@ -38,18 +29,8 @@ fn fill_with_a_station_on_each_connection(port: net.Port) {
   }
 }
 
-fn fill_station(edit connection: Connection) {
-  ask(edit connection, "HELLO booth en 120\n", "OK ")
-  ask(edit connection, "PAUSE\n", "OK")
-  for kind in ["INSTRUCTION", "URGENT"] {
-    for _ in 0..50 { ask(edit connection, "{kind}\n{look_up}", "OK message=") }
-  }
-
-  ask(edit connection, "PROGRESS\n{"A|".repeat(4095)}\n.\n", "OK message=")
-}
-
 fn crowd_a_full_station(port: net.Port) {
-  client.with_connection(port, fill_station)
+  client.with_connection(port, client.fill_station)
   var sockets = List<net.Conn>()
   for _ in 0..200 {
     if join(port, "booth") is some(socket) { sockets.push(socket) }
