@@ -1,5 +1,5 @@
 // The open stations, which all connections share.
-import shared_state { SharedState, Table, Visitor }
+import shared_state { SharedState, Table, Tx, Visitor }
 import tasks
 import ./refusal { Refusal }
 import ./station { Outlook, Station }
@@ -25,9 +25,15 @@ fn State.visit_tables(edit self, edit visitor: Visitor) { @stations.visit(edit v
 
 pub fn new() -> SharedState<State> { shared_state.new(State {}, State.visit_tables) }
 
+// A change copies its station. It gets a heap of its own, which is freed at once, since a
+// connection's would keep that memory for seconds, and many connections' could exhaust it.
+fn change<R: Copy + Owned>(act: fn(edit State, edit Tx) -> R fails Refusal) -> R {
+  tasks.isolated(() => shared_state.change(Shared, (state, tx) => act(edit state, edit tx)))
+}
+
 // Opens a station unless it's open already, and returns the time when it opened.
 pub fn open_station(name: Str, has_memory: Bool) -> Moment {
-  shared_state.change(Shared, (state, _) => {
+  change((state, _) => {
     if state.stations.get(name) is some(station) { return station.opened }
     if state.stations.size() >= max_stations { fail Refusal.too_many_stations }
     if not has_memory { fail Refusal.no_memory }
@@ -45,7 +51,7 @@ fn State.caught_up(edit self, name: Str) -> edit Station fails Refusal {
 }
 
 pub fn close_station(name: Str) {
-  shared_state.change(Shared, (state, _) => {
+  change((state, _) => {
     station = Frozen.of(state.caught_up(name))
     if not station.can_close() { fail Refusal.busy }
     state.watches.edit_value((edit watches) => {
@@ -58,8 +64,11 @@ pub fn close_station(name: Str) {
   })
 }
 
-pub fn change_station<R: Owned>(name: Str, act: pure fn(edit Station) -> R fails Refusal) -> R {
-  shared_state.change(Shared, (state, tx) => {
+pub fn change_station<R: Copy + Owned>(
+  name: Str,
+  act: pure fn(edit Station) -> R fails Refusal,
+) -> R {
+  change((state, tx) => {
     edit station = state.caught_up(name)
     tx.wake_all(changes_to(name))
     act(edit station)
@@ -96,8 +105,8 @@ fn State.watch_of(self, watcher: Watcher) -> read Watch {
   @watches.get(watcher.id) else panic("a watch lasts as long as its watcher")
 }
 
-pub fn Watcher.look<R: Owned>(self, view: pure fn(Station) -> R fails Refusal) -> R {
-  shared_state.change(Shared, (state, _) => {
+pub fn Watcher.look<R: Copy + Owned>(self, view: pure fn(Station) -> R fails Refusal) -> R {
+  change((state, _) => {
     watch = state.watch_of(self)
     if watch.closed is some(station) { view(station) } else { view(state.caught_up(watch.station)) }
   })

@@ -27,8 +27,12 @@ pub fn handle_connection(edit connection: listener.Connection, languages: Langua
 
     // Close after a bad line, or the text of a mistyped message would be run as commands.
     command = protocol.parse_command(line) else return connection.send(refused(:bad_command))
-    reply = answer(edit connection, edit current, command, languages) catch Refusal(reason) {
-      refused(reason)
+    reply = answer(edit connection, edit current, command, languages) catch e {
+      match e {
+        Refusal(reason) => refused(reason)
+        tasks.StopReport(report) => fail end_reason(report.reason)
+        listener.EndReason(reason) => fail reason
+      }
     }
 
     connection.send(reply)
@@ -90,6 +94,12 @@ fn read_message(edit connection: listener.Connection) -> Text {
 }
 
 fn refused(reason: Refusal) -> Text { "ERR {reason.name}\n" }
+
+// A change runs in a task of its own, and what stops that task ends its connection too.
+table end_reason(reason: tasks.StopReason) -> listener.EndReason {
+  :canceled or :shutdown    => :draining
+  :panic or :memory or :cpu => :stopped(reason)
+}
 
 pub fn send_goodbye(socket: net.Conn, reason: listener.EndReason) {
   match reason {
