@@ -10,7 +10,7 @@ pub data Hello { station: Text, languages: List<Text>, rate: Int }
 
 pub data TrialWait { milestone: Milestone, number: Int, limit: Duration }
 
-// A command that takes one line, and that a station answers at once.
+// A command that takes one line, and that a station answers at once in one line.
 pub type Request =
   | hold(Hold, is_on: Bool)
   | repeat
@@ -18,7 +18,6 @@ pub type Request =
   | trial(Length)
   | finish(number: Int)
   | spell(is_on: Bool)
-  | transcript(first: Size?)
   | close
   | status
 
@@ -27,6 +26,7 @@ pub type Command =
   | hello(Hello)
   | message(Kind)  // The lines of its text come next.
   | request(Request)
+  | transcript(first: Size?)
   | wait
   | wait_for_trial(TrialWait)
   | quit
@@ -46,8 +46,8 @@ pub fn parse_command(line: [u8]) -> Command? {
     ["TRIAL", ms] => :request(:trial(try Length.of(try ms.to_int())))
     ["FINISH", number] => :request(:finish(try parse_positive(number)))
     ["SPELL", switch] => :request(:spell(try parse_switch(switch)))
-    ["TRANSCRIPT"] => :request(:transcript(none))
-    ["TRANSCRIPT", first] => :request(:transcript(try parse_positive(first)))
+    ["TRANSCRIPT"] => :transcript(none)
+    ["TRANSCRIPT", first] => :transcript(try parse_positive(first))
     ["STATUS"] => :request(:status)
     ["CLOSE"] => :request(:close)
     ["WAIT"] => :wait

@@ -13,6 +13,7 @@ import ./trial { Stage }
 import ./voice { Kind, Queues, Voice }
 
 const shutdown_check_interval = 1s
+const piece_bytes = 16 << 10
 
 // Other messages are refused once 70% of the memory limit is in use. Past 75%, requests begin to be
 // stopped with no reply. What's left below that is for ending holds and for what's yet to be
@@ -78,15 +79,20 @@ pub fn Session.answer(edit self, request: Request, languages: Languages) -> Text
       @style.mode = if is_on { :spelling } else { :words }
       "OK\n"
     }
-    :transcript(first) => {
-      page = state.change_station(@station, station => station.transcript.page(first))
-      "OK lines={page.lines.size} remaining={page.remaining}\n{page.lines.join("")}"
-    }
     :close => {
       state.close_station(@station)
       "OK\n"
     }
     :status => state.change_station(@station, station => status_reply(station.voice))
+  }
+}
+
+// The page goes in small pieces, so that the connection never has to buffer a long line.
+pub fn Session.send_transcript(self, edit connection: listener.Connection, first: Size?) {
+  page = state.change_station(@station, station => station.transcript.page(first))
+  connection.send("OK lines={page.line_count} remaining={page.remaining}\n")
+  for excerpt in page.excerpts {
+    for piece in excerpt.text().bytes.chunks(piece_bytes) { connection.send(piece) }
   }
 }
 

@@ -1,5 +1,6 @@
 // Compares a station with a model that follows the rules a millisecond at a time, and writes its
 // own transcript.
+import ./pages { lines_of }
 import ./speech { Rate }
 import ./supplied { english }
 
@@ -269,7 +270,7 @@ fn all_lines(transcript: Transcript) -> List<Text> {
   var lines = List<Text>()
   loop {
     page = transcript.page(lines.size + 1)
-    lines += page.lines
+    lines += lines_of(page)
     if page.remaining == 0 { return lines }
   }
 }

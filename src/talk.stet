@@ -27,15 +27,14 @@ pub fn handle_connection(edit connection: listener.Connection, languages: Langua
 
     // Close after a bad line, or the text of a mistyped message would be run as commands.
     command = protocol.parse_command(line) else return connection.send(refused(:bad_command))
-    reply = answer(edit connection, edit current, command, languages) catch e {
+    answer(edit connection, edit current, command, languages) catch e {
       match e {
-        Refusal(reason) => refused(reason)
+        Refusal(reason) => connection.send(refused(reason))
         tasks.StopReport(report) => fail end_reason(report.reason)
         listener.EndReason(reason) => fail reason
       }
     }
 
-    connection.send(reply)
     if command is :quit { return }
   }
 }
@@ -45,16 +44,16 @@ fn answer(
   edit current: Session?,
   command: Command,
   languages: Languages,
-) -> Text {
-  match command {
+) {
+  reply: Text = match command {
     :languages => "OK {languages.keys().join(" ")}\n"
     :hello(hello) => {
-      (agreed, reply) = session.negotiate(hello, languages)
+      (agreed, terms) = session.negotiate(hello, languages)
       current = agreed
 
       // A station's program may have nothing to say for the whole of a long test.
       connection.idle_timeout = forever
-      reply
+      terms
     }
     :message(kind) => {
       text = read_message(edit connection)
@@ -64,12 +63,17 @@ fn answer(
       edit joined = current else fail Refusal.no_station
       joined.answer(request, languages)
     }
+    :transcript(first) => {
+      return (current else fail Refusal.no_station).send_transcript(edit connection, first)
+    }
     :wait => (current else fail Refusal.no_station).wait_for_quiet(edit connection)
     :wait_for_trial(wait) => {
       (current else fail Refusal.no_station).wait_for_trial(edit connection, wait)
     }
     :quit => "OK\n"
   }
+
+  connection.send(reply)
 }
 
 // Reads up to a line that's only a dot, even if the message is refused, so that none of its lines

@@ -15,14 +15,14 @@ const block_bytes = 8 << 10
 
 const max_ended_trials = 1000
 
-// A run of lines, which begins with the one that has this number.
-type Block { first_number: Int, lines: List<Text> = [], bytes: Int = 0 }
+// A run of lines. Those before `start` are discarded, and the one there has this number.
+type Block { first_number: Int, text: Frozen<Text>, start: Size = 0 }
 
-// A request copies its station, but shares the blocks that it doesn't edit. A shared_state.Queue
+// A request copies its station, but shares the text of its blocks. A shared_state.Queue
 // won't do: it grows by doubling, which can leap past the memory checks in session.stet, and then
 // it takes no more lines, even to end a pause.
 pub type Transcript {
-  blocks: List<Frozen<Block>> = [],
+  blocks: List<Block> = [],
   next_number: Int = 1,
   bytes: Int = 0,
   pub readonly last_instruction: Frozen<Source>? = none,  // kept even if its lines are discarded
@@ -30,8 +30,14 @@ pub type Transcript {
   pub readonly recorded: ProofOnly<List<Entry>> = proof_only([]),
 }
 
+// Whole lines of a block. A page shares their text, since one line can be hundreds of kilobytes,
+// and every connection may be holding a page for a program that's slow to read.
+pub type Excerpt { block_text: Frozen<Text>, start: Size, end: Size }
+
+pub fn Excerpt.text(self) -> Str { @block_text.value[@start..@end] }
+
 // `remaining` counts the lines after the page.
-pub data Page { lines: List<Text>, remaining: Size }
+pub data Page { excerpts: List<Excerpt>, line_count: Size, remaining: Size }
 
 pub fn Transcript.new() -> Transcript { Transcript {} }
 
@@ -55,50 +61,53 @@ pub fn Transcript.record(edit self, entries: [Entry], max_bytes: Size = max_tran
 }
 
 fn Transcript.add_line(edit self, line: Text) {
-  has_room = @blocks.last() is some(last) and last.bytes < block_bytes
-  if not has_room {
-    @blocks.push(Frozen.of(Block { first_number: @next_number }))
+  if @blocks.last() is some(last) and last.text.size < block_bytes {
+    @blocks[@blocks.size - 1].text = Frozen.of(last.text.value + line)
+  } else {
+    @blocks.push(Block { first_number: @next_number, text: Frozen.of(line) })
   }
-
-  @blocks[@blocks.size - 1].edit_value((edit block) => {
-    block.lines.push(line)
-    block.bytes += line.size
-  })
 
   @bytes += line.size
   @next_number += 1
 }
 
 fn Transcript.discard_oldest_line(edit self) {
-  size = @blocks[0].lines[0].size
-  @blocks[0].edit_value((edit block) => {
-    _ = block.lines.remove(0)
-    block.bytes -= size
-    block.first_number += 1
-  })
+  edit block = @blocks[0]
+  end = block.end_of_line(block.start)
+  @bytes -= end - block.start
+  block.start = end
+  block.first_number += 1
+  if end == block.text.size { _ = @blocks.remove(0) }
+}
 
-  @bytes -= size
-  if @blocks[0].lines.is_empty() { _ = @blocks.remove(0) }
+fn Block.end_of_line(self, start: Size) -> Size {
+  start + (@text.value[start..].find('\n') else panic("a block holds whole lines")) + 1
 }
 
 // Returns the lines from the given number on, or from the oldest that's kept.
 pub fn Transcript.page(self, first: Size?) -> Page {
   oldest = @blocks.first()?.first_number else @next_number
-  start = first else oldest
-  if start < oldest { fail Refusal.discarded }
-  var lines = List<Text>(), bytes = 0
-  for block in @blocks {
-    for at in max(start - block.first_number, 0)..block.lines.size {
-      if bytes >= page_bytes {
-        return Page { remaining: @next_number - start - lines.size, lines }
-      }
+  number = first else oldest
+  if number < oldest { fail Refusal.discarded }
+  if number >= @next_number { return Page { excerpts: [], line_count: 0, remaining: 0 } }
 
-      bytes += block.lines[at].size
-      lines.push(block.lines[at])
+  var excerpts = List<Excerpt>(), line_count = 0, bytes = 0
+  for block in @blocks[@blocks.partition_point(block => block.first_number <= number) - 1..] {
+    var start = block.start
+    for _ in block.first_number..number { start = block.end_of_line(start) }
+
+    var end = start
+    while end < block.text.size and bytes + end - start < page_bytes {
+      end = block.end_of_line(end)
+      line_count += 1
     }
+
+    excerpts.push(Excerpt { block_text: block.text, start, end })
+    bytes += end - start
+    if bytes >= page_bytes { break }
   }
 
-  Page { lines, remaining: 0 }
+  Page { excerpts, line_count, remaining: @next_number - number - line_count }
 }
 
 fn describe(entry: Entry) -> Text {

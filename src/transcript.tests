@@ -1,3 +1,4 @@
+import ./pages { lines_of }
 import ./speech { Utterance }
 
 fn sentence() -> Sentence {
@@ -17,7 +18,7 @@ test "a sentence that was cut off shows only the words that were finished" {
     Entry { start: 1000, end: 2000, event: :cut(:instruction, sentence()) },
     Entry { start: 3000, end: 4500, event: :spoken(:instruction, sentence()) },
   ])
-  expect transcript.page(none).lines == [
+  expect lines_of(transcript.page(none)) == [
     "1 0 499 cut instruction 7 2/3\n",
     "2 1000 2000 cut instruction 7 2/3 Cover one\n",
     "3 3000 4500 spoken instruction 7 2/3 Cover one eye.\n",
@@ -30,18 +31,18 @@ test "pages give every line once" {
   expect transcript.page(none).remaining > 0
   while lines.size < 3000 {
     page = transcript.page(lines.size + 1)
-    lines += page.lines
+    lines += lines_of(page)
     expect page.remaining == 3000 - lines.size
   }
 
   expect lines == List.filled_by(3000, i => "{i + 1} 0 0 replaced progress 1\n")
-  expect transcript.page(9000) == Page { lines: [], remaining: 0 }
+  expect transcript.page(9000) == Page { excerpts: [], line_count: 0, remaining: 0 }
 }
 
 test "a full transcript discards its oldest lines, and says so" {
   var transcript = Transcript()
   transcript.record(replacements(5), max_bytes: 60)
-  expect transcript.page(none).lines
+  expect lines_of(transcript.page(none))
     == ["4 0 0 replaced progress 1\n", "5 0 0 replaced progress 1\n"]
   expect transcript.page(3) fails :discarded
 }
@@ -67,7 +68,9 @@ test "from any line on, a page has the latest lines that fit the limit" (
   for skipped in 0..discarded { expect transcript.page(skipped + 1) fails :discarded }
   for skipped in discarded..=written.size {
     page = transcript.page(skipped + 1)
-    expect page.lines == written[skipped..written.size - page.remaining]
-    expect page.remaining == 0 or page.lines.sum(line => line.size) >= page_bytes
+    expect lines_of(page) == written[skipped..written.size - page.remaining]
+    expect page.remaining == 0 or lines_of(page).sum(line => line.size) >= page_bytes
+    expect page.line_count == 0
+      or lines_of(page)[..page.line_count - 1].sum(line => line.size) < page_bytes
   }
 }
