@@ -17,12 +17,13 @@ The ticket for `RATE` says that the sentence under way is cut off and begins aga
 8. Splitting my message into sentences loses, adds and reorders no word.
 9. A trial begins only once I've heard every instruction sent before it.
 10. A trial is called clean only if I heard nothing from its start to its end.
+11. However full the server is, each request on a connection that it accepted gets its reply, and I can still end a pause, read a transcript and close a station.
 
 ## Other rules
 - Queues and transcripts outlast a lost connection, but not a restart of the server. A program can tell by the `opened` time that HELLO returns.
 - With a memory limit under 64M, the server doesn't listen. It exits with 2, and says on standard error that it needs at least 64M. For a `STET_MEMORY` under 16M, Stet's runtime does the refusing, also with 2, and its message names 16M.
-- Once 70% of the memory limit is in use, instructions, updates, repeats, trials and `RATE` get `ERR no_memory`. An urgent notice gets it only if it might take that past 73%, so a long one is refused before a short one. A new station gets it at 73%, and the start of a pause or a silent period at 74%. Nothing else does.
-- A waiting trial already holds the memory that its transcript line and its result will take, so there's always room for it to end.
+- Nothing gets `ERR no_memory` but what README.md lists. A request for a station that has been closed gets `ERR no_station`, even when memory is short.
+- What's set aside for a queued sentence is given back by the first request that its station accepts after the sentence has been spoken.
 - Anyone who can reach the address can use any station.
 - The operator supplies the word tables, in a file. What their words contain is up to the operator, beyond the checks at startup. No native speaker has checked the Hindi one.
 - A pause doesn't hold back urgent notices, since a participant who can't see has no other way to get one.

@@ -68,7 +68,21 @@ A transcript line is `number start end event`, with times in milliseconds since 
 
 A message can have 8 KiB, and there can be 256 stations. At each, 5,000 sentences or 1 MiB of instructions can wait, and as much of urgent notices. A station can also have 1,000 waiting or running trials, and remembers the last 1,000 to end or be cancelled. A transcript keeps its latest 8 MiB.
 
-The server may use the machine's or the container's memory, or as much as `STET_MEMORY` says. It needs at least `64M`, and exits with 2 if it has less. When memory runs short, other messages, trials and `RATE` get `ERR no_memory` first, then urgent notices and new stations, and last `PAUSE` and `SILENCE ON`. You can still join a station, end its pause or silent period, hear what's queued, wait for or finish its trials, read its transcript and `CLOSE` it, which frees its memory.
+The server may use the machine's or the container's memory, or as much as `STET_MEMORY` says. It needs at least `64M`, and exits with 2 if it has less. However full it is, every request on a connection that it accepted gets its reply. For that, it counts memory as taken before it's used:
+- 192 KiB for each connection, and never for fewer than 32.
+- The transcript lines of all that's queued.
+- 6 MiB for the request that it's working on.
+
+| Share of the limit that's taken | What's refused |
+|-|-|
+| 70% | Instructions, updates, repeats, trials and `RATE` get `ERR no_memory`. |
+| 72% | A new connection gets `BYE full`, unless fewer than 32 are open. |
+| 73% | New stations get `ERR no_memory`. So do urgent notices, a long one sooner than a short one. |
+| 74% | So does the start of a pause or a silent period. |
+
+You can still join a station, end its pause or silent period, hear what's queued, wait for or finish its trials, read its transcript and `CLOSE` it, which frees its memory.
+
+A new connection also gets `BYE full` once there's one for every 384 KiB of the limit. So `64M` has room for 170 connections, or for 40 and about 85,000 short sentences. Allow `256M` for two connections at each of 256 stations.
 
 ## Trials
 A trial is a silent test period that waits its turn and ends by itself. This queues an instruction, three seconds of silence and a question, and learns when to show the picture and how the trial went:
@@ -153,10 +167,11 @@ These are only tested:
 - **The transcript's lines,** including a cut sentence's words, paging and discarding, and **which instruction is repeated and when.** A station's whole transcript is compared with a model's on generated sessions, at any rate and to the millisecond.
 - **The rest of a trial's life.** That an accepted trial runs unless it's cancelled, that it's planned for the time that was asked, that later instructions and trials wait for it to begin, and which state is reported for it. These are compared with the same model. What `WAIT BEGIN` and `WAIT END` reply, and when, is tested over the wire.
 - **The server.** That each command reaches its station at the right time, that `CLOSE` forgets only a station that's free to close, that `RATE` sets its own connection's rate and no other's, that a message within the limits is accepted, and what's refused when memory is short. test/run.stet runs the built server at its limits, and until it's out of memory and of connections. It also checks that the server won't start with a `STET_MEMORY` under 64M.
+- **That a full server still answers.** test/memory.stet and test/crowd.stet fill 64M with each kind of work and with connections, and then use them all. slow/repeats.stet speaks a full server's queues to their ends. Generated sessions check that a station sets aside enough for its transcript's text. The other amounts that are set aside come from measuring, with the supplied word tables.
 
 That a sentence takes some time, that a repeat's number is no lower than its original's, and that a station's clock never goes back, are checked at run time.
 
 ## The source
 - **main**, **talk**, **protocol** and **session** start the server, and read, parse and answer requests.
-- **state** has the open stations. A **station** has a **voice** and a **transcript**. The voice also runs each **trial**.
+- **state** has the open stations, and **memory** decides what there's room for. A **station** has a **voice** and a **transcript**. The voice also runs each **trial**.
 - **speech** prepares a message, using **sentences**, **reading**, **numbers** and a **language**'s table.

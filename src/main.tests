@@ -264,6 +264,20 @@ test "with no memory left, a station can still be resumed, read and closed" with
   })
 }
 
+test "with no memory left, 32 programs can be connected, and a place that's left is free"
+    with scenarios {
+  with_server(() => {
+    _ = send("program-0", hello)
+    runtime.simulate_memory_shortage(true)
+    replies = simulate(only: [], () => tasks.map_index(34, i => send("program-{i}", hello)))
+    expect replies.count(reply => reply.starts_with("OK ")) == 32
+    expect replies.count(reply => reply == "BYE full\n") == 2
+    expect send("program-0", "QUIT\n") == "OK\n"
+    expect send("late", hello + "CLOSE\n").ends_with("\nOK\n")
+    runtime.simulate_memory_shortage(false)
+  })
+}
+
 table Step    | request: Str {
   instruction | "INSTRUCTION\nLook up.\n.\n"
   progress    | "PROGRESS\nHalf done.\n.\n"

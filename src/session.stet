@@ -1,6 +1,4 @@
 // Carries out a program's requests at its station, and words the replies.
-import serving
-import server/config
 import server/listener
 import ./language { Languages }
 import ./protocol { Hello, Request, TrialWait }
@@ -15,16 +13,6 @@ import ./voice { Kind, Queues, Voice }
 const shutdown_check_interval = 1s
 const piece_bytes = 16 << 10
 
-// Other messages are refused once 70% of the memory limit is in use. Past 75%, requests begin to be
-// stopped with no reply. What's left below that is for ending holds and for what's yet to be
-// spoken.
-const max_memory_percent_for_notices = 73
-const max_memory_percent_for_holds = 74
-
-// A queued message of one-letter sentences, such as "a|b|", takes about 55 times its text's size.
-const max_memory_per_byte = 64
-const memory_page_bytes = 4096
-
 // What a connection agreed on in its latest HELLO.
 pub type Session { station: Text, style: Style }
 
@@ -32,44 +20,46 @@ pub type Session { station: Text, style: Style }
 pub fn negotiate(hello: Hello, languages: Languages) -> (Session, Text) {
   tag = language.negotiate(hello.languages, languages) else fail Refusal.no_language
   style = Style { language: tag, rate: speech.negotiate_rate(hello.rate) }
-
-  // A new station would be of no use if it couldn't take even a notice.
-  opened = state.open_station(hello.station, has_memory(max_memory_percent_for_notices))
+  opened = state.open_station(hello.station)
   reply = "OK language={tag} rate={style.rate} opened={opened}\n"
   (Session { station: hello.station, style }, reply)
 }
 
 pub fn Session.say(self, kind: Kind, text: Str, languages: Languages) -> Text {
-  if kind is :urgent { check_memory_for_notice(text) } else { check_memory() }
-  accepted(state.change_station(@station, station => station.say(kind, text, @style, languages)))
+  accepted(state.add_to_station(@station, (station, room) => {
+    if kind is :urgent { room.check_notice(text) } else { room.check(:work) }
+    station.say(kind, text, @style, languages)
+  }))
 }
 
 pub fn Session.answer(edit self, request: Request, languages: Languages) -> Text {
   match request {
-    :repeat => {
-      check_memory()
-      accepted(state.change_station(@station, station => station.repeat(@style, languages)))
-    }
+    :repeat => accepted(state.add_to_station(@station, (station, room) => {
+      room.check(:work)
+      station.repeat(@style, languages)
+    }))
     :rate(wanted) => {
-      check_memory()
       rate = speech.negotiate_rate(wanted)
-      state.change_station(@station, station => station.set_rate(rate))
+      state.add_to_station(@station, (station, room) => {
+        room.check(:work)
+        station.set_rate(rate)
+      })
+
       @style.rate = rate
       "OK rate={rate}\n"
     }
-    :trial(duration_ms) => {
-      check_memory()
-      "OK message={state.change_station(@station, station => station.add_trial(duration_ms))}\n"
-    }
+    :trial(duration_ms) => state.add_to_station(@station, (station, room) => {
+      room.check(:work)
+      "OK message={station.add_trial(duration_ms)}\n"
+    })
     :finish(number) => state.change_station(@station, station => {
       station.finish_trial(number)
       trial_reply(number, station.stage_of(number), station.voice.now)
     })
     :hold(hold, is_on) => {
-      // Ending a hold is never refused, since a station can't be closed until it has ended.
-      can_begin = has_memory(max_memory_percent_for_holds)
-      state.change_station(@station, station => {
-        if is_on and not station.voice.has_hold(hold) and not can_begin { fail Refusal.no_memory }
+      state.add_to_station(@station, (station, room) => {
+        // Ending a hold is never refused, since a station can't be closed until it has ended.
+        if is_on and not station.voice.has_hold(hold) { room.check(:hold) }
         station.set_hold(hold, is_on)
       })
 
@@ -149,20 +139,6 @@ fn Session.wait_for_change(
 fn end_and_time_left(voice: Voice) -> (Int, Duration)? {
   end = try voice.sentence_end()
   (end, Duration.from_ms(end - voice.now))
-}
-
-fn check_memory() {
-  if not config.has_memory_for_growth() { fail Refusal.no_memory }
-}
-
-// A long notice is refused sooner than a short one, so a flood of them leaves room for "Stop."
-fn check_memory_for_notice(text: Str) {
-  bytes = text.size * max_memory_per_byte
-  if not has_memory(max_memory_percent_for_notices, bytes) { fail Refusal.no_memory }
-}
-
-fn has_memory(max_percent: Int, added_bytes: Int = 0) -> Bool {
-  not serving.lasts_past(max_percent, added_bytes.ceil_div(memory_page_bytes))
 }
 
 fn accepted(receipt: Receipt) -> Text {

@@ -1,6 +1,7 @@
 // The open stations, which all connections share.
 import shared_state { SharedState, Table, Tx, Visitor }
 import tasks
+import ./memory { Room }
 import ./refusal { Refusal }
 import ./station { Outlook, Station }
 
@@ -15,6 +16,8 @@ type Watch { station: Text, closed: Frozen<Station>? = none }
 
 pub type State {
   stations: Table<Text, Station> = Table(),
+  owed_bytes: Int = 0,  // the sum of the stations'
+  connections: Int = 0,
 
   // This isn't a Table, since that takes no new rows when memory is short.
   watches: Frozen<Map<Int, Watch>> = Frozen.of(Map()),
@@ -27,16 +30,41 @@ pub fn new() -> SharedState<State> { shared_state.new(State {}, State.visit_tabl
 
 // A change copies its station. It gets a heap of its own, which is freed at once, since a
 // connection's would keep that memory for seconds, and many connections' could exhaust it.
-fn change<R: Copy + Owned>(act: fn(edit State, edit Tx) -> R fails Refusal) -> R {
-  tasks.isolated(() => shared_state.change(Shared, (state, tx) => act(edit state, edit tx)))
+// The room is measured there too, so that no other change can take it first.
+fn change<R: Copy + Owned>(act: fn(edit State, edit Tx, Room) -> R fails Refusal) -> R {
+  tasks.isolated(() => {
+    room = measure_room()
+    shared_state.change(Shared, (state, tx) => act(edit state, edit tx, room))
+  })
+}
+
+fn measure_room() -> Room {
+  (connections, owed_bytes) =
+    shared_state.read(Shared, state => (state.connections, state.owed_bytes))
+  memory.measure(connections, owed_bytes)
+}
+
+// Memory is set aside for a connection for as long as it holds one of these.
+pub unique type Seat {} cleanup leave_seat()
+
+pub fn take_seat() -> Seat? {
+  if not measure_room().fits_connection() { return none }
+  shared_state.change(Shared, (state, _) => { state.connections += 1 })
+  Seat {}
+}
+
+fn leave_seat() {
+  shared_state.change(Shared, (state, _) => { state.connections -= 1 })
 }
 
 // Opens a station unless it's open already, and returns the time when it opened.
-pub fn open_station(name: Str, has_memory: Bool) -> Moment {
-  change((state, _) => {
+pub fn open_station(name: Str) -> Moment {
+  change((state, _, room) => {
     if state.stations.get(name) is some(station) { return station.opened }
     if state.stations.size() >= max_stations { fail Refusal.too_many_stations }
-    if not has_memory { fail Refusal.no_memory }
+
+    // A new station would be of no use if it couldn't take even a notice.
+    room.check(:notice)
     opened = Clock.now()
     state.stations.put(name, Station(opened, Clock.monotonic()))
     opened
@@ -44,15 +72,22 @@ pub fn open_station(name: Str, has_memory: Bool) -> Moment {
 }
 
 // Every request finds its station here, so that none sees a voice that's behind the clock.
-fn State.caught_up(edit self, name: Str) -> edit Station fails Refusal {
+fn State.edit_station<R: Owned>(
+  edit self,
+  name: Str,
+  act: fn(edit Station) -> R fails Refusal,
+) -> R {
   edit station = @stations.get_to_edit(name) else fail Refusal.no_station
+  @owed_bytes -= station.owed_bytes()
   station.catch_up(Clock.monotonic())
-  station
+  result = act(edit station)
+  @owed_bytes += station.owed_bytes()
+  result
 }
 
 pub fn close_station(name: Str) {
-  change((state, _) => {
-    station = Frozen.of(state.caught_up(name))
+  change((state, _, _) => {
+    station = state.edit_station(name, station => Frozen.of(station))
     if not station.can_close() { fail Refusal.busy }
     state.watches.edit_value((edit watches) => {
       for _, edit watch in watches {
@@ -64,15 +99,22 @@ pub fn close_station(name: Str) {
   })
 }
 
+// For a request that can be refused when memory is short.
+pub fn add_to_station<R: Copy + Owned>(
+  name: Str,
+  act: pure fn(edit Station, Room) -> R fails Refusal,
+) -> R {
+  change((state, tx, room) => {
+    tx.wake_all(changes_to(name))
+    state.edit_station(name, station => act(edit station, room))
+  })
+}
+
 pub fn change_station<R: Copy + Owned>(
   name: Str,
   act: pure fn(edit Station) -> R fails Refusal,
 ) -> R {
-  change((state, tx) => {
-    edit station = state.caught_up(name)
-    tx.wake_all(changes_to(name))
-    act(edit station)
-  })
+  add_to_station(name, (station, _) => act(edit station))
 }
 
 pub fn changes_to(name: Str) -> tasks.Notify { station_changed.derive_from_text(name) }
@@ -106,9 +148,10 @@ fn State.watch_of(self, watcher: Watcher) -> read Watch {
 }
 
 pub fn Watcher.look<R: Copy + Owned>(self, view: pure fn(Station) -> R fails Refusal) -> R {
-  change((state, _) => {
+  change((state, _, _) => {
     watch = state.watch_of(self)
-    if watch.closed is some(station) { view(station) } else { view(state.caught_up(watch.station)) }
+    if watch.closed is some(station) { return view(station) }
+    state.edit_station(watch.station, station => view(station))
   })
 }
 

@@ -134,7 +134,7 @@ pub fn Station.add_trial(edit self, duration_ms: Length) -> Int {
 
   if @voice.queues.trial_count() >= max_trials { fail Refusal.queue_full }
   @message_count += 1
-  @voice.add_trial(Trial(@message_count, duration_ms))
+  @voice.add_trial(Trial { number: @message_count, duration_ms })
   @message_count
 }
 
@@ -183,6 +183,20 @@ pub fn Station.can_close(self) -> Bool {
 
   is_idle = @voice.turn is none and @voice.queues.running is none
   is_idle and not @voice.is_paused and not @voice.is_silent
+}
+
+// The memory that the transcript has yet to take for what can't be refused: the end of each
+// sentence, trial and hold. A sentence's own memory is freed then, but may not suit a line.
+pub fn Station.owed_bytes(self) -> Int {
+  trials = @voice.queues.trial_count()
+  var lines = trials + Hold.all.count(hold => @voice.has_hold(hold)), word_bytes = 0
+  for kind in Kind.all {
+    queue = @voice.queues.of_kind(kind)
+    lines += queue.size
+    word_bytes += queue.sum(sentence => sentence.utterance.words.size)
+  }
+
+  transcript.bytes_to_record(lines, word_bytes, trials)
 }
 
 // Numbers a message's sentences, if there's room for all of them.

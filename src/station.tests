@@ -217,6 +217,7 @@ fn expect_models_transcript(steps: [Step]) {
   waits: List<Step> = [:wait_for_end(0), :wait_for_trial(0)]
   for step in steps + releases + List.filled_by(6 * steps.size, i => waits[i % 2]) {
     model.apply(step)
+    promised = bytes_taken(station) + station.owed_bytes()
     match step {
       :say(kind, lines, rate) => {
         text = lines.map(line => line.text).join(" ")
@@ -238,6 +239,11 @@ fn expect_models_transcript(steps: [Step]) {
       }
     }
 
+    // What can't be refused takes only memory that was set aside for it.
+    if step is :hold(_, false) | :finish(_) | :wait(_) | :wait_for_end(_) | :wait_for_trial(_) {
+      expect bytes_taken(station) + station.owed_bytes() <= promised
+    }
+
     for id in 1..=model.last_id { expect_models_stage(station, model, id) }
     is_idle = model.pending.is_empty() and model.running is none
     expect station.can_close() == (is_idle and model.holds.is_empty())
@@ -245,6 +251,11 @@ fn expect_models_transcript(steps: [Step]) {
 
   expect model.pending.is_empty() and model.running is none
   expect all_lines(station.transcript) == model.transcript
+  expect station.owed_bytes() == 0
+}
+
+fn bytes_taken(station: Station) -> Int {
+  all_lines(station.transcript).sum(line => line.size) + 32 * station.transcript.ended_trials.size
 }
 
 fn expect_models_stage(station: Station, model: Model, id: Int) {
@@ -320,4 +331,14 @@ test "a queue is limited by its bytes too" {
   for _ in 0..64 { _ = station.say(:instruction, text, style, languages) }
   expect station.say(:instruction, "x", style, languages) fails :queue_full
   expect station.repeat(style, languages) fails :queue_full
+}
+
+test "the longest line takes no more memory than was set aside for it" {
+  start = Clock.monotonic()
+  var station = Station { ..Station(Clock.now(), start), message_count: 1_000_000_000 }
+  station.catch_up(start + 87_600h)
+  _ = station.say(:instruction, "%".repeat(8191), Style { language: "en", rate: 60 }, languages)
+  owed = station.owed_bytes()
+  station.catch_up(start + 87_610h)
+  expect 65_000 < bytes_taken(station) <= owed
 }

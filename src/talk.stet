@@ -3,9 +3,11 @@ import net
 import tasks
 import server/listener
 import ./language { Languages }
+import ./memory
 import ./protocol { Command }
 import ./refusal { Refusal }
 import ./session { Session }
+import ./state
 
 const max_command_size = 1024
 const max_message_size = 8192
@@ -15,11 +17,12 @@ pub const options: listener.Options = listener.Options {
   read_timeout: 60s,  // This still applies once HELLO has lifted the idle timeout.
   request_read_timeout: 2m,
   files_per_connection: 0,
-  memory_per_connection: 128 << 10,
+  memory_per_connection: memory.bytes_per_connection,
   limits: tasks.Limits { cpu: :per_slice(10s), memory: 32 << 20 },
 }
 
 pub fn handle_connection(edit connection: listener.Connection, languages: Languages) {
+  _seat = state.take_seat() else fail listener.EndReason.full
   var current: Session? = none
   loop {
     connection.mark_idle()

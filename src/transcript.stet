@@ -15,11 +15,17 @@ const block_bytes = 8 << 10
 
 const max_ended_trials = 1000
 
+// A line takes no more than this, besides a sentence's words.
+const max_bytes_besides_words = 80
+
+// A trial's place among the remembered ones, whose list grows by doubling.
+const bytes_per_ended_trial = 64
+
 // A run of lines. Those before `start` are discarded, and the one there has this number.
 type Block { first_number: Int, text: Frozen<Text>, start: Size = 0 }
 
 // A request copies its station, but shares the text of its blocks. A shared_state.Queue
-// won't do: it grows by doubling, which can leap past the memory checks in session.stet, and then
+// won't do: it grows by doubling, which can leap past the checks in memory.stet, and then
 // it takes no more lines, even to end a pause.
 pub type Transcript {
   blocks: List<Block> = [],
@@ -108,6 +114,12 @@ pub fn Transcript.page(self, first: Size?) -> Page {
   }
 
   Page { excerpts, line_count, remaining: @next_number - number - line_count }
+}
+
+// The most memory that it can take to record these many lines, with these words and trials among
+// them. The allocator may round a block up by a quarter.
+pub fn bytes_to_record(lines: Int, word_bytes: Int, trials: Int) -> Int {
+  (lines * max_bytes_besides_words + word_bytes) * 5 / 4 + trials * bytes_per_ended_trial
 }
 
 fn describe(entry: Entry) -> Text {

@@ -85,7 +85,9 @@ test "ending a hold that isn't in force interrupts nothing" {
   expect voice.play_out() == "1.1@0"
 }
 
-fn Voice.add_second_long_trial(edit self, number: Int) { @add_trial(Trial(number, 1000)) }
+fn Voice.add_second_long_trial(edit self, number: Int) {
+  @add_trial(Trial { number, duration_ms: 1000 })
+}
 
 test "a notice spoils a trial from its first millisecond until its time is up" {
   var voice = Voice()

@@ -8,8 +8,7 @@ import server/listener { Connection }
 
 pub const words_json: Str = embed "../words.json"
 
-// This much memory has room for at most 256 connections, and for about 160 of the
-// longest messages.
+// This much memory has room for at most 170 connections, or about 40 of the densest messages.
 pub const little_memory = exec.EnvVar { name: "STET_MEMORY", value: "64M" }
 
 pub const look_up: Text = "{"Look up. ".repeat(100)}\n.\n"

@@ -25,8 +25,11 @@ fn Work.batch(self) -> (Text, Size) {
 fn fill_with(edit connection: Connection, work: Work) {
   (request, count) = work.batch()
   replies_to_each = if work is :holds { 2 } else { 1 }
-  for station in 0..250 {
-    if not offer(edit connection, "HELLO filler-{station} en 60\n") { return }
+  hellos = List.filled_by(250, station => "HELLO filler-{station} en 60\n")
+  for hello in hellos { ask(edit connection, hello, "OK ") }
+
+  for hello in hellos {
+    ask(edit connection, hello, "OK ")
     connection.send(request.repeat(count))
     replies = List.filled_by(count * replies_to_each, _ => connection.read_line(1024).utf8_lossy())
     for reply in replies {
@@ -104,7 +107,7 @@ fn crowd_full_server(port: net.Port, work: Work, early_count: Int) {
 fn main() {
   port = client.set_up(client.words_json.replace(`"percent"`, `"` + long_word + `"`))
   for work in Work.all {
-    for early_count in [0, 180] {
+    for early_count in [0, 160] {
       client.with_server(port, [little_memory], () => crowd_full_server(port, work, early_count))
     }
   }

@@ -110,6 +110,9 @@ fn run_short_of_memory(edit connection: Connection) {
 
 // Holds alone can use up the memory, by the lines that they add to transcripts.
 fn flood_with_holds(edit connection: Connection) {
+  // A new station is refused before a hold is, so these are opened first.
+  for station in 0..16 { ask(edit connection, "HELLO flood-{station} en 60\n", "OK ") }
+
   for station in 0..16 {
     ask(edit connection, "HELLO flood-{station} en 60\n", "OK ")
     for _ in 0..400 {
@@ -231,10 +234,10 @@ fn run_out_of_connections(port: net.Port) {
     if reply == "BYE full" { break }
     check_reply(reply, "OK language=en ")
     sockets.push(socket)
-    if sockets.size > 256 { panic("the server never became full") }
+    if sockets.size > 170 { panic("the server never became full") }
   }
 
-  if sockets.size < 200 { panic("the server was full too soon") }
+  if sockets.size < 160 { panic("the server was full too soon") }
   for i, socket in sockets {
     var connection = listener.wrap_outgoing(socket.id(), 30s)
     ask(edit connection, "URGENT\nStop.\n.\n", "OK message={i + 1} ")
