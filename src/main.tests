@@ -1011,3 +1011,43 @@ test "WAIT answers on time if RATE comes just as the last sentence begins" with 
     expect (send("program-0", "") + send("program-1", "")).contains("OK now=1100 speaking=nothing ")
   })
 }
+
+const quiet_at_1000 =
+  "OK now=1000 speaking=nothing urgent=0 instruction=0 progress=0 pause=off silence=off\n"
+
+test "WAIT answers at the quiet, whatever another program has sent behind its own" with scenarios {
+  with_server(() => {
+    instruction = "INSTRUCTION\nNow look at the chart.\n.\n"
+    (afterward, count) =
+      each(("CLOSE\n" + quick_hello + instruction, 3), (copy instruction, 1), ("CLOSE\n", 1))
+    _ = send("a", quick_hello + "INSTRUCTION\nThank you.\n.\n")
+    for name in each(["a", "b"], ["b", "a"]) {
+      _ = send(name, quick_hello + "WAIT\n" + if name == "a" { afterward } else { "" })
+    }
+
+    expect send_and_wait("b", "") == quiet_at_1000
+    replies = send("a", "")
+    expect replies.starts_with(quiet_at_1000)
+    expect replies.lines().map(line => line.starts_with("OK")) == List.filled(count + 1, true)
+  })
+}
+
+test "WAIT answers at a pause that ends at once" with scenarios {
+  with_server(() => {
+    _ = send("a", quick_hello + "INSTRUCTION\nLook at the chart.\n.\n")
+    _ = send("waiter", quick_hello + "WAIT\n")
+    at = send_at(700, "PAUSE\nRESUME\n")
+    expect send("waiter", "")
+      == "OK now={at} speaking=nothing urgent=0 instruction=1 progress=0 pause=on silence=off\n"
+  })
+}
+
+test "WAIT doesn't answer when a sentence is cut off for more speech" with scenarios {
+  with_server(() => {
+    _ = send("a", quick_hello + "INSTRUCTION\nLook at the chart.\n.\n")
+    _ = send("waiter", quick_hello + "WAIT\n")
+    _ = send_at(700, "RATE 240\n")
+    at = send_at(1000, "RATE 240\nURGENT\nStop.\n.\n")
+    expect send_and_wait("waiter", "") == quiet_at_1000.replace("1000", "{at + 1250}")
+  })
+}

@@ -33,6 +33,25 @@ fn wait_after_sending(edit connection: Connection) {
   if not connection.read_line(1024).contains(" speaking=nothing ") { panic("WAIT ended early") }
 }
 
+// A real clock wakes each program a little late, and the first goes on to the next participant.
+fn wait_behind_another_program(port: net.Port) {
+  quiet = "speaking=nothing urgent=0 instruction=0 progress=0 pause=off silence=off"
+  with_connection(port, (edit first) => with_connection(port, (edit second) => {
+    ask(edit first, "HELLO w en 120\nINSTRUCTION\nThank you.\n.\n", "OK language=")
+    ask(edit first, "", "OK message=1 ")
+    first.send("WAIT\nCLOSE\nHELLO w en 120\nINSTRUCTION\nNow look at the chart.\n.\n")
+    first.flush()
+    _ = tasks.sleep(300ms)
+    ask(edit second, "HELLO w en 120\n", "OK ")
+    status = reply_to(edit second, "WAIT\n")
+    for expected in [status[..], "OK", "OK language=", "OK message=1 "] {
+      ask(edit first, "", expected)
+    }
+
+    if not status.ends_with(quiet) { panic("WAIT ended early") }
+  }))
+}
+
 // These patterns make the most sentences, the most words and the longest numbers.
 fn send_largest_messages(edit connection: Connection) {
   ask(edit connection, "HELLO booth-0 hi 60\n", "OK ")
@@ -267,6 +286,7 @@ fn main() {
     with_connection(port, send_largest_messages)
   })
 
+  with_server(port, [], () => wait_behind_another_program(port))
   with_server(port, [little_memory], () => with_connection(port, run_short_of_memory))
   with_server(port, [little_memory], () => with_connection(port, use_full_station_in_shortage))
   with_server(port, [little_memory], () => with_connection(port, change_rate_until_shortage))
