@@ -1051,3 +1051,32 @@ test "WAIT doesn't answer when a sentence is cut off for more speech" with scena
     expect send_and_wait("waiter", "") == quiet_at_1000.replace("1000", "{at + 1250}")
   })
 }
+
+type Move = step(Step) | close | wait
+type Moves = List<Move> where it.size <= 8
+
+// One program sends these in one write, and asks for the status after each, so that it sees every
+// quiet. The others began to wait before it and after it.
+test "a WAIT gets the first quiet status, whatever is sent before or after it" (moves: Moves)
+    with scenarios {
+  with_server(() => {
+    requests = moves.map(move => match move {
+      :step(step) => step.request
+      :close => "CLOSE\n"
+      :wait => "WAIT\n"
+    })
+
+    _ = send("a", hello + "INSTRUCTION\nPlease sit back.\n.\n")
+    _ = send("early", hello + "WAIT\n")
+    at_once = send("a", "STATUS\n" + (requests + ["WAIT\n"]).join("STATUS\n"))
+    is_over = at_once.contains(" speaking=nothing ")
+    if not is_over { _ = send("late", hello + "WAIT\n") }
+    wait(1m)
+
+    replies = at_once + send("a", "")
+    quiet = replies.lines().first_where(line => line.contains(" speaking=nothing "))
+      else panic("it ends with a WAIT")
+    expect send("early", "") == "{quiet}\n"
+    if not is_over { expect send("late", "") == "{quiet}\n" }
+  })
+}
