@@ -18,6 +18,7 @@ The ticket for `RATE` says that the sentence under way is cut off and begins aga
 9. A trial begins only once I've heard every instruction sent before it.
 10. A trial is called clean only if I heard nothing from its start to its end.
 11. However full the server is, each request on a connection that it accepted gets its reply, and I can still end a pause, read a transcript and close a station.
+12. A `WAIT` never outlasts a quiet, and never answers for a later participant's session.
 
 ## Other rules
 - Queues and transcripts outlast a lost connection, but not a restart of the server. A program can tell by the `opened` time that HELLO returns.
@@ -43,6 +44,7 @@ The ticket for `RATE` says that the sentence under way is cut off and begins aga
 - Its number is read as HELLO's is, so one over 2^56 gets `ERR bad_command`.
 - HELLO turns spelling off, and doesn't change what's already queued. A tag such as `hi-IN` falls back to `hi`.
 - A connection may be quiet for a minute before HELLO, and for any time after it.
+- A quiet counts however short it is, as between a `PAUSE` and a `RESUME` in one write. A sentence that's cut off and at once followed by speech, as by `RATE` or a notice, is no quiet.
 - A WAIT lasts until the voice is quiet, even if its program has hung up, since a program that has only finished sending must still get its replies.
 - So does a `WAIT BEGIN` or `WAIT END`, until its trial or its limit ends it. It gets its trial's state even if another program closes the station as the trial ends. It gets `ERR no_trial` if 1,000 more trials are ended in one burst before it can reply.
 - A connection whose station was closed can use it again once anyone reopens it.

@@ -43,7 +43,7 @@ Lines are UTF-8, and end with LF or CR LF. Each command gets `OK …`, or `ERR r
 | `RATE number` | Gives the nearest rate from 60 to 300 to all that the station has queued, whoever sent it, and to your later messages and repeats. It replies `OK rate=N`. |
 | `SPELL ON`, `SPELL OFF` | Sets whether your next messages are spelled out. Urgent notices never are. |
 | `STATUS` | Gives the time, what's being spoken, and how many sentences of each kind are unfinished. While there are waiting or running trials, it ends with `trials=COUNT running=N`, or `running=none`. |
-| `WAIT` | Gives the status once the voice is quiet, which may be because of a pause or a trial. Your later commands wait too, so use another connection for urgent notices. |
+| `WAIT` | Gives the status as it was when the voice first went quiet, which may be because of a pause or a trial, whatever any program sends next. Your later commands wait too, so use another connection for urgent notices. |
 | `TRANSCRIPT [number]` | Gives a page of the transcript, from that line or the oldest. `remaining` counts the lines after the page. |
 | `CLOSE` | Forgets the station and its transcript, unless it's speaking, paused or in a silent period, or has a waiting or running trial. |
 | `QUIT` | Ends the connection. The station goes on speaking. |
@@ -166,6 +166,7 @@ These are only tested:
 - **Text.** Splitting sentences, reading numbers, spelling, and how long a sentence takes. Generated numbers are read back from their words, with their signs and fractions. Where sentences end, and what is heard between numbers, are tested on text that's generated from each kind of word and sign. The Hindi table's words are checked only for being distinct, apart from a few examples.
 - **The transcript's lines,** including a cut sentence's words, paging and discarding, and **which instruction is repeated and when.** A station's whole transcript is compared with a model's on generated sessions, at any rate and to the millisecond.
 - **The rest of a trial's life.** That an accepted trial runs unless it's cancelled, that it's planned for the time that was asked, that later instructions and trials wait for it to begin, and which state is reported for it. These are compared with the same model. What `WAIT BEGIN` and `WAIT END` reply, and when, is tested over the wire.
+- **`WAIT`.** That it gets the first quiet, with the status as it was then. The time is compared with the same model's, and the reply with what another program saw on generated sessions.
 - **The server.** That each command reaches its station at the right time, that `CLOSE` forgets only a station that's free to close, that `RATE` sets its own connection's rate and no other's, that a message within the limits is accepted, and what's refused when memory is short. test/run.stet runs the built server at its limits, and until it's out of memory and of connections. It also checks that the server won't start with a `STET_MEMORY` under 64M.
 - **That a full server still answers.** test/memory.stet and test/crowd.stet fill 64M with each kind of work and with connections, and then use them all. slow/repeats.stet speaks a full server's queues to their ends. Generated sessions check that a station sets aside enough for its transcript's text. The other amounts that are set aside come from measuring, with the supplied word tables.
 

@@ -5,10 +5,10 @@ import ./protocol { Hello, Request, TrialWait }
 import ./refusal { Refusal }
 import ./speech { Style }
 import ./state
-import ./station { Receipt }
+import ./station { Outlook, Receipt, Status }
 import ./transcript { on_or_off }
 import ./trial { Stage }
-import ./voice { Kind, Queues, Voice }
+import ./voice { Kind }
 
 const shutdown_check_interval = 1s
 const piece_bytes = 16 << 10
@@ -73,7 +73,7 @@ pub fn Session.answer(edit self, request: Request, languages: Languages) -> Text
       state.close_station(@station)
       "OK\n"
     }
-    :status => state.change_station(@station, station => status_reply(station.voice))
+    :status => state.change_station(@station, station => status_reply(station.status()))
   }
 }
 
@@ -86,24 +86,24 @@ pub fn Session.send_transcript(self, edit connection: listener.Connection, first
   }
 }
 
-// Replies with the status once the voice has nothing that it may say.
+// Replies with the status as it was when the voice first had nothing that it may say.
 pub fn Session.wait_for_quiet(self, edit connection: listener.Connection) -> Text {
+  watcher = state.watch_station(@station)
   connection.flush()
   loop {
-    (status, speaking) = state.change_station(
-      @station,
-      station => (status_reply(station.voice), end_and_time_left(station.voice)),
-    )
-    (end, time_left) = speaking else return status
-    @wait_for_change(edit connection, time_left, () => state.has_end_changed(@station, end))
+    if watcher.first_quiet() is some(status) { return status_reply(status) }
+    (now, outlook) = watcher.look(station => (station.voice.now, station.outlook()))
+    @wait_for_change(edit connection, until_next_end(outlook, now), () => {
+      watcher.first_quiet() is not none or watcher.has_news(outlook)
+    })
   }
 }
 
 // Replies with a trial's state once it has reached the milestone, or the limit has passed.
 pub fn Session.wait_for_trial(self, edit connection: listener.Connection, wait: TrialWait) -> Text {
   deadline = Clock.monotonic() + wait.limit
-  connection.flush()
   watcher = state.watch_station(@station)
+  connection.flush()
   loop {
     time_left = deadline - Clock.monotonic()
     (stage, now, outlook) =
@@ -112,8 +112,7 @@ pub fn Session.wait_for_trial(self, edit connection: listener.Connection, wait: 
       return trial_reply(wait.number, stage, now)
     }
 
-    until_next_end = outlook.next_end.map(end => Duration.from_ms(end - now)) else forever
-    timeout = min(time_left, until_next_end)
+    timeout = min(time_left, until_next_end(outlook, now))
     @wait_for_change(edit connection, timeout, () => watcher.has_news(outlook))
   }
 }
@@ -136,28 +135,25 @@ fn Session.wait_for_change(
   )
 }
 
-fn end_and_time_left(voice: Voice) -> (Int, Duration)? {
-  end = try voice.sentence_end()
-  (end, Duration.from_ms(end - voice.now))
+fn until_next_end(outlook: Outlook, now: Int) -> Duration {
+  outlook.next_end.map(end => Duration.from_ms(end - now)) else forever
 }
 
 fn accepted(receipt: Receipt) -> Text {
   "OK message={receipt.message} sentences={receipt.sentences}\n"
 }
 
-fn status_reply(voice: Voice) -> Text {
-  queues = voice.queues
-  "OK now={voice.now} speaking={voice.turn?.kind.name else "nothing"}"
-    + " urgent={queues.urgent.size} instruction={queues.instructions.size}"
-    + " progress={queues.progress.size}"
-    + " pause={on_or_off(voice.is_paused)} silence={on_or_off(voice.is_silent)}"
-    + "{trial_fields(queues)}\n"
+fn status_reply(status: Status) -> Text {
+  "OK now={status.now} speaking={status.speaking?.name else "nothing"}"
+    + " urgent={status.urgent} instruction={status.instructions} progress={status.progress}"
+    + " pause={on_or_off(status.is_paused)} silence={on_or_off(status.is_silent)}"
+    + "{trial_fields(status)}\n"
 }
 
-fn trial_fields(queues: Queues) -> Text {
-  if queues.trial_count() == 0 { return "" }
-  running = if queues.running is some(run) { "{run.number}" } else { "none" }
-  " trials={queues.trial_count()} running={running}"
+fn trial_fields(status: Status) -> Text {
+  if status.trials == 0 { return "" }
+  running = if status.running_trial is some(number) { "{number}" } else { "none" }
+  " trials={status.trials} running={running}"
 }
 
 fn trial_reply(number: Int, stage: Stage, now: Int) -> Text {

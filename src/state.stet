@@ -3,16 +3,16 @@ import shared_state { SharedState, Table, Tx, Visitor }
 import tasks
 import ./memory { Room }
 import ./refusal { Refusal }
-import ./station { Outlook, Station }
+import ./station { Outlook, Station, Status }
 
 const max_stations = 256
 const station_changed = tasks.Notify.new()
 
 pub shared port Shared = SharedState<State>
 
-// A WAIT for a trial. Its station can be closed as soon as the trial is over, before the WAIT has
-// had its turn to look. Then it's left the station as it was.
-type Watch { station: Text, closed: Frozen<Station>? = none }
+// A WAIT. Other requests can end the quiet, or close the station, before it has had its turn to
+// look. So it's left the status at its first quiet, and the station as it was when it closed.
+type Watch { station: Text, quiet: Status?, closed: Frozen<Station>? = none }
 
 pub type State {
   stations: Table<Text, Station> = Table(),
@@ -71,7 +71,8 @@ pub fn open_station(name: Str) -> Moment {
   })
 }
 
-// Every request finds its station here, so that none sees a voice that's behind the clock.
+// Every request finds its station here, so that none sees a voice that's behind the clock, and no
+// quiet passes unnoticed.
 fn State.edit_station<R: Owned>(
   edit self,
   name: Str,
@@ -79,22 +80,36 @@ fn State.edit_station<R: Owned>(
 ) -> R {
   edit station = @stations.get_to_edit(name) else fail Refusal.no_station
   @owed_bytes -= station.owed_bytes()
-  station.catch_up(Clock.monotonic())
+  earlier_quiet = station.catch_up(Clock.monotonic())
+  was_speaking = station.voice.turn is not none
   result = act(edit station)
   @owed_bytes += station.owed_bytes()
+
+  quiet = earlier_quiet else if was_speaking { station.status_if_quiet() } else { none }
+  if quiet is not none {
+    @edit_watches(name, (edit watch) => {
+      if watch.quiet is none { watch.quiet = quiet }
+    })
+  }
+
   result
+}
+
+// A watch whose station has closed is left alone, since the name may be a later participant's.
+fn State.edit_watches(edit self, name: Str, act: fn(edit Watch)) {
+  if not @watches.any((_, watch) => watch.station == name) { return }
+  @watches.edit_value((edit watches) => {
+    for _, edit watch in watches {
+      if watch.station == name and watch.closed is none { act(edit watch) }
+    }
+  })
 }
 
 pub fn close_station(name: Str) {
   change((state, _, _) => {
     station = state.edit_station(name, station => Frozen.of(station))
     if not station.can_close() { fail Refusal.busy }
-    state.watches.edit_value((edit watches) => {
-      for _, edit watch in watches {
-        if watch.station == name and watch.closed is none { watch.closed = station }
-      }
-    })
-
+    state.edit_watches(name, (edit watch) => { watch.closed = station })
     state.stations.remove(name)
   })
 }
@@ -119,18 +134,14 @@ pub fn change_station<R: Copy + Owned>(
 
 pub fn changes_to(name: Str) -> tasks.Notify { station_changed.derive_from_text(name) }
 
-// Whether a change has stopped the sentence that was to end at this time, or moved its end.
-pub fn has_end_changed(name: Str, end: Int) -> Bool {
-  shared_state.read(Shared, state => state.stations.get(name)?.voice.sentence_end() != end)
-}
-
 pub unique type Watcher { id: Int } cleanup end_watch(id)
 
 pub fn watch_station(name: Str) -> Watcher {
-  id = shared_state.change(Shared, (state, _) => {
+  id = change((state, _, _) => {
+    quiet = state.edit_station(name, station => station.status_if_quiet())
     next = state.watch_count + 1
     state.watch_count = next
-    state.watches.edit_value((edit watches) => { watches[next] = Watch { station: name } })
+    state.watches.edit_value((edit watches) => { watches[next] = Watch { station: name, quiet } })
     next
   })
 
@@ -153,6 +164,10 @@ pub fn Watcher.look<R: Copy + Owned>(self, view: pure fn(Station) -> R fails Ref
     if watch.closed is some(station) { return view(station) }
     state.edit_station(watch.station, station => view(station))
   })
+}
+
+pub fn Watcher.first_quiet(self) -> Status? {
+  shared_state.read(Shared, state => state.watch_of(self).quiet)
 }
 
 pub fn Watcher.has_news(self, outlook: Outlook) -> Bool {

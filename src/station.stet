@@ -35,7 +35,20 @@ pub type Station {
 // An accepted message's number, and how many sentences it has.
 pub data Receipt { message: Int, sentences: Size }
 
-// No trial begins or ends before `next_end`, unless a request changes one of these.
+// The counts are of unfinished sentences, and of waiting or running trials.
+pub data Status {
+  now: Int,
+  speaking: Kind?,
+  urgent: Size,
+  instructions: Size,
+  progress: Size,
+  is_paused: Bool,
+  is_silent: Bool,
+  trials: Int,
+  running_trial: Int?,
+}
+
+// No sentence or trial begins or ends before `next_end`, unless a request changes one of these.
 pub data Outlook { next_end: Int?, running_trial: Int?, last_ended_trial: Int? }
 
 pub fn Station.new(opened: Moment, now: MonotonicTime) -> Station {
@@ -43,10 +56,23 @@ pub fn Station.new(opened: Moment, now: MonotonicTime) -> Station {
 }
 
 // The voice needs no timer, since what it said between two requests can be worked out exactly.
-pub fn Station.catch_up(edit self, now: MonotonicTime) {
+// If it fell quiet on the way, this returns the status at the first moment that it did.
+pub fn Station.catch_up(edit self, now: MonotonicTime) -> ignorable Status? {
   claim @voice.now == (now - @time_zero).ms() and @time_zero == old @time_zero
+  claim if old @voice.turn is not none and @voice.turn is none { result is not none }
+  claim if result is some(quiet) {
+    quiet.speaking is none and old @voice.now < quiet.now <= @voice.now
+  }
 
-  @transcript.record(@voice.advance((now - @time_zero).ms()))
+  time = (now - @time_zero).ms()
+  var quiet: Status? = none
+  while @voice.sentence_end() is some(end) and end <= time {
+    @transcript.record(@voice.advance(end))
+    quiet = @status_if_quiet()
+  }
+
+  @transcript.record(@voice.advance(time))
+  quiet
 }
 
 pub fn Station.say(
@@ -150,6 +176,25 @@ pub fn Station.stage_of(self, number: Int) -> Stage {
   }
 
   fail Refusal.no_trial
+}
+
+pub fn Station.status(self) -> Status {
+  queues = @voice.queues
+  Status {
+    now: @voice.now,
+    speaking: @voice.turn?.kind,
+    urgent: queues.urgent.size,
+    instructions: queues.instructions.size,
+    progress: queues.progress.size,
+    is_paused: @voice.is_paused,
+    is_silent: @voice.is_silent,
+    trials: queues.trial_count(),
+    running_trial: queues.running?.number,
+  }
+}
+
+pub fn Station.status_if_quiet(self) -> Status? {
+  if @voice.turn is none { @status() } else { none }
 }
 
 pub fn Station.outlook(self) -> Outlook {

@@ -76,6 +76,7 @@ data Model {
   last_id: Int = 0,
   now: Int = 0,
   transcript: List<Text> = [],
+  fell_quiet: Int? = none,  // the first time that it did in this step, if it was speaking before
 }
 
 fn Model.write(edit self, start: Int, event: Str) {
@@ -87,6 +88,7 @@ fn Model.place_of(self, speaking: Speaking) -> Size {
 }
 
 fn Model.apply(edit self, step: Step) {
+  @fell_quiet = none
   match step {
     :say(kind, lines, rate) => {
       if kind is :urgent { @interrupt() }
@@ -172,6 +174,7 @@ fn Model.finish(edit self, id: Int) {
 }
 
 fn Model.wait(edit self, ms: Int) {
+  was_speaking = @speaking is not none
   for _ in 0..ms {
     @now += 1
     written = @transcript.size
@@ -184,6 +187,7 @@ fn Model.wait(edit self, ms: Int) {
 
     if @running?.end == @now { @end_trial() }
     if @transcript.size > written { @choose() }
+    if was_speaking and @speaking is none and @fell_quiet is none { @fell_quiet = @now }
   }
 }
 
@@ -235,7 +239,7 @@ fn expect_models_transcript(steps: [Step]) {
       :trial(ms) => expect station.add_trial(ms) == model.last_id
       :finish(age) => station.finish_trial(model.last_id - age)
       :wait(_) | :wait_for_end(_) | :wait_for_trial(_) => {
-        station.catch_up(start + Duration.from_ms(model.now))
+        expect station.catch_up(start + Duration.from_ms(model.now))?.now == model.fell_quiet
       }
     }
 
@@ -341,4 +345,25 @@ test "the longest line takes no more memory than was set aside for it" {
   owed = station.owed_bytes()
   station.catch_up(start + 87_610h)
   expect 65_000 < bytes_taken(station) <= owed
+}
+
+test "a late look finds the first quiet, though a trial and more speech have come since" {
+  start = Clock.monotonic()
+  var station = Station(Clock.now(), start)
+  for text in ["Sit. Look up.", "Rest."] {
+    _ = station.say(:instruction, text, Style { language: "en", rate: 60 }, languages)
+    _ = station.add_trial(100)
+  }
+
+  expect station.catch_up(start + each(3s, 3500ms, 1h)) == Status {
+    now: 3000,
+    speaking: none,
+    urgent: 0,
+    instructions: 1,
+    progress: 0,
+    is_paused: false,
+    is_silent: false,
+    trials: 2,
+    running_trial: 2,
+  }
 }
