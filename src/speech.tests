@@ -40,9 +40,9 @@ test "any text can be prepared" (text: Text, mode: reading.Mode, rate: Rate) {
 
 expect heard("\u{200e}").is_empty()
 
-fn heard(text: Str) -> List<Text> {
-  style = Style { language: "en", rate: 60 }
-  prepare(text, style, Map.of_pairs([("en", english)])).map(each => each.words)
+fn heard(text: Str, language: Language = english, mode: reading.Mode = :words) -> List<Text> {
+  style = Style { language: "any", rate: 60, mode }
+  prepare(text, style, Map.of_pairs([("any", language)])).map(each => each.words)
 }
 
 test "an invisible character doesn't change a number" {
@@ -164,4 +164,17 @@ test "a dot straight after ₹ isn't a decimal point" {
     ("$.50", "$point five zero"),
   )
   expect heard(written) == [spoken]
+}
+
+test "a hyphen after an abbreviation isn't a minus sign" {
+  (language, written, spoken) = each(
+    (english, "Go to Room No.-5 now.", "Go to Room No.- five now."),
+    (english, "Come between 9 a.m.-5 p.m.", "Come between nine a. m.- five p.m."),
+    (english, "5 ft.-6 ft.", "five ft.- six ft."),
+    (english, "Set it to -2.50.", "Set it to minus two point five zero."),
+    (english, "Sph.−2.50", "Sph. minus two point five zero"),
+    (hindi, "कमरा नं.-5 में जाइए।", "कमरा नं.- पाँच में जाइए।"),
+    (hindi, "कमरा नं॰-5 में जाइए।", "कमरा नं॰- पाँच में जाइए।"),
+  )
+  expect heard(written, language) == [spoken]
 }
