@@ -84,15 +84,15 @@ test "a range isn't heard as going to a negative number" {
 type Meaning = minus | range | unspoken
 
 const hyphen_contexts: List<(Meaning, Text)> = [
-  (:minus, "( [ \{ \" ' “ ₹ x= 5= 5× 5+ 5< 5/ 5, 5: 5( 5%, 5°("),
+  (:minus, "( [ \{ \" ' “ ₹ x= 5= 5× 5+ 5< 5/ 5, 5: 5( 5%, 5°( 5. wait..."),
   (:range, "5 ५ 2.5 1st 5% 5° 5‰ 5€ 5₹ 5℃ 5' 5\" 5′ 5\u{2033} 5'' 5’ 5” ½ 2½ 2½° 5² 5½%"),
-  (:unspoken, "B पी 5m wait- (5) [5] \{5} （5）"),
+  (:unspoken, "B पी 5m wait- (5) [5] \{5} （5） No. a.m. 5ft. 2nd. नं. नं॰"),
 ]
 
 // A table needn't name any signs, and may name more than the supplied ones do.
 test "a hyphen is heard as a minus sign just where it is one, however it's typed" {
   hyphen = each("-", "\u{2010}", "\u{2011}", "\u{fe63}", "\u{ff0d}", "–")
-  many = Map.of("=×+<%°€½".char_list(), c => ("{c}", Phrase("sign")))
+  many = Map.of("=×+<%°€½॰".char_list(), c => ("{c}", Phrase("sign")))
   tables: Map<Text, Language> =
     Map.of_pairs([("en", Language { ..english, symbols: each(Map(), many) })])
   for (meaning, contexts) in hyphen_contexts {
@@ -100,6 +100,20 @@ test "a hyphen is heard as a minus sign just where it is one, however it's typed
       words = prepare("{before}{hyphen}7", Style { language: "en", rate: 60 }, tables)[0].words
       expect words.ends_with("minus seven") == (meaning is :minus)
       expect words.ends_with(" to seven") == (meaning is :range)
+    }
+  }
+}
+
+test "after any letter's dot or ॰, a hyphen is heard as it is straight after the letter" {
+  (stop, hyphen, mode) = (each(".", "॰"), each("-", "–"), each(reading.Mode.all))
+  for language in [english, hindi] {
+    for code in 0..0x1000 {
+      c = Char.of(u32(code)) else continue
+      is_mark = unicode.category(c) is :nonspacing_mark | :spacing_mark
+      if not (unicode.is_letter(c) or is_mark) { continue }
+      expect heard("क{c}{stop}{hyphen}2.5", language, mode)
+        == heard("क{c}{hyphen}2.5", language, mode)
+          .map(words => words.replace(hyphen, stop + hyphen))
     }
   }
 }
