@@ -57,7 +57,7 @@ The ticket for `RATE` says that the sentence under way is cut off and begins aga
 - A message is read as it looks. Invisible characters, such as direction marks and zero-width spaces, are removed first, apart from a joiner after a letter. A non-breaking or full-width hyphen becomes a plain one.
 - Digits of any script are read. Fractions, numbers with a leading zero and those of over 18 digits are read digit by digit.
 - A dot straight after ₹ is never a decimal point, and stays as written. It counts as a stop between two numbers, so "₹.500 ₹.200" gets no comma. After any other currency's sign, as in $.50, it is a decimal point.
-- A hyphen or an en dash just before a number is a minus sign, unless it follows a letter, a number, a number's sign, another hyphen or a closing bracket. The sign − always is.
+- A hyphen or an en dash just before a number is a minus sign, unless it follows a letter, a letter's dot, ॰, a number, a number's sign, another hyphen or a closing bracket. The sign − always is.
 - So the inner hyphen of "-2.50-0.75" or "-2--1" isn't a minus sign. Text can't settle that, and README.md says what to write instead.
 - A number's signs are those such as %, °, ½, a currency's and the marks for feet and inches, whether or not the table names them. + and = aren't, so 5+-3 has a minus.
 - Commas are part of a number where they group it as in 1,00,000 or 100,000. So a list such as 100, 200 needs its spaces.

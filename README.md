@@ -128,6 +128,7 @@ words.json has English and Hindi, both in lakhs and crores. To add a language, a
 - Initials with no title still split, as in "A. K. Sharma". So do initials with no space between them, as in "Dr. A.K. Sharma".
 - A phone number such as 98765-43210 is read as a range.
 - The hyphen inside -2.50-0.75 is read as "to", and -2--1 loses its second minus. Put a space before the hyphen, or write the sign as −.
+- A hyphen straight after a letter, its dot or ॰ isn't a minus sign, as in B-2 and No.-5. So "Sph.-2.50" and "SPH-2.50" need a space before the hyphen, or the sign −.
 - A dash or a slash with spaces around it isn't spoken, so 20 - 25 and 6 / 60 get only a comma. Write 20-25 and 6/60.
 - ₹.500 is five hundred rupees, so paise need their zero, as in ₹0.50.
 - A | counts as a danda in every language, so it also ends a sentence in "Trial 3 | Block 2".

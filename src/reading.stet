@@ -200,7 +200,8 @@ fn is_sign_of_number(c: Char) -> Bool {
 
 fn can_precede_minus(pieces: [Piece]) -> Bool {
   match pieces {
-    [.., :letters(_) | :punctuation("-")] => false
+    [.., :letters(_) | :punctuation("-" | "॰") | :sign("॰", _)] => false
+    [.., :letters(_) | :ordinal(_), :punctuation(".") | :sign(".", _)] => false
     [.., :punctuation(mark)] =>
       mark.char_list().all(c => unicode.category(c) is not :close_punctuation)
     else => true
