@@ -192,3 +192,17 @@ test "a hyphen after an abbreviation isn't a minus sign" {
   )
   expect heard(written, language) == [spoken]
 }
+
+test "a ० that's typed for ॰ isn't heard as a zero" {
+  (written, spoken) = each(
+    ("आपको रु०500 मिलेंगे।", "आपको रु० पाँच सौ मिलेंगे।"),
+    ("आपको रु० 500 मिलेंगे।", "आपको रु० पाँच सौ मिलेंगे।"),
+    ("रु०५००", "रु० पाँच सौ"),
+    ("डॉ० शर्मा आएँगे।", "डॉ० शर्मा आएँगे।"),
+    ("कमरा नं०-5 में जाइए।", "कमरा नं०- पाँच में जाइए।"),
+    ("कमरा१० में ० लिखिए।", "कमरा दस में शून्य लिखिए।"),
+  )
+  expect heard(written, hindi) == [spoken]
+}
+
+expect heard("डॉ० राम", hindi, :spelling) == ["डॉ०, रा म"]
