@@ -206,3 +206,54 @@ test "a ० that's typed for ॰ isn't heard as a zero" {
 }
 
 expect heard("डॉ० राम", hindi, :spelling) == ["डॉ०, रा म"]
+
+// What a rule about ॰ might look at after it. None has a ० of its own.
+const sign_neighbors: List<Text> = [
+  "",
+  " ",
+  "-",
+  ".",
+  "/",
+  ",",
+  `"`,
+  ")",
+  "।",
+  "5",
+  "५",
+  "राम",
+  "के.",
+]
+
+// A table may have the sign in its abbreviations, typed either way, and may give it a name.
+fn tables_with_sign() -> List<Language> {
+  ordinals: Map<Text, Phrase> = Map.of_pairs([("2रा", "दूसरा")])
+  [
+    english,
+    Language { ..hindi, ordinals, abbreviations: ["डॉ॰", "एम०ए."], before_numbers: ["क्र॰सं."] },
+    Language { ..hindi, symbols: Map.of_pairs([("॰", "चिह्न")]) },
+  ]
+}
+
+test "straight after a Devanagari letter or its marks, ० is heard as ॰ is, whatever follows" {
+  (language, mode) = (each(tables_with_sign()), each(reading.Mode.all))
+  var endings: List<Text> = [" ए. के. शर्मा", "ए. Rao", "सं. 5"]
+  for first in sign_neighbors {
+    for second in sign_neighbors { endings += ["{first}{second}", "{first}{second}5"] }
+  }
+
+  for word in ["डॉ", "एम", "(क्र", "नं", "ज\u{93c}", "क्\u{200d}", "\u{a8fb}", "2रा", "5-क"] {
+    for ending in endings {
+      expect heard("{word}०{ending}", language, mode)
+        == heard("{word}॰{ending}", language, mode).map(words => words.replace("॰", "०"))
+    }
+  }
+}
+
+test "anywhere else, ० is heard as 0 is" {
+  (language, mode) = (each(tables_with_sign()), each(reading.Mode.all))
+  for before in ["", "रु ", "रु.", "रु॰", "रु०", "रु१", "रु-", "B", "B\u{902}", "\u{902}", "টা"] {
+    for after in sign_neighbors {
+      expect heard("{before}०{after}", language, mode) == heard("{before}0{after}", language, mode)
+    }
+  }
+}
