@@ -51,6 +51,7 @@ The ticket for `RATE` says that the sentence under way is cut off and begins aga
 - Every word takes the same time, and so does a spelled letter, or a sign that stands alone and isn't a stop. A sentence's time is rounded up to a whole millisecond, and its words share it equally. There's no gap between sentences.
 - A sentence ends at a blank line, at a danda, or at a word that ends in a stop and isn't one of the table's abbreviations. A single line break is a space.
 - "|" counts as a danda in every respect and in every language. The transcript shows it as it was typed.
+- Straight after a Devanagari letter or its marks, ० counts as ॰ in every respect and in every language, and so it does in a table's abbreviations. The transcript shows it as it was typed.
 - A word's final dot ends no sentence if the next word begins with a lowercase letter, or if the word is in the table's `before_numbers`, as "No." is, and the next begins with a digit.
 - Nor does an initial's, straight after an abbreviation or another such initial. An initial is one capital letter, or the table's name for one, and a dot.
 - These rules look past the quotes and brackets around a word, but never past a blank line. A stop that stands alone joins the word before it, and doesn't reopen a sentence that has ended.

@@ -131,6 +131,7 @@ words.json has English and Hindi, both in lakhs and crores. To add a language, a
 - A hyphen straight after a letter, its dot or ॰ isn't a minus sign, as in B-2 and No.-5. So "Sph.-2.50" and "SPH-2.50" need a space before the hyphen, or the sign −.
 - A dash or a slash with spaces around it isn't spoken, so 20 - 25 and 6 / 60 get only a comma. Write 20-25 and 6/60.
 - ₹.500 is five hundred rupees, so paise need their zero, as in ₹0.50.
+- Straight after a Devanagari letter or its marks, ० counts as the abbreviation sign ॰, as in रु०500. So a number that begins with ० needs a space after a word.
 - A | counts as a danda in every language, so it also ends a sentence in "Trial 3 | Block 2".
 - The dots in a date such as 15.01.2027 are read as decimal points.
 
@@ -176,4 +177,4 @@ That a sentence takes some time, that a repeat's number is no lower than its ori
 ## The source
 - **main**, **talk**, **protocol** and **session** start the server, and read, parse and answer requests.
 - **state** has the open stations, and **memory** decides what there's room for. A **station** has a **voice** and a **transcript**. The voice also runs each **trial**.
-- **speech** prepares a message, using **sentences**, **reading**, **numbers** and a **language**'s table.
+- **speech** prepares a message, using **sentences**, **reading**, **numbers**, **characters** and a **language**'s table.

@@ -1,5 +1,6 @@
 // Turns a written sentence into the words that the voice says.
 import unicode
+import ./characters { is_joiner, is_letter_or_mark }
 import ./language { Language }
 import ./numbers { Number }
 import ./sentences
@@ -10,8 +11,8 @@ type Piece =
   | number(Number)
   | ordinal(words: Text)
   | sign(Text, words: Text)
-  | separator(Text)  // an unspoken sign in a date or a code
-  | punctuation(Text)
+  | separator(Text)    // an unspoken sign in a date or a code
+  | punctuation(Text)  // as it was typed, so it may be a ० that stands for ॰
 
 pub type Mode = words | spelling
 
@@ -103,10 +104,12 @@ fn spell(letters: Str, language: Language) -> Text {
 fn name_letter(letter: Str, language: Language) -> Text { language.letters.get(letter) else letter }
 
 fn split_pieces(word: Str, language: Language, mode: Mode) -> List<Piece> {
-  var pieces = List<Piece>(), rest = word
+  meant = characters.with_abbreviation_signs(word)
+  var pieces = List<Piece>(), rest: Str = meant
   while not rest.is_empty() {
     (piece, after) = next_piece(rest, pieces, language, mode)
-    pieces.push(piece)
+    typed = word[word.size - rest.size..word.size - after.size]
+    pieces.push(if piece is :punctuation(_) { :punctuation(typed) } else { piece })
     rest = after
   }
 
@@ -200,17 +203,10 @@ fn is_sign_of_number(c: Char) -> Bool {
 
 fn can_precede_minus(pieces: [Piece]) -> Bool {
   match pieces {
-    [.., :letters(_) | :punctuation("-" | "॰") | :sign("॰", _)] => false
+    [.., :letters(_) | :punctuation("-" | "॰" | "०") | :sign("॰", _)] => false
     [.., :letters(_) | :ordinal(_), :punctuation(".") | :sign(".", _)] => false
     [.., :punctuation(mark)] =>
       mark.char_list().all(c => unicode.category(c) is not :close_punctuation)
     else => true
   }
 }
-
-// Indian scripts write vowels as marks, and shape their letters with invisible joiners.
-fn is_letter_or_mark(c: Char) -> Bool {
-  unicode.is_letter(c) or unicode.category(c) is :nonspacing_mark | :spacing_mark or is_joiner(c)
-}
-
-fn is_joiner(c: Char) -> Bool { c is '\u{200c}' | '\u{200d}' }

@@ -1,5 +1,6 @@
 // Splits a message into sentences.
 import unicode
+import ./characters { with_abbreviation_signs }
 import ./language { Language }
 
 // A sentence ends at a stop or a blank line.
@@ -17,9 +18,9 @@ pub fn split(text: Str, language: Language) -> List<Text> {
       }
 
       // An initial counts only after an abbreviation or another such initial, as in Dr. A. K. Rao.
-      bare = unquoted(word)
+      bare = with_abbreviation_signs(unquoted(word))
       is_abbreviated =
-        language.abbreviations.has(bare) or (is_abbreviated and is_initial(bare, language))
+        is_listed(bare, language.abbreviations) or (is_abbreviated and is_initial(bare, language))
       if not is_abbreviated and ends_sentence(bare, words.get(at + 1), language) { is_open = false }
     }
   }
@@ -83,10 +84,15 @@ fn ends_sentence(word: Str, next_word: Str?, language: Language) -> Bool {
   if word.char_list().any(is_danda) { return true }
   if word.ends_with(".") and next_word is some(next) and unquoted(next).char_list() is [first, ..] {
     if unicode.category(first) is :lowercase_letter { return false }
-    if unicode.is_digit(first) and language.before_numbers.has(word) { return false }
+    if unicode.is_digit(first) and is_listed(word, language.before_numbers) { return false }
   }
 
   word.char_list().last() is some(last) and is_stop(last)
+}
+
+// A table may have ० for ॰ too.
+fn is_listed(word: Str, list: [Text]) -> Bool {
+  list.has(word) or (word.contains("॰") and list.any(each => with_abbreviation_signs(each) == word))
 }
 
 // Keyboards differ in whether a letter such as É or ज़ is one character or two.
