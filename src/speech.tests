@@ -257,3 +257,23 @@ test "anywhere else, ० is heard as 0 is" {
     }
   }
 }
+
+test "a stop with no space after it doesn't make a fraction of the next number" {
+  (written, spoken) = each(
+    ("You scored 80%.20 trials are left.", "You scored eighty percent. twenty trials are left."),
+    (
+      "Cover one eye (the left).15 trials are left.",
+      "Cover one eye (the left). fifteen trials are left.",
+    ),
+    (`Say "yes".3 more to go.`, `Say "yes". three more to go.`),
+    ("Come on the 2nd.15 trials are left.", "Come on the second. fifteen trials are left."),
+    (
+      `Use (.5), ".5", -.5 or .5-.75.`,
+      `Use (point five), "point five", minus point five or point five to point seven five.`,
+    ),
+    ("It costs US$.50 now.", "It costs US$ point five zero now."),
+  )
+  expect heard(written) == [spoken]
+}
+
+expect heard("(बैठिए।).15 बाकी हैं।", hindi) == ["(बैठिए।).", "पंद्रह बाकी हैं।"]
