@@ -277,3 +277,61 @@ test "a stop with no space after it doesn't make a fraction of the next number" 
 }
 
 expect heard("(बैठिए।).15 बाकी हैं।", hindi) == ["(बैठिए।).", "पंद्रह बाकी हैं।"]
+
+// What can come straight before a dot, labeled by hand with whether the dot is then a stop, and
+// whether it is with a quote between them.
+const dot_contexts: List<(Bool, Bool, Text)> = [
+  (true, true, "eye आँखें (a) [5] \{a} （a） 80% % 45° 2nd 2रा (बैठिए।) [‘बैठिए।’]"),
+  (true, false, "wait.. ₹"),
+  (false, true, "5 ५"),
+  (false, false, "( - 5- + = $ US$ 5, 5: 5/ 5′ ½ रु॰ रु० बैठिए।"),
+]
+
+const quotes: List<Text> = [`"`, "'", "”", "’", "»", "“"]
+
+test "a dot is a decimal point just where it can be one, and is otherwise heard as in eye.15" {
+  named = Map.of("%°)\"".char_list(), c => ("{c}", Phrase("sign")))
+  language = each(
+    english,
+    Language { ..hindi, ordinals: Map.of_pairs([("2रा", "दूसरा")]) },
+    Language { ..english, symbols: named },
+    Language { ..english, symbols: Map(), between_numbers: named },
+  )
+  mode = each(reading.Mode.all)
+  for (is_stop, is_stop_after_quote, contexts) in dot_contexts {
+    for before in contexts.split(' ') {
+      expect_dot_is_stop(before, is_stop, language, mode)
+      for quote in quotes {
+        // After a danda, an opening quote begins the next sentence.
+        opens_sentence = quote == "“" and before.contains("।")
+        expect_dot_is_stop(
+          before + quote,
+          is_stop_after_quote and not opens_sentence,
+          language,
+          mode,
+        )
+      }
+    }
+  }
+
+  for quote in quotes { expect_dot_is_stop(quote, false, language, mode) }
+}
+
+fn expect_dot_is_stop(before: Str, is_stop: Bool, language: Language, mode: reading.Mode) {
+  words = heard("{before}.15", language, mode).join(" ")
+  if is_stop {
+    apart = heard("{before}.", language, mode) + heard("15", language, mode)
+    expect words.replace(" ", "") == apart.join("").replace(" ", "")
+  } else {
+    expect words.ends_with(heard(".15", language, mode)[0])
+  }
+}
+
+test "after every closing bracket in Unicode, a dot is a stop" {
+  for code in 0..0x10000 {
+    c = Char.of(u32(code)) else continue
+    if unicode.category(c) is :close_punctuation {
+      expect_dot_is_stop("5{c}", true, english, :words)
+    }
+  }
+}
