@@ -130,6 +130,7 @@ words.json has English and Hindi, both in lakhs and crores. To add a language, a
 - The hyphen inside -2.50-0.75 is read as "to", and -2--1 loses its second minus. Put a space before the hyphen, or write the sign as −.
 - A hyphen straight after a letter, its dot or ॰ isn't a minus sign, as in B-2 and No.-5. So "Sph.-2.50" and "SPH-2.50" need a space before the hyphen, or the sign −.
 - A dash or a slash with spaces around it isn't spoken, so 20 - 25 and 6 / 60 get only a comma. Write 20-25 and 6/60.
+- A dot straight after a letter, a closing bracket, % or ° isn't a decimal point, as in "80%.20 trials". Nor is one after a quote that directly follows one of those or a digit. So a fraction there needs its zero or a space. After any other sign or a second quote, a stop needs its space.
 - ₹.500 is five hundred rupees, so paise need their zero, as in ₹0.50.
 - Straight after a Devanagari letter or its marks, ० counts as the abbreviation sign ॰, as in रु०500. So a number that begins with ० needs a space after a word.
 - A | counts as a danda in every language, so it also ends a sentence in "Trial 3 | Block 2".

@@ -1,6 +1,6 @@
 // Turns a written sentence into the words that the voice says.
 import unicode
-import ./characters { is_joiner, is_letter_or_mark }
+import ./characters { can_precede_point, is_joiner, is_letter_or_mark }
 import ./language { Language }
 import ./numbers { Number }
 import ./sentences
@@ -105,26 +105,30 @@ fn name_letter(letter: Str, language: Language) -> Text { language.letters.get(l
 
 fn split_pieces(word: Str, language: Language, mode: Mode) -> List<Piece> {
   meant = characters.with_abbreviation_signs(word)
-  var pieces = List<Piece>(), rest: Str = meant
-  while not rest.is_empty() {
-    (piece, after) = next_piece(rest, pieces, language, mode)
-    typed = word[word.size - rest.size..word.size - after.size]
-    pieces.push(if piece is :punctuation(_) { :punctuation(typed) } else { piece })
-    rest = after
+  var pieces = List<Piece>(), at = 0
+  while at < meant.size {
+    (piece, after) = next_piece(meant, at, pieces, language, mode)
+    end = meant.size - after.size
+    pieces.push(if piece is :punctuation(_) { :punctuation(word[at..end]) } else { piece })
+    at = end
   }
 
   pieces
 }
 
-// Returns the piece that a nonempty text begins with, and the text after it.
-fn next_piece(text: Str, before: [Piece], language: Language, mode: Mode) -> (Piece, Str) {
-  from text
+// Returns the piece that begins at this place in a word, and the text after it.
+fn next_piece(
+  word: Str,
+  at: Size,
+  before: [Piece],
+  language: Language,
+  mode: Mode,
+) -> (Piece, Str) {
+  from word
 
-  // The dots in "No.5", "wait...5" and "₹.500" aren't decimal points.
-  is_stop =
-    text.starts_with(".") and before is [.., :letters(_) | :punctuation("." | "₹") | :sign("₹", _)]
+  text = word[at..]
   is_in_list = before is [.., :number(_), :punctuation(",")]
-  if not is_stop and numbers.split_number(text, is_in_list) is some((number, rest)) {
+  if has_number_at(word, at) and numbers.split_number(text, is_in_list) is some((number, rest)) {
     if mode is :spelling { return (:number(number), rest) }
     (_, after_ending) = unicode.split_prefix_where(rest, is_letter_or_mark)
     with_ending = unicode.lower(text[..text.size - after_ending.size])
@@ -138,7 +142,8 @@ fn next_piece(text: Str, before: [Piece], language: Language, mode: Mode) -> (Pi
   (_, size) = text.bytes.decode_char(0) else panic("the text is empty")
   (sign, after_sign) = (text[..size], text[size..])
   if is_separator(sign, before, after_sign) { return (:separator(sign), after_sign) }
-  name = name_sign(sign, before, after_sign, language) else return (:punctuation(sign), after_sign)
+  name = name_sign(sign, before, has_number_at(word, at + size), language)
+    else return (:punctuation(sign), after_sign)
   (:sign(sign, name), after_sign)
 }
 
@@ -159,16 +164,19 @@ fn is_hyphen(c: Char) -> Bool { c is '-' | '\u{2010}' | '\u{2011}' | '\u{fe63}' 
 
 fn is_dash_or_slash(c: Char) -> Bool { c == '/' or unicode.category(c) is :dash_punctuation }
 
-fn starts_with_number(text: Str) -> Bool { starts_with_digit(text.trim_prefix(".")) }
+fn has_number_at(word: Str, at: Size) -> Bool {
+  after_dot = word[at..].strip_prefix(".") else return starts_with_digit(word[at..])
+  starts_with_digit(after_dot) and can_precede_point(word[..at])
+}
 
 fn starts_with_digit(text: Str) -> Bool {
   text.bytes.decode_char(0) is some((c, _)) and unicode.is_digit(c)
 }
 
 // What a sign is called depends on its neighbors, as with the hyphens in "-2", "2-3" and "B-2".
-fn name_sign(sign: Str, before: [Piece], after: Str, language: Language) -> Text? {
+fn name_sign(sign: Str, before: [Piece], precedes_number: Bool, language: Language) -> Text? {
   if sign == "−" { return language.minus }
-  if starts_with_number(after) {
+  if precedes_number {
     if ends_with_number(before) {
       if language.between_numbers.get(sign) is some(name) { return name }
     } else if sign is "-" | "–" and can_precede_minus(before) {

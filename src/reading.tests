@@ -188,7 +188,10 @@ table Mark       | text: Str | is_pause: Bool {
 }
 
 fn expect_heard_apart(first: Str, gap: [Mark], second: Str, mode: Mode) {
-  written = gap.map(mark => mark.text).join("")
+  // After these, the dot of .5 is a stop, and so is one more of the signs.
+  has_stop = second.starts_with(".") and gap is [.., :closing] | [.., :closing, :quote] | [:quote]
+  (stop, number) = if has_stop { (".", second[1..]) } else { ("", second) }
+  written = gap.map(mark => mark.text).join("") + stop
 
   // The signs stay as written, with one space for each run of them, or else a space at the end.
   var runs = "<{written}>".words().map(run => run.trim_chars(ascii_set("<>")))
@@ -197,14 +200,14 @@ fn expect_heard_apart(first: Str, gap: [Mark], second: Str, mode: Mode) {
   var heard = ""
   for at, run in runs[..runs.size - 1] {
     is_spelled_word = mode is :spelling and has_spaces and not run.ends_with(",")
-    divides_numbers = at == 0 and not gap.any(mark => mark.is_pause)
+    divides_numbers = at == 0 and not has_stop and not gap.any(mark => mark.is_pause)
     heard.add(if is_spelled_word or divides_numbers { "{run}, " } else { "{run} " })
   }
 
   heard.add(runs[runs.size - 1])
   for language in [english, hindi] {
-    expect read_aloud("{first}{written}{second}", language, mode)
-      == read_aloud(first, language, mode) + heard + read_aloud(second, language, mode)
+    expect read_aloud("{first}{written}{number}", language, mode)
+      == read_aloud(first, language, mode) + heard + read_aloud(number, language, mode)
   }
 }
 

@@ -1,6 +1,6 @@
 // Splits a message into sentences.
 import unicode
-import ./characters { with_abbreviation_signs }
+import ./characters { can_precede_point, is_quote, with_abbreviation_signs }
 import ./language { Language }
 
 // A sentence ends at a stop or a blank line.
@@ -49,7 +49,7 @@ fn space_dandas(text: Str) -> Text {
   chars = text.char_list()
   var spaced = "", follows_danda = false
   for at, c in chars {
-    if follows_danda and not is_closing_mark(chars, at) {
+    if follows_danda and not is_closing_mark(spaced, c, chars.get(at + 1)) {
       if begins_word(chars[at..]) { spaced.add(" ") }
       follows_danda = false
     }
@@ -62,11 +62,11 @@ fn space_dandas(text: Str) -> Text {
 }
 
 // Whether this character belongs to the sentence before it. The point of .5 doesn't.
-fn is_closing_mark(chars: [Char], at: Size) -> Bool {
-  match chars[at] {
-    '.' => chars[at - 1] == '.' or not (chars.get(at + 1) is some(next) and unicode.is_digit(next))
+fn is_closing_mark(before: Str, c: Char, next: Char?) -> Bool {
+  match c {
+    '.' => not (next is some(digit) and unicode.is_digit(digit) and can_precede_point(before))
     '"' | '\'' | ',' => true
-    c => is_stop(c) or unicode.category(c) is :close_punctuation | :final_punctuation
+    else => is_stop(c) or unicode.category(c) is :close_punctuation | :final_punctuation
   }
 }
 
@@ -117,7 +117,5 @@ pub fn is_stop(c: Char) -> Bool { c is '.' | '!' | '?' | '۔' | '؟' or is_danda
 fn is_danda(c: Char) -> Bool { c is '।' | '॥' | '|' }
 
 fn is_quote_or_bracket(c: Char) -> Bool {
-  c is '"' | '\''
-    or unicode.category(c) is :open_punctuation | :close_punctuation | :initial_punctuation
-      | :final_punctuation
+  is_quote(c) or unicode.category(c) is :open_punctuation | :close_punctuation
 }

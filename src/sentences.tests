@@ -184,7 +184,12 @@ test "what follows a danda is a sentence of its own, with its sign or point" {
   for first in Wrapping.all {
     for second in Wrapping.all {
       written = [first.around("बैठिए{danda}"), second.around(next)]
-      expect divided(written.join("")).replace(`"`, "") == written.join("|").replace(`"`, "")
+      marked = written.join("|").replace(`"`, "")
+
+      // A dot after a closing bracket is a stop.
+      is_bracketed = first is :round | :braces | :nested
+      expected = if is_bracketed { marked.replace("|.", ".|") } else { marked }
+      expect divided(written.join("")).replace(`"`, "") == expected
     }
   }
 }
