@@ -1,10 +1,7 @@
 # Notes
 
 ## Open questions
-The ticket for `RATE` says that the sentence under way is cut off and begins again. In three cases an older rule says otherwise, and is kept.
-- Should `RATE` cut off an urgent notice? Today it doesn't, by rule 4. The sentence under way ends at its old rate, and the rest take the new one.
-- Should an update's sentence begin again if a newer update has come? Today it's cut off and replaced, by rule 5.
-- Should an update's sentence begin again ahead of an instruction or a trial that was waiting for it to end? Today it's cut off and begins again after them, as it does after a pause, since no sentence of an update is begun while they wait.
+None.
 
 ## Rules that always hold
 1. I hear every instruction that the server accepted, whole and in the order sent, however often the rate changes.
@@ -40,7 +37,9 @@ The ticket for `RATE` says that the sentence under way is cut off and begins aga
 - A trial's number is a message's, so 0 or less is out of range. As with any `ERR bad_command`, a number that's missing or out of range closes the connection.
 - `RATE` gives its rate to every queued sentence, whoever sent it, and to its own connection's later messages and repeats. A refused one changes neither.
 - It cuts off the sentence under way, unless that's an urgent notice's or would take the same number of milliseconds. The `cut` line has the words that were finished at the old rate, and the `rate` line comes last.
-- It ends no pause, silent period or trial, and neither spoils a trial nor changes its length.
+- An urgent notice's sentence under way ends at its old rate, and the rest take the new one.
+- An update's sentence that `RATE` cuts off is replaced if a newer update has come. Otherwise it begins again, after any instructions and trials that were waiting for it to end.
+- `RATE` ends no pause, silent period or trial, and neither spoils a trial nor changes its length.
 - Its number is read as HELLO's is, so one over 2^56 gets `ERR bad_command`.
 - HELLO turns spelling off, and doesn't change what's already queued. A tag such as `hi-IN` falls back to `hi`.
 - A connection may be quiet for a minute before HELLO, and for any time after it.
