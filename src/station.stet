@@ -61,14 +61,20 @@ pub fn Station.catch_up(edit self, now: MonotonicTime) -> ignorable Status? {
   claim @voice.now == (now - @time_zero).ms() and @time_zero == old @time_zero
   claim if old @voice.turn is not none and @voice.turn is none { result is not none }
   claim if result is some(quiet) {
-    quiet.speaking is none and old @voice.now < quiet.now <= @voice.now
+    quiet.speaking is none and old @voice.now <= quiet.now <= @voice.now
   }
 
   time = (now - @time_zero).ms()
   var quiet: Status? = none
-  while @voice.sentence_end() is some(end) and end <= time {
-    @transcript.record(@voice.advance(end))
+  while @voice.sentence_end() is some(end) {
+    invariant if old @voice.turn is not none and @voice.turn is none { quiet is not none }
+    invariant if quiet is some(status) {
+      status.speaking is none and old @voice.now <= status.now <= @voice.now
+    }
+
+    @transcript.record(@voice.advance(min(end, time)))
     quiet = @status_if_quiet()
+    if end >= time { return quiet }
   }
 
   @transcript.record(@voice.advance(time))
