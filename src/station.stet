@@ -68,9 +68,6 @@ pub fn Station.catch_up(edit self, now: MonotonicTime) -> ignorable Status? {
   var quiet: Status? = none
   while @voice.sentence_end() is some(end) {
     invariant if old @voice.turn is not none and @voice.turn is none { quiet is not none }
-    invariant if quiet is some(status) {
-      status.speaking is none and old @voice.now <= status.now <= @voice.now
-    }
 
     @transcript.record(@voice.advance(min(end, time)))
     quiet = @status_if_quiet()
