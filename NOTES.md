@@ -56,7 +56,7 @@ None.
 - These rules look past the quotes and brackets around a word, but never past a blank line. A stop that stands alone joins the word before it, and doesn't reopen a sentence that has ended.
 - A message is read as it looks. Invisible characters, such as direction marks and zero-width spaces, are removed first, apart from a joiner after a letter. A non-breaking or full-width hyphen becomes a plain one.
 - Digits of any script are read. Fractions, numbers with a leading zero and those of over 18 digits are read digit by digit.
-- A dot isn't a decimal point straight after a letter or an ordinal's ending, another dot, a closing bracket, % or °, or after one quote that directly follows a letter, a digit, a closing bracket, % or °. It stays as written, and ends no sentence unless a space follows it. After a danda and a bracket, as in "(बैठिए।).15", it stays with the sentence that has ended.
+- A dot isn't a decimal point straight after a letter or an ordinal's ending, another dot, a closing bracket, % or °, or after one quote that directly follows a letter, a digit, a closing bracket, % or °. It stays as written, and ends no sentence unless a space follows it. After a danda and a bracket, as in "(बैठिए।).15", it stays with the sentence that has ended. An opening quote there begins the next sentence, so the dot of “.5” is still a point.
 - A dot straight after ₹ is never a decimal point, and stays as written. It counts as a stop between two numbers, so "₹.500 ₹.200" gets no comma. After any other currency's sign, as in $.50, it is a decimal point.
 - A hyphen or an en dash just before a number is a minus sign, unless it follows a letter, a letter's dot, ॰, a number, a number's sign, another hyphen or a closing bracket. The sign − always is.
 - So the inner hyphen of "-2.50-0.75" or "-2--1" isn't a minus sign. Text can't settle that, and README.md says what to write instead.

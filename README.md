@@ -80,7 +80,7 @@ The server may use the machine's or the container's memory, or as much as `STET_
 | 73% | New stations get `ERR no_memory`. So do urgent notices, a long one sooner than a short one. |
 | 74% | So does the start of a pause or a silent period. |
 
-You can still join a station, end its pause or silent period, hear what's queued, wait for or finish its trials, read its transcript and `CLOSE` it, which frees its memory.
+On any connection that it accepted, you can still join a station, end its pause or silent period, hear what's queued, wait for or finish its trials, read its transcript and `CLOSE` it, which frees its memory.
 
 A new connection also gets `BYE full` once there's one for every 384 KiB of the limit. So `64M` has room for 170 connections, or for 40 and about 85,000 short sentences. Allow `256M` for two connections at each of 256 stations.
 
