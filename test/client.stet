@@ -11,12 +11,14 @@ pub const words_json: Str = embed "../words.json"
 // This much memory has room for at most 170 connections, or about 40 of the densest messages.
 pub const little_memory = exec.EnvVar { name: "STET_MEMORY", value: "64M" }
 
-pub const look_up: Text = "{"Look up. ".repeat(100)}\n.\n"
+pub fn read_reply(edit connection: Connection) -> Text {
+  connection.read_line(1 << 20).utf8_lossy()
+}
 
 // Sends a request, and returns the next line.
 pub fn reply_to(edit connection: Connection, request: Str) -> Text {
   connection.send(request)
-  connection.read_line(1 << 20).utf8_lossy()
+  read_reply(edit connection)
 }
 
 pub fn check_reply(reply: Str, expected: Str) {
@@ -30,31 +32,24 @@ pub fn ask(edit connection: Connection, request: Str, expected: Str) {
   check_reply(reply_to(edit connection, request), expected)
 }
 
-// Returns false if the server had no memory for it.
-pub fn offer(edit connection: Connection, request: Str) -> Bool {
-  reply = reply_to(edit connection, request)
+// The only refusal that this allows is for lack of memory.
+pub fn is_accepted(reply: Str) -> Bool {
   if reply == "ERR no_memory" { return false }
   check_reply(reply, "OK")
   true
 }
 
-// Gives the booth the most sentences that a station can have, and leaves it paused.
-pub fn fill_station(edit connection: Connection) {
-  ask(edit connection, "HELLO booth en 120\n", "OK ")
-  ask(edit connection, "PAUSE\n", "OK")
-  for kind in ["INSTRUCTION", "URGENT"] {
-    for _ in 0..50 { ask(edit connection, "{kind}\n{look_up}", "OK message=") }
-  }
-
-  ask(edit connection, "PROGRESS\n{"A|".repeat(4095)}\n.\n", "OK message=")
+// Returns false if the server had no memory for it.
+pub fn offer(edit connection: Connection, request: Str) -> Bool {
+  is_accepted(reply_to(edit connection, request))
 }
 
 // Reads the reply to a TRANSCRIPT that has been sent, and returns its lines.
 pub fn read_page(edit connection: Connection) -> List<Text> {
-  heading = connection.read_line(1024).utf8_lossy()
+  heading = read_reply(edit connection)
   check_reply(heading, "OK lines=")
   count = heading.words().list()[1].trim_prefix("lines=").to_int() else panic("it has no count")
-  List.filled_by(count, _ => connection.read_line(1 << 20).utf8_lossy())
+  List.filled_by(count, _ => read_reply(edit connection))
 }
 
 pub fn with_connection<E>(port: net.Port, talk: fn(edit Connection) fails E) {
@@ -67,12 +62,13 @@ pub fn talk_on<R: Owned, E>(socket: net.Conn, talk: fn(edit Connection) -> R fai
   talk(edit connection)
 }
 
-// Returns a new connection that has said HELLO, or none if the server is full.
-pub fn join(port: net.Port, station: Str) -> net.Conn? {
+// Returns a new connection that has said HELLO, or none if it got BYE full. If it would open the
+// station, it may get ERR no_memory instead.
+pub fn join(port: net.Port, station: Str, is_new: Bool = false) -> net.Conn? {
   socket = net.connect("127.0.0.1", port)
   reply =
     talk_on(socket, (edit connection) => reply_to(edit connection, "HELLO {station} en 120\n"))
-  if reply is "BYE full" | "ERR no_memory" { return none }
+  if reply == "BYE full" or (is_new and reply == "ERR no_memory") { return none }
   check_reply(reply, "OK language=en ")
   socket
 }

@@ -3,44 +3,20 @@
 import net
 import tasks
 import server/listener { Connection }
-import ./client { ask, check_reply, join, little_memory, offer, read_page, talk_on }
+import ./client { ask, check_reply, little_memory, offer, read_page, read_reply, talk_on }
+import ./filling { Load, densest, message }
 
 // With this word for %, ten signs make a longer line than the supplied tables can, in two seconds.
 const long_word: Text = "x".repeat(20_000)
 
-const densest: Text = "{"A|".repeat(4095)}\n.\n"
+const ten_signs: Text = "%".repeat(10)
 
-type Work = instructions | notices | trials | holds
-
-// Returns a request, and how many of them to send at each station.
-fn Work.batch(self) -> (Text, Size) {
-  match self {
-    :instructions => ("INSTRUCTION\n{densest}", 1)
-    :notices => ("URGENT\n{"%".repeat(10)}\n.\n", 2)
-    :trials => ("TRIAL 600000\n", 1000)
-    :holds => ("PAUSE\nRESUME\n", 4000)
-  }
-}
-
-fn fill_with(edit connection: Connection, work: Work) {
-  (request, count) = work.batch()
-  replies_to_each = if work is :holds { 2 } else { 1 }
-  hellos = List.filled_by(250, station => "HELLO filler-{station} en 60\n")
-  for hello in hellos { ask(edit connection, hello, "OK ") }
-
-  for hello in hellos {
-    ask(edit connection, hello, "OK ")
-    connection.send(request.repeat(count))
-    replies = List.filled_by(count * replies_to_each, _ => connection.read_line(1024).utf8_lossy())
-    for reply in replies {
-      if reply != "ERR no_memory" { check_reply(reply, "OK") }
-    }
-
-    if replies.has("ERR no_memory") { return }
-  }
-
-  panic("memory never ran short")
-}
+const loads: List<Load> = [
+  Load { request: message("INSTRUCTION", densest) },
+  Load { request: message("URGENT", ten_signs), count: 2 },
+  filling.most_trials,
+  filling.pauses(4000),
+]
 
 // The page is nearly full of short lines when the long one ends it.
 fn record_longest_page(edit connection: Connection) {
@@ -49,7 +25,7 @@ fn record_longest_page(edit connection: Connection) {
     for request in ["PAUSE\n", "RESUME\n"] { ask(edit connection, request, "OK") }
   }
 
-  ask(edit connection, "INSTRUCTION\n{"%".repeat(10)}\n.\n", "OK message=")
+  ask(edit connection, message("INSTRUCTION", ten_signs), "OK message=")
   ask(edit connection, "WAIT\n", "OK now=")
 }
 
@@ -59,39 +35,34 @@ fn read_slowly(edit connection: Connection) {
   connection.send("HELLO record en 300\n" + "TRANSCRIPT\n".repeat(3) + padding.repeat(70))
   connection.flush()
   _ = tasks.sleep(500ms)
-  check_reply(connection.read_line(1024).utf8_lossy(), "OK language=")
+  check_reply(read_reply(edit connection), "OK language=")
   for _ in 0..3 {
     lines = read_page(edit connection)
     if lines.size != 1401 or lines[1400].count(long_word) != 10 { panic("wrong transcript") }
   }
 
-  for _ in 0..70 {
-    check_reply(connection.read_line(1024).utf8_lossy(), "OK en")
-  }
+  for _ in 0..70 { check_reply(read_reply(edit connection), "OK en") }
 }
 
 fn use_full_station(edit connection: Connection) {
   ask(edit connection, "HELLO booth en 60\n", "OK ")
-  _ = offer(edit connection, "PROGRESS\n{densest}")
+  _ = offer(edit connection, message("PROGRESS", densest))
   ask(edit connection, "WAIT END 1 0\n", "ERR no_trial")
   ask(edit connection, "RESUME\n", "OK")
   ask(edit connection, "CLOSE\n", "ERR busy")
 }
 
-fn join_until_full(port: net.Port, edit sockets: List<net.Conn>, max_count: Int) {
-  while sockets.size < max_count and join(port, "booth") is some(socket) { sockets.push(socket) }
-}
-
-fn crowd_full_server(port: net.Port, work: Work, early_count: Int) {
+fn crowd_full_server(port: net.Port, load: Load, early_count: Int) {
   var sockets = List<net.Conn>()
   client.with_connection(port, (edit connection) => {
     record_longest_page(edit connection)
-    client.fill_station(edit connection)
-    join_until_full(port, edit sockets, early_count)
-    fill_with(edit connection, work)
+    filling.pause_and_fill_booth(edit connection)
+    sockets = filling.fill_connections(port, early_count)
+    filling.open_fillers(edit connection)
+    filling.fill_memory(edit connection, load)
   })
 
-  join_until_full(port, edit sockets, Int.max_value())
+  sockets.append(filling.fill_connections(port))
   if sockets.size < 30 { panic("too few programs could join") }
   _ = tasks.map_index(sockets.size, i => talk_on(sockets[i], (edit connection) => {
     read_slowly(edit connection)
@@ -106,9 +77,9 @@ fn crowd_full_server(port: net.Port, work: Work, early_count: Int) {
 
 fn main() {
   port = client.set_up(client.words_json.replace(`"percent"`, `"` + long_word + `"`))
-  for work in Work.all {
+  for load in loads {
     for early_count in [0, 160] {
-      client.with_server(port, [little_memory], () => crowd_full_server(port, work, early_count))
+      client.with_server(port, [little_memory], () => crowd_full_server(port, load, early_count))
     }
   }
 }

@@ -1,16 +1,16 @@
 // Fills the built server's memory, and checks that it still answers every request.
 import net
 import tasks
-import ./client {
-  ask, check_reply, join, little_memory, look_up, offer, read_page, reply_to, talk_on,
-}
+import ./client { ask, check_reply, join, little_memory, offer, read_page, reply_to, talk_on }
+import ./filling { message }
 
 fn fill_with_a_station_on_each_connection(port: net.Port) {
   var sockets = List<net.Conn>()
-  while join(port, "booth-{sockets.size}") is some(socket) {
+  instruction = message("INSTRUCTION", "Look up. ".repeat(100))
+  while join(port, "booth-{sockets.size}", is_new: true) is some(socket) {
     has_room = talk_on(socket, (edit connection) => {
       offer(edit connection, "PAUSE\n")
-        and List.filled(25, "INSTRUCTION\n{look_up}").all(each => offer(edit connection, each))
+        and List.filled(25, instruction).all(each => offer(edit connection, each))
     })
 
     sockets.push(socket)
@@ -30,7 +30,7 @@ fn fill_with_a_station_on_each_connection(port: net.Port) {
 }
 
 fn crowd_a_full_station(port: net.Port) {
-  client.with_connection(port, client.fill_station)
+  client.with_connection(port, filling.pause_and_fill_booth)
   var sockets = List<net.Conn>()
   for _ in 0..200 {
     if join(port, "booth") is some(socket) { sockets.push(socket) }
@@ -65,7 +65,7 @@ pub fn speak_repeats(port: net.Port, instruction: Str, interval: Duration) {
   hellos = List.filled_by(250, station => "HELLO booth-{station} hi 300\n")
   client.with_connection(port, (edit connection) => {
     for hello in hellos {
-      for request in [hello, "INSTRUCTION\n{instruction}\n.\n", "PAUSE\n"] {
+      for request in [hello, message("INSTRUCTION", instruction), "PAUSE\n"] {
         ask(edit connection, request, "OK")
       }
     }

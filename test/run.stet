@@ -4,7 +4,10 @@ import exec
 import net
 import tasks
 import server/listener { Connection }
-import ./client { ask, check_reply, little_memory, reply_to, with_connection, with_server }
+import ./client {
+  ask, check_reply, little_memory, read_reply, reply_to, talk_on, with_connection, with_server,
+}
+import ./filling { Load, densest, fill_memory, join_filler, message }
 
 // These go from the least limit that the runtime takes to one byte short of 64M, in each unit.
 const too_little_memory: List<Setting> = ["16M", "32M", "48M", "63M", "65535K", "67108863"]
@@ -74,17 +77,6 @@ fn send_largest_messages(edit connection: Connection) {
   ask(edit connection, "RATE 300\n", "OK rate=300")
 }
 
-// Sends a message at one station after another, and returns the first reply that refuses it.
-fn send_until_refused(edit connection: Connection, request: Str) -> Text {
-  for station in 0..255 {
-    ask(edit connection, "HELLO filler-{station} en 60\n", "OK ")
-    reply = reply_to(edit connection, request)
-    if not reply.starts_with("OK ") { return reply }
-  }
-
-  panic("memory never ran short")
-}
-
 fn run_short_of_memory(edit connection: Connection) {
   ask(edit connection, "HELLO booth en 300\n", "OK ")
   ask(edit connection, "INSTRUCTION\nSit.\n.\n", "OK message=1 ")
@@ -92,8 +84,8 @@ fn run_short_of_memory(edit connection: Connection) {
   ask(edit connection, "PAUSE\n", "OK")
   ask(edit connection, "INSTRUCTION\nLook up.\n.\n", "OK message=2 ")
 
-  longest = "{"A. ".repeat(2500)}\n.\n"
-  check_reply(send_until_refused(edit connection, "INSTRUCTION\n{longest}"), "ERR no_memory")
+  half_queue = "A. ".repeat(2500)
+  fill_memory(edit connection, Load { request: message("INSTRUCTION", half_queue) })
 
   ask(edit connection, "HELLO booth en 300\n", "OK ")
   for request in ["INSTRUCTION\nQUIT\n.\n", "PROGRESS\nQUIT\n.\n", "REPEAT\n", "RATE 60\n"] {
@@ -120,33 +112,11 @@ fn run_short_of_memory(edit connection: Connection) {
   }
 
   // A flood of long notices has to leave room for a hold and a short notice at another station.
-  check_reply(send_until_refused(edit connection, "URGENT\n{longest}"), "ERR no_memory")
+  fill_memory(edit connection, Load { request: message("URGENT", half_queue) })
   ask(edit connection, "HELLO booth en 300\n", "OK ")
   ask(edit connection, "SILENCE ON\n", "OK")
   ask(edit connection, "URGENT\nStop.\n.\n", "OK message=4 ")
   ask(edit connection, "WAIT\n", "OK now=")
-}
-
-// Holds alone can use up the memory, by the lines that they add to transcripts.
-fn flood_with_holds(edit connection: Connection) {
-  // A new station is refused before a hold is, so these are opened first.
-  for station in 0..16 { ask(edit connection, "HELLO flood-{station} en 60\n", "OK ") }
-
-  for station in 0..16 {
-    ask(edit connection, "HELLO flood-{station} en 60\n", "OK ")
-    for _ in 0..400 {
-      connection.send("PAUSE\nRESUME\n".repeat(500))
-      var is_refused = false
-      for _ in 0..500 {
-        if connection.read_line(1024) == "ERR no_memory" { is_refused = true }
-        check_reply(connection.read_line(1024).utf8_lossy(), "OK")
-      }
-
-      if is_refused { return }
-    }
-  }
-
-  panic("memory never ran short")
 }
 
 // A station that was paused can still be heard and read, and closing another frees memory.
@@ -154,7 +124,8 @@ fn recover_from_shortage(edit connection: Connection) {
   ask(edit connection, "HELLO booth en 300\n", "OK ")
   ask(edit connection, "PAUSE\n", "OK")
   ask(edit connection, "INSTRUCTION\nSit.\n.\n", "OK message=1 ")
-  flood_with_holds(edit connection)
+  filling.open_fillers(edit connection)
+  fill_memory(edit connection, filling.pauses(200_000))
 
   ask(edit connection, "HELLO another en 300\n", "ERR no_memory")
   ask(edit connection, "HELLO booth en 300\n", "OK ")
@@ -165,7 +136,7 @@ fn recover_from_shortage(edit connection: Connection) {
     panic("wrong transcript")
   }
 
-  ask(edit connection, "HELLO flood-0 en 300\n", "OK ")
+  join_filler(edit connection, 0)
   ask(edit connection, "CLOSE\n", "OK")
   ask(edit connection, "HELLO another en 300\n", "OK ")
   ask(edit connection, "INSTRUCTION\nSit.\n.\n", "OK message=1 ")
@@ -174,17 +145,9 @@ fn recover_from_shortage(edit connection: Connection) {
 // A request copies its station, so a full one needs the most room. The least memory that the
 // server starts with has to be enough for that.
 fn use_full_station_in_shortage(edit connection: Connection) {
-  longest = "{"A. ".repeat(2500)}\n.\n"
-  ask(edit connection, "HELLO booth en 60\n", "OK ")
-  ask(edit connection, "PAUSE\n", "OK")
-  for kind in ["INSTRUCTION", "INSTRUCTION", "URGENT", "URGENT"] {
-    ask(edit connection, "{kind}\n{longest}", "OK message=")
-  }
-
-  densest = "{"A|".repeat(4095)}\n.\n"
-  ask(edit connection, "PROGRESS\n{densest}", "OK message=5 sentences=4095")
+  filling.pause_and_fill_booth(edit connection)
   for kind in ["INSTRUCTION", "URGENT"] {
-    check_reply(send_until_refused(edit connection, "{kind}\n{densest}"), "ERR no_memory")
+    fill_memory(edit connection, Load { request: message(kind, densest) })
   }
 
   ask(edit connection, "HELLO booth en 60\n", "OK ")
@@ -197,16 +160,10 @@ fn use_full_station_in_shortage(edit connection: Connection) {
 // Each queue is near both of its limits, and RATE has to be answered for as long as memory fills.
 fn change_rate_until_shortage(edit connection: Connection) {
   ask(edit connection, "HELLO booth en 60\n", "OK ")
-  wordy = "{"{"X".repeat(100)}|".repeat(50)}\n.\n"
-  for kind in ["INSTRUCTION", "URGENT"] {
-    for _ in 0..100 { ask(edit connection, "{kind}\n{wordy}", "OK message=") }
-  }
-
-  densest = "PROGRESS\n{"A|".repeat(4095)}\n.\n"
-  ask(edit connection, densest, "OK message=201 sentences=4095")
+  filling.fill_queues(edit connection, "{"X".repeat(100)}|", per_message: 50)
   for station in 0..240 {
-    ask(edit connection, "HELLO filler-{station} en 60\n", "OK ")
-    _ = reply_to(edit connection, densest)
+    join_filler(edit connection, station)
+    _ = reply_to(edit connection, message("PROGRESS", densest))
     ask(edit connection, "HELLO booth en 60\n", "OK ")
     reply = reply_to(edit connection, "RATE {61 + station}\n")
     if reply == "ERR no_memory" { return ask(edit connection, "STATUS\n", "OK now=") }
@@ -216,28 +173,12 @@ fn change_rate_until_shortage(edit connection: Connection) {
   panic("memory never ran short")
 }
 
-// Queues the most trials at one station after another, and returns how many each accepted.
-fn queue_trials_until_refused(edit connection: Connection) -> List<Size> {
-  var counts = List<Size>()
-  for station in 0..256 {
-    ask(edit connection, "HELLO trials-{station} en 60\n", "OK ")
-    connection.send("TRIAL 600000\n".repeat(1000))
-    replies = List.filled_by(1000, _ => connection.read_line(1024).utf8_lossy())
-    counts.push(replies.count(reply => reply.starts_with("OK message=")))
-    if replies.has("ERR no_memory") { return counts }
-  }
-
-  panic("memory never ran short")
-}
-
 // A trial's line and its result take memory, so every accepted trial has to have room to end.
 fn end_trials_in_shortage(edit connection: Connection) {
-  for station, count in queue_trials_until_refused(edit connection) {
-    ask(edit connection, "HELLO trials-{station} en 60\n", "OK ")
+  for station, count in fill_memory(edit connection, filling.most_trials) {
+    join_filler(edit connection, station)
     for number in reverse 1..=count { connection.send("FINISH {number}\nWAIT END {number} 0\n") }
-    for _ in 0..2 * count {
-      check_reply(connection.read_line(1024).utf8_lossy(), "OK trial=")
-    }
+    for _ in 0..2 * count { check_reply(read_reply(edit connection), "OK trial=") }
   }
 
   ask(edit connection, "URGENT\nStop.\n.\n", "OK message=")
@@ -245,21 +186,13 @@ fn end_trials_in_shortage(edit connection: Connection) {
 
 // A program that's turned away is told why, and those that have said HELLO keep their places.
 fn run_out_of_connections(port: net.Port) {
-  var sockets = List<net.Conn>()
-  loop {
-    socket = net.connect("127.0.0.1", port)
-    var connection = listener.wrap_outgoing(socket.id(), 30s)
-    reply = reply_to(edit connection, "HELLO booth en 300\n")
-    if reply == "BYE full" { break }
-    check_reply(reply, "OK language=en ")
-    sockets.push(socket)
-    if sockets.size > 170 { panic("the server never became full") }
-  }
-
+  sockets = filling.fill_connections(port, max_count: 171)
+  if sockets.size > 170 { panic("the server never became full") }
   if sockets.size < 160 { panic("the server was full too soon") }
   for i, socket in sockets {
-    var connection = listener.wrap_outgoing(socket.id(), 30s)
-    ask(edit connection, "URGENT\nStop.\n.\n", "OK message={i + 1} ")
+    talk_on(socket, (edit connection) => {
+      ask(edit connection, "URGENT\nStop.\n.\n", "OK message={i + 1} ")
+    })
   }
 }
 
