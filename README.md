@@ -170,8 +170,8 @@ These are only tested:
 - **The transcript's lines,** including a cut sentence's words, paging and discarding, and **which instruction is repeated and when.** A station's whole transcript is compared with a model's on generated sessions, at any rate and to the millisecond.
 - **The rest of a trial's life.** That an accepted trial runs unless it's cancelled, that it's planned for the time that was asked, that later instructions and trials wait for it to begin, and which state is reported for it. These are compared with the same model. What `WAIT BEGIN` and `WAIT END` reply, and when, is tested over the wire.
 - **`WAIT`.** That it gets the first quiet, with the status as it was then. The time is compared with the same model's, and the reply with what another program saw on generated sessions.
-- **The server.** That each command reaches its station at the right time, that `CLOSE` forgets only a station that's free to close, that `RATE` sets its own connection's rate and no other's, that a message within the limits is accepted, and what's refused when memory is short. test/run.stet runs the built server at its limits, and until it's out of memory and of connections. It also checks that the server won't start with a `STET_MEMORY` under 64M.
-- **That a full server still answers.** test/memory.stet and test/crowd.stet fill 64M with each kind of work and with connections, and then use them all. slow/repeats.stet speaks a full server's queues to their ends. Generated sessions check that a station sets aside enough for its transcript's text. The other amounts that are set aside come from measuring, with the supplied word tables.
+- **The server.** That each command reaches its station at the right time, that `CLOSE` forgets only a station that's free to close, that `RATE` sets its own connection's rate and no other's, that a message within the limits is accepted, and what's refused when memory is short. test/run.stet runs the built server at its limits, and test/memory_refusals.stet until it's out of memory. test/memory_minimum.stet checks what 64M has room for, and that the server won't start with less.
+- **That a full server still answers.** test/memory_crowd.stet and test/memory_backlog.stet fill 64M with each kind of work and with connections, and then use them all. slow/repeats.stet speaks a full server's queues to their ends. Generated sessions check that a station sets aside enough for its transcript's text. The other amounts that are set aside come from measuring, with the supplied word tables.
 
 That a sentence takes some time, that a repeat's number is no lower than its original's, and that a station's clock never goes back, are checked at run time.
 

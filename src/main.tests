@@ -234,7 +234,7 @@ test "a full queue refuses an instruction, but not an urgent notice" with scenar
   })
 }
 
-// This shortage is past the room that's kept for urgent notices, which test/run.stet tries.
+// This shortage is past the room that's kept for notices, which test/memory_refusals.stet tries.
 test "a server with no memory left refuses each message, and changes nothing" with scenarios {
   with_server(() => {
     _ = send("a", hello + "INSTRUCTION\nSit. Look up.\n.\n")

@@ -86,8 +86,11 @@ pub fn with_server<E>(port: net.Port, variables: [exec.EnvVar], run: fn() fails 
   if exec.stop(server, :term, 10s) is not :exited(0) { panic("the server didn't stop cleanly") }
 }
 
-// Writes the word tables where the server will look for them, and returns the port for it.
-pub fn set_up(tables: Str = words_json) -> net.Port {
-  io.save("tables.json", tables)
+// Writes the word tables where the next server will look for them.
+pub fn save_tables(tables: Str) { io.save("tables.json", tables) }
+
+// Saves the supplied tables, and returns the port for the server.
+pub fn set_up() -> net.Port {
+  save_tables(words_json)
   settings.port("PORT") else panic("PORT isn't set")
 }

@@ -1,9 +1,8 @@
-// Fills the built server with each kind of work and with connections, in both orders. Then every
-// connection asks at once for what takes the most memory, and each request has to get its reply.
+// Many programs use the built server with its memory full, and each request has to get its reply.
 import net
 import tasks
 import server/listener { Connection }
-import ./client { ask, check_reply, little_memory, offer, read_page, read_reply, talk_on }
+import ./client { ask, check_reply, join, little_memory, offer, read_page, read_reply, talk_on }
 import ./filling { Load, densest, message }
 
 // With this word for %, ten signs make a longer line than the supplied tables can, in two seconds.
@@ -52,6 +51,8 @@ fn use_full_station(edit connection: Connection) {
   ask(edit connection, "CLOSE\n", "ERR busy")
 }
 
+// Fills the server with work and with connections, `early_count` of which come before the work.
+// Then every connection asks at once for what takes the most memory.
 fn crowd_full_server(port: net.Port, load: Load, early_count: Int) {
   var sockets = List<net.Conn>()
   client.with_connection(port, (edit connection) => {
@@ -75,8 +76,36 @@ fn crowd_full_server(port: net.Port, load: Load, early_count: Int) {
   })
 }
 
+fn fill_with_a_station_on_each_connection(port: net.Port) {
+  var sockets = List<net.Conn>()
+  instruction = message("INSTRUCTION", "Look up. ".repeat(100))
+  while join(port, "booth-{sockets.size}", is_new: true) is some(socket) {
+    has_room = talk_on(socket, (edit connection) => {
+      offer(edit connection, "PAUSE\n")
+        and List.filled(25, instruction).all(each => offer(edit connection, each))
+    })
+
+    sockets.push(socket)
+    if not has_room { break }
+    _ = tasks.sleep(100ms)
+  }
+
+  _ = tasks.sleep(5s)
+  for socket in sockets {
+    talk_on(socket, (edit connection) => {
+      ask(edit connection, "STATUS\n", "OK now=")
+      connection.send("TRANSCRIPT\n")
+      _ = read_page(edit connection)
+      ask(edit connection, "RESUME\n", "OK")
+    })
+  }
+}
+
 fn main() {
-  port = client.set_up(client.words_json.replace(`"percent"`, `"` + long_word + `"`))
+  port = client.set_up()
+  client.with_server(port, [little_memory], () => fill_with_a_station_on_each_connection(port))
+
+  client.save_tables(client.words_json.replace(`"percent"`, `"` + long_word + `"`))
   for load in loads {
     for early_count in [0, 160] {
       client.with_server(port, [little_memory], () => crowd_full_server(port, load, early_count))
