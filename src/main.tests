@@ -7,6 +7,9 @@ import ./supplied
 // At this rate, each word takes a second.
 const hello = "HELLO booth en 60\n"
 
+// At this rate, each word takes half a second.
+const quick_hello = "HELLO booth en 120\n"
+
 const digits = ascii_set("0123456789")
 
 fn with_server(scenario: fn()) {
@@ -23,8 +26,28 @@ fn send(connection: Str, text: Str) -> Text {
   write_bytes(connection, text, 1s).bytes().utf8_lossy()
 }
 
+// Sends text, and waits for as long as a reply can take.
+fn send_and_wait(connection: Str, text: Str) -> Text {
+  reply = write_bytes_until(connection, text, 11m, sofar => sofar.bytes().ends_with("\n"))
+  reply.bytes().utf8_lossy()
+}
+
 // Sends text, and returns the station's time as it arrives, since the network's delay varies.
 fn send_timed(connection: Str, text: Str) -> Int { time_in(send(connection, text + "STATUS\n")) }
+
+// Sends text at about this time, and returns the exact one.
+fn send_at(time: Int, text: Str) -> Int {
+  wait_until(time)
+  at = send_timed("b", quick_hello + text)
+  expect time <= at < time + 50
+  at
+}
+
+// Waits until the booth's clock shows this time, or is just past it.
+fn wait_until(time: Int) {
+  now = send_timed("clock", quick_hello) + 100  // A send waits this long for more of its reply.
+  wait(Duration.from_ms(time - now))
+}
 
 // Returns the first time that the replies give.
 fn time_in(replies: Str) -> Int {
@@ -37,6 +60,19 @@ fn number_in(text: Str) -> Int { text.to_int() else panic("it isn't a number") }
 // Returns the booth's transcript, without the reply's first line.
 fn read_transcript() -> List<Text> {
   send("reader", hello + "TRANSCRIPT\n").lines()[2..].map(line => copy line)
+}
+
+// Gives the booth time to finish a short session, and then returns its transcript.
+fn read_final_transcript() -> List<Text> {
+  wait(20s)
+  read_transcript()
+}
+
+// Sends an instruction, a trial and a question, and then any other requests, all at 0.
+fn begin_chart_test(requests: Str = "") {
+  script = "INSTRUCTION\nLook at the chart.\n.\nTRIAL 3000\nINSTRUCTION\nWhat did you see?\n.\n"
+  replies = send("a", quick_hello + script + requests).lines()[1..4].join(", ")
+  expect replies == "OK message=1 sentences=1, OK message=2, OK message=3 sentences=1"
 }
 
 test "a second program joins the station that the first opened" with scenarios {
@@ -150,8 +186,7 @@ test "another program's notice interrupts an instruction, which then resumes" wi
     wait(3400ms)
     at = send_timed("b", "HELLO booth hi 120\nURGENT\n2 मिनट रुकिए।\n.\n")
     expect send("a", "STATUS\n").contains("speaking=urgent urgent=1 instruction=1 ")
-    wait(10s)
-    expect read_transcript() == [
+    expect read_final_transcript() == [
       "1 0 2000 spoken instruction 1 1/2 Sit down.",
       "2 2000 {at} cut instruction 1 2/2 Read",
       "3 {at} {at + 1500} spoken urgent 2 1/1 दो मिनट रुकिए।",
@@ -167,8 +202,7 @@ test "an instruction that's cut after No. resumes from its sentence's start" wit
     expect reply.ends_with("\nOK message=1 sentences=1\n")
     wait(4500ms)
     at = send_timed("a", "URGENT\nWait.\n.\n")
-    wait(10s)
-    expect read_transcript() == [
+    expect read_final_transcript() == [
       "1 0 {at} cut instruction 1 1/1 Go to Room No.",
       "2 {at} {at + 1000} spoken urgent 2 1/1 Wait.",
       "3 {at + 1000} {at + 7000} spoken instruction 1 1/1 Go to Room No. five now.",
@@ -182,8 +216,7 @@ test "an instruction that's typed with | resumes from its unfinished sentence" w
     expect reply.ends_with("\nOK message=1 sentences=2\n")
     wait(4500ms)
     at = send_timed("a", "URGENT\nरुकिए।\n.\n")
-    wait(10s)
-    expect read_transcript() == [
+    expect read_final_transcript() == [
       "1 0 3000 spoken instruction 1 1/2 कुर्सी पर बैठिए|",
       "2 3000 {at} cut instruction 1 2/2 पंक्ति",
       "3 {at} {at + 1000} spoken urgent 2 1/1 रुकिए।",
@@ -199,8 +232,7 @@ test "a lost connection loses only the message that it hadn't finished sending" 
       hello + "INSTRUCTION\nSit.\n.\nPROGRESS\nOld\n.\nPROGRESS\n..5\n.\nURGENT\nHalf\n",
     )
     close("a")
-    wait(10s)
-    expect read_transcript() == [
+    expect read_final_transcript() == [
       "1 0 0 replaced progress 2",
       "2 0 1000 spoken instruction 1 1/1 Sit.",
       "3 1000 3000 spoken progress 3 1/1 point five",
@@ -218,15 +250,14 @@ test "a refused message is read to its end, and none of it is spoken" with scena
     expect write_bytes("a", concat(["URGENT\n", [255], "\n.\n"]), 1s).bytes() == "ERR bad_text\n"
     expect send("a", "URGENT\n{"x".repeat(9000)}\nQUIT\n.\n") == "ERR too_long\n"
     expect send("a", "URGENT\n{"QUIT\n".repeat(2000)}.\n") == "ERR too_long\n"
-    wait(10s)
-    expect read_transcript().is_empty()
+    expect read_final_transcript().is_empty()
   })
 }
 
 test "a full queue refuses an instruction, but not an urgent notice" with scenarios {
   with_server(() => {
-    longest = "INSTRUCTION\n{"A. ".repeat(2500)}\n.\n"
-    expect send("a", hello + longest + longest).ends_with("OK message=2 sentences=2500\n")
+    half_queue = "INSTRUCTION\n{"A. ".repeat(2500)}\n.\n"
+    expect send("a", hello + half_queue + half_queue).ends_with("OK message=2 sentences=2500\n")
     expect send("a", "INSTRUCTION\nSit.\n.\n") == "ERR queue_full\n"
     expect send("a", "URGENT\nStop.\n.\n") == "OK message=3 sentences=1\n"
     wait(2s)
@@ -243,8 +274,7 @@ test "a server with no memory left refuses each message, and changes nothing" wi
     expect send("a", request) == "ERR no_memory\n"
     runtime.simulate_memory_shortage(false)
     expect send("a", "INSTRUCTION\nRest.\n.\n") == "OK message=2 sentences=1\n"
-    wait(10s)
-    expect read_transcript() == [
+    expect read_final_transcript() == [
       "1 0 1000 spoken instruction 1 1/2 Sit.",
       "2 1000 3000 spoken instruction 1 2/2 Look up.",
       "3 3000 4000 spoken instruction 2 1/1 Rest.",
@@ -338,8 +368,7 @@ test "programs that send at once are each heard whole, in the order accepted" wi
       send(name, hello + "INSTRUCTION\n{name}.\n{name}!\n.\n")
     }))
 
-    wait(10s)
-    lines = read_transcript()
+    lines = read_final_transcript()
     expect lines.size == 6
     for message in 1..=3 {
       sender = replies.find_where(reply => reply.contains("message={message} "))
@@ -377,12 +406,10 @@ test "an instruction that races a silent period is held, whichever comes first" 
   with_server(() => {
     requests = ["INSTRUCTION\nLook at the chart.\n.\n", "SILENCE ON\n", "URGENT\nWait.\n.\n"]
     _ = simulate(only: [], () => tasks.map_index(3, i => send("program-{i}", hello + requests[i])))
-    wait(10s)
-    expect read_transcript().count(line => line.contains("spoken urgent")) == 1
+    expect read_final_transcript().count(line => line.contains("spoken urgent")) == 1
     expect read_transcript().count(line => line.contains("spoken instruction")) == 0
     _ = send("program-1", "SILENCE OFF\n")
-    wait(10s)
-    expect read_transcript().count(line => line.contains("spoken instruction")) == 1
+    expect read_final_transcript().count(line => line.contains("spoken instruction")) == 1
   })
 }
 
@@ -390,8 +417,7 @@ test "messages that are sent in spelling mode are spelled, unless they're urgent
   with_server(() => {
     spelled = "SPELL ON\nURGENT\nGo.\n.\nINSTRUCTION\nB12\n.\n"
     _ = send("a", hello + spelled + "SPELL OFF\nPROGRESS\nB12\n.\n")
-    wait(10s)
-    expect read_transcript() == [
+    expect read_final_transcript() == [
       "1 0 1000 spoken urgent 1 1/1 Go.",
       "2 1000 4000 spoken instruction 2 1/1 B one two",
       "3 4000 6000 spoken progress 3 1/1 B twelve",
@@ -404,8 +430,7 @@ test "repeats follow the instruction under way, ahead of later ones" with scenar
     instructions = "INSTRUCTION\nSit. Go.\n.\nINSTRUCTION\nRest.\n.\n"
     reply = send("a", hello + instructions + "REPEAT\nSPELL ON\nREPEAT\n")
     expect reply.ends_with("OK message=4 sentences=2\n")
-    wait(20s)
-    expect read_transcript() == [
+    expect read_final_transcript() == [
       "1 0 0 repeat instruction 1 as 3",
       "2 0 0 repeat instruction 1 as 4",
       "3 0 1000 spoken instruction 1 1/2 Sit.",
@@ -426,8 +451,7 @@ test "a repeat keeps its language, takes the new rate, and waits out a silence" 
     _ = send("b", hello + "SILENCE ON\nREPEAT\n")
     wait(5s)
     at = send_timed("b", "SILENCE OFF\n")
-    wait(5s)
-    expect read_transcript()[5..] == ["6 {at} {at + 2000} spoken instruction 3 1/1 पंक्ति तीन"]
+    expect read_final_transcript()[5..] == ["6 {at} {at + 2000} spoken instruction 3 1/1 पंक्ति तीन"]
   })
 }
 
@@ -500,35 +524,6 @@ test "a CLOSE that races an instruction, a trial or a hold never undoes one that
 
     expect send("reader", hello + "STATUS\n").contains(status) == is_accepted
   })
-}
-
-// At this rate, each word takes half a second.
-const quick_hello = "HELLO booth en 120\n"
-
-// Sends an instruction, a trial and a question, and then any other requests, all at 0.
-fn begin_chart_test(requests: Str = "") {
-  script = "INSTRUCTION\nLook at the chart.\n.\nTRIAL 3000\nINSTRUCTION\nWhat did you see?\n.\n"
-  replies = send("a", quick_hello + script + requests).lines()[1..4].join(", ")
-  expect replies == "OK message=1 sentences=1, OK message=2, OK message=3 sentences=1"
-}
-
-// Waits until the booth's clock shows this time, or is just past it.
-fn wait_until(time: Int) {
-  now = send_timed("clock", quick_hello) + 100  // A send waits this long for more of its reply.
-  wait(Duration.from_ms(time - now))
-}
-
-// Sends text at about this time, and returns the exact one.
-fn send_at(time: Int, text: Str) -> Int {
-  wait_until(time)
-  at = send_timed("b", quick_hello + text)
-  expect time <= at < time + 50
-  at
-}
-
-fn read_final_transcript() -> List<Text> {
-  wait(20s)
-  read_transcript()
 }
 
 test "a trial waits its turn, outlasts its program and ends by itself" with scenarios {
@@ -721,12 +716,6 @@ test "a station remembers the last 1,000 trials to end, whatever their numbers" 
     expect send("a", "TRIAL 100\nFINISH 1002\nFINISH 1\n").ends_with("\nERR no_trial\n")
     expect send("a", "FINISH 2\n").starts_with("OK trial=2 state=clean start=100 end=200 ")
   })
-}
-
-// Sends text, and waits for as long as a reply can take.
-fn send_and_wait(connection: Str, text: Str) -> Text {
-  reply = write_bytes_until(connection, text, 11m, sofar => sofar.bytes().ends_with("\n"))
-  reply.bytes().utf8_lossy()
 }
 
 test "a WAIT for a trial answers at its limit, or as the trial begins or ends" with scenarios {
