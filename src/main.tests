@@ -5,14 +5,14 @@ import server/scenarios { checkpoint, close, send_sigterm, wait, write_bytes, wr
 import ./supplied
 
 // At this rate, each word takes a second.
-const hello = "HELLO booth en 60\n"
+pub const hello = "HELLO booth en 60\n"
 
 // At this rate, each word takes half a second.
-const quick_hello = "HELLO booth en 120\n"
+pub const quick_hello = "HELLO booth en 120\n"
 
 const digits = ascii_set("0123456789")
 
-fn with_server(scenario: fn()) {
+pub fn with_server(scenario: fn()) {
   scenarios.run(
     main,
     settings: ["--listen", "127.0.0.1:8090"],
@@ -22,21 +22,23 @@ fn with_server(scenario: fn()) {
 }
 
 // Sends text on the named connection, which stays open, and returns the reply.
-fn send(connection: Str, text: Str) -> Text {
+pub fn send(connection: Str, text: Str) -> Text {
   write_bytes(connection, text, 1s).bytes().utf8_lossy()
 }
 
 // Sends text, and waits for as long as a reply can take.
-fn send_and_wait(connection: Str, text: Str) -> Text {
+pub fn send_and_wait(connection: Str, text: Str) -> Text {
   reply = write_bytes_until(connection, text, 11m, sofar => sofar.bytes().ends_with("\n"))
   reply.bytes().utf8_lossy()
 }
 
 // Sends text, and returns the station's time as it arrives, since the network's delay varies.
-fn send_timed(connection: Str, text: Str) -> Int { time_in(send(connection, text + "STATUS\n")) }
+pub fn send_timed(connection: Str, text: Str) -> Int {
+  time_in(send(connection, text + "STATUS\n"))
+}
 
 // Sends text at about this time, and returns the exact one.
-fn send_at(time: Int, text: Str) -> Int {
+pub fn send_at(time: Int, text: Str) -> Int {
   wait_until(time)
   at = send_timed("b", quick_hello + text)
   expect time <= at < time + 50
@@ -50,7 +52,7 @@ fn wait_until(time: Int) {
 }
 
 // Returns the first time that the replies give.
-fn time_in(replies: Str) -> Int {
+pub fn time_in(replies: Str) -> Int {
   rest = replies.cut_text("now=").1 else panic("there's no time")
   number_in(rest[..rest.bytes.skip(0, digits)])
 }
@@ -63,16 +65,34 @@ fn read_transcript() -> List<Text> {
 }
 
 // Gives the booth time to finish a short session, and then returns its transcript.
-fn read_final_transcript() -> List<Text> {
+pub fn read_final_transcript() -> List<Text> {
   wait(20s)
   read_transcript()
 }
 
 // Sends an instruction, a trial and a question, and then any other requests, all at 0.
-fn begin_chart_test(requests: Str = "") {
+pub fn begin_chart_test(requests: Str = "") {
   script = "INSTRUCTION\nLook at the chart.\n.\nTRIAL 3000\nINSTRUCTION\nWhat did you see?\n.\n"
   replies = send("a", quick_hello + script + requests).lines()[1..4].join(", ")
   expect replies == "OK message=1 sentences=1, OK message=2, OK message=3 sentences=1"
+}
+
+// The requests that generated sessions are made of.
+pub table Step | request: Str {
+  instruction  | "INSTRUCTION\nLook up.\n.\n"
+  progress     | "PROGRESS\nHalf done.\n.\n"
+  urgent       | "URGENT\nStop.\n.\n"
+  repeat       | "REPEAT\n"
+  slower       | "RATE 60\n"
+  faster       | "RATE 90\n"
+  trial        | "TRIAL 1000\n"
+  pause        | "PAUSE\n"
+  resume       | "RESUME\n"
+  silence_on   | "SILENCE ON\n"
+  silence_off  | "SILENCE OFF\n"
+  status       | "STATUS\n"
+  transcript   | "TRANSCRIPT\n"
+  join         | hello
 }
 
 test "a second program joins the station that the first opened" with scenarios {
@@ -308,23 +328,6 @@ test "with no memory left, 32 programs can be connected, and a place that's left
   })
 }
 
-table Step    | request: Str {
-  instruction | "INSTRUCTION\nLook up.\n.\n"
-  progress    | "PROGRESS\nHalf done.\n.\n"
-  urgent      | "URGENT\nStop.\n.\n"
-  repeat      | "REPEAT\n"
-  slower      | "RATE 60\n"
-  faster      | "RATE 90\n"
-  trial       | "TRIAL 1000\n"
-  pause       | "PAUSE\n"
-  resume      | "RESUME\n"
-  silence_on  | "SILENCE ON\n"
-  silence_off | "SILENCE OFF\n"
-  status      | "STATUS\n"
-  transcript  | "TRANSCRIPT\n"
-  join        | hello
-}
-
 type Steps = List<(Step, Bool)> where it.size <= 12
 
 // Each step says whether memory is short as it's sent.
@@ -459,33 +462,6 @@ test "only an instruction that has begun can be repeated" with scenarios {
   with_server(() => {
     reply = send("a", hello + "URGENT\nWait.\n.\nINSTRUCTION\nSit.\n.\nREPEAT\n")
     expect reply.ends_with("\nERR nothing_to_repeat\n")
-  })
-}
-
-test "WAIT answers as the last sentence ends" with scenarios {
-  with_server(() => {
-    _ = send("a", hello + "INSTRUCTION\nSit down. Look ahead.\n.\n")
-    reply = write_bytes_until("a", "WAIT\n", 10s, sofar => sofar.bytes().ends_with("\n"))
-    expect reply.bytes().starts_with("OK now=4000 speaking=nothing urgent=0 instruction=0 ")
-  })
-}
-
-test "WAIT answers at a pause, and shows what is still unspoken" with scenarios {
-  with_server(() => {
-    expect send("a", hello + "INSTRUCTION\nSit down. Look ahead.\n.\nWAIT\n").count("OK") == 2
-    at = send_timed("b", hello + "PAUSE\n")
-    expect send("a", "").starts_with("OK now={at} speaking=nothing urgent=0 instruction=2 ")
-  })
-}
-
-test "a shutdown ends a WAIT" with scenarios {
-  with_server(() => {
-    request = each("WAIT\n", "TRIAL 100\nWAIT END 2 600000\n")
-    _ = send("a", hello + "INSTRUCTION\n{"word ".repeat(100)}\n.\n" + request)
-    since = checkpoint()
-    send_sigterm()
-    expect since.exit_codes() == [0]
-    expect send("a", "") == "BYE stopping\n"
   })
 }
 
@@ -645,16 +621,6 @@ test "a station can't close until its trial is over, which REPEAT doesn't repeat
   })
 }
 
-test "a plain WAIT answers as a trial begins" with scenarios {
-  with_server(() => {
-    begin_chart_test("WAIT\n")
-    wait(3s)
-    expect send("a", "")
-      == "OK now=2000 speaking=nothing urgent=0 instruction=1 progress=0 pause=off silence=off"
-        + " trials=1 running=2\n"
-  })
-}
-
 test "a station has room for 1,000 trials, apart from its instructions" with scenarios {
   with_server(() => {
     expect send("a", hello + "PAUSE\n" + "TRIAL 100\n".repeat(1000)).count("OK message=") == 1000
@@ -718,55 +684,6 @@ test "a station remembers the last 1,000 trials to end, whatever their numbers" 
   })
 }
 
-test "a WAIT for a trial answers at its limit, or as the trial begins or ends" with scenarios {
-  with_server(() => {
-    begin_chart_test("WAIT BEGIN 2 500\n")
-    expect send_and_wait("a", "") == "OK trial=2 state=waiting now=500\n"
-    expect send_and_wait("a", "WAIT BEGIN 2 9000\n")
-      == "OK trial=2 state=running start=2000 end=5000 now=2000\n"
-    expect send_and_wait("a", "WAIT END 2 9000\n")
-      == "OK trial=2 state=clean start=2000 end=5000 now=5000\n"
-
-    reply = send("a", "WAIT BEGIN 2 9000\nFINISH 2\n")
-    expect reply == "OK trial=2 state=clean start=2000 end=5000 now={time_in(reply)}\n".repeat(2)
-    expect send("a", "WAIT END 1 0\nFINISH 3\nFINISH 9\n") == "ERR no_trial\n".repeat(3)
-    expect read_final_transcript()[2] == "3 5000 7000 spoken instruction 3 1/1 What did you see?"
-  })
-}
-
-test "a disturbed trial is running until the longest time is up" with scenarios {
-  with_server(() => {
-    reply = send("a", hello + "TRIAL 600000\nPAUSE\nWAIT END 1 0\nWAIT END 1 600000\n")
-    expect reply.ends_with("\nOK trial=1 state=running start=0 end=600000 now=0\n")
-    expect send_and_wait("a", "") == "OK trial=1 state=spoiled start=0 end=600000 now=600000\n"
-  })
-}
-
-test "FINISH answers another program's WAIT" with scenarios {
-  with_server(() => {
-    (time, milestone) = each((3000, "END"), (1000, "BEGIN"), (1000, "END"))
-    begin_chart_test("WAIT {milestone} 2 9000\n")
-    at = send_at(time, "FINISH 2\n")
-    fields = if time < 2000 { "cancelled" } else { "clean start=2000 end={at}" }
-    expect send("a", "") == "OK trial=2 state={fields} now={at}\n"
-  })
-}
-
-test "a WAIT follows a trial whose start another program moves" with scenarios {
-  with_server(() => {
-    (before, request, delay) = each(
-      ("PAUSE\nTRIAL 100\nTRIAL 100\n", "RESUME\n", 100),
-      ("TRIAL 9000\nTRIAL 100\n", "FINISH 1\n", 0),
-      ("PROGRESS\nWell done so far.\n.\nTRIAL 100\n", "PAUSE\nRESUME\n", 0),
-      ("PROGRESS\nWell done so far.\n.\nTRIAL 100\n", "URGENT\nStop.\n.\n", 500),
-    )
-    _ = send("a", hello + before + "WAIT BEGIN 2 9000\n")
-    start = send_at(1200, request) + delay
-    expect send_and_wait("a", "")
-      == "OK trial=2 state=running start={start} end={start + 100} now={start}\n"
-  })
-}
-
 test "programs that race in a trial all learn the outcome that the transcript has" with scenarios {
   with_server(() => {
     requests = ["WAIT END 1 9000\n", "FINISH 1\n", "WAIT END 1 9000\n", "URGENT\nStop.\n.\n"]
@@ -794,28 +711,6 @@ test "with no memory left, a trial can still be awaited and finished" with scena
     expect send("a", "FINISH 2\n").starts_with("OK trial=2 state=cancelled ")
     expect send_and_wait("a", "WAIT END 1 60000\n").starts_with("OK trial=1 state=clean ")
     runtime.simulate_memory_shortage(false)
-  })
-}
-
-test "a WAIT learns how its trial went, even if the station closes at once" with scenarios {
-  with_server(() => {
-    afterward = each("", hello + "TRIAL 60000\n")
-    _ = send("a", hello + "TRIAL 60000\nWAIT END 1 60000\n")
-    _ = send("b", hello)
-    replies = send("b", "FINISH 1\nCLOSE\n" + afterward).lines().map(line => "{line}\n")
-    expect replies[1] == "OK\n"
-    expect send("a", "") == replies[0]
-  })
-}
-
-test "two programs that wait for a trial's end and then close both learn of it" with scenarios {
-  with_server(() => {
-    _ = send("a", hello + "TRIAL 1000\nWAIT END 1 9000\nCLOSE\n")
-    _ = send("b", hello + "WAIT END 1 9000\nCLOSE\n")
-    wait(2s)
-    replies = ["a", "b"].map(name => send(name, "")).sorted()
-    ended = "OK trial=1 state=clean start=0 end=1000 now=1000\n"
-    expect replies == [ended + "ERR no_station\n", ended + "OK\n"]
   })
 }
 
@@ -975,97 +870,5 @@ test "when programs race to change the rate, all is heard in order at the last o
       "8 {heard} {heard + 3000} clean trial 2",
       "9 {heard + 3000} {heard + 3000 + four_words} spoken instruction 3 1/1 What did you see?",
     ]
-  })
-}
-
-test "a WAIT follows a sentence whose end another program's RATE moves" with scenarios {
-  with_server(() => {
-    begin_chart_test(each("WAIT\n", "WAIT BEGIN 2 9000\n"))
-    (rate, duration) = each((60, 4000), (300, 800))
-    at = send_at(1100, "RATE {rate}\n")
-    expect time_in(send_and_wait("a", "")) == at + duration
-  })
-}
-
-// The trial's end lets both programs go on in the same millisecond.
-test "WAIT answers on time if RATE comes just as the last sentence begins" with scenarios {
-  with_server(() => {
-    requests = each(["WAIT\n", "RATE 300\n"], ["RATE 300\n", "WAIT\n"])
-    _ = send("a", hello + "TRIAL 900\nINSTRUCTION\nSit.\n.\n")
-    for i, request in requests {
-      _ = send("program-{i}", hello + "WAIT END 1 9000\n" + request)
-    }
-
-    wait(5s)
-    expect (send("program-0", "") + send("program-1", "")).contains("OK now=1100 speaking=nothing ")
-  })
-}
-
-const quiet_at_1000 =
-  "OK now=1000 speaking=nothing urgent=0 instruction=0 progress=0 pause=off silence=off\n"
-
-test "WAIT answers at the quiet, whatever another program has sent behind its own" with scenarios {
-  with_server(() => {
-    instruction = "INSTRUCTION\nNow look at the chart.\n.\n"
-    (afterward, count) =
-      each(("CLOSE\n" + quick_hello + instruction, 3), (copy instruction, 1), ("CLOSE\n", 1))
-    _ = send("a", quick_hello + "INSTRUCTION\nThank you.\n.\n")
-    for name in each(["a", "b"], ["b", "a"]) {
-      _ = send(name, quick_hello + "WAIT\n" + if name == "a" { afterward } else { "" })
-    }
-
-    expect send_and_wait("b", "") == quiet_at_1000
-    replies = send("a", "")
-    expect replies.starts_with(quiet_at_1000)
-    expect replies.lines().map(line => line.starts_with("OK")) == List.filled(count + 1, true)
-  })
-}
-
-test "WAIT answers at a pause that ends at once" with scenarios {
-  with_server(() => {
-    _ = send("a", quick_hello + "INSTRUCTION\nLook at the chart.\n.\n")
-    _ = send("waiter", quick_hello + "WAIT\n")
-    at = send_at(700, "PAUSE\nRESUME\n")
-    expect send("waiter", "")
-      == "OK now={at} speaking=nothing urgent=0 instruction=1 progress=0 pause=on silence=off\n"
-  })
-}
-
-test "WAIT doesn't answer when a sentence is cut off for more speech" with scenarios {
-  with_server(() => {
-    _ = send("a", quick_hello + "INSTRUCTION\nLook at the chart.\n.\n")
-    _ = send("waiter", quick_hello + "WAIT\n")
-    _ = send_at(700, "RATE 240\n")
-    at = send_at(1000, "RATE 240\nURGENT\nStop.\n.\n")
-    expect send_and_wait("waiter", "") == quiet_at_1000.replace("1000", "{at + 1250}")
-  })
-}
-
-type Move = step(Step) | close | wait
-type Moves = List<Move> where it.size <= 8
-
-// One program sends these in one write, and asks for the status after each, so that it sees every
-// quiet. The others began to wait before it and after it.
-test "a WAIT gets the first quiet status, whatever is sent before or after it" (moves: Moves)
-    with scenarios {
-  with_server(() => {
-    requests = moves.map(move => match move {
-      :step(step) => step.request
-      :close => "CLOSE\n"
-      :wait => "WAIT\n"
-    })
-
-    _ = send("a", hello + "INSTRUCTION\nPlease sit back.\n.\n")
-    _ = send("early", hello + "WAIT\n")
-    at_once = send("a", "STATUS\n" + (requests + ["WAIT\n"]).join("STATUS\n"))
-    is_over = at_once.contains(" speaking=nothing ")
-    if not is_over { _ = send("late", hello + "WAIT\n") }
-    wait(1m)
-
-    replies = at_once + send("a", "")
-    quiet = replies.lines().first_where(line => line.contains(" speaking=nothing "))
-      else panic("it ends with a WAIT")
-    expect send("early", "") == "{quiet}\n"
-    if not is_over { expect send("late", "") == "{quiet}\n" }
   })
 }
