@@ -1,5 +1,5 @@
-import ./speech { Style }
 import ./reading { Mode }
+import ./speech
 import ./supplied { english, hindi }
 
 // The words for the number that the text begins with, and then the rest of the text.
@@ -139,10 +139,9 @@ fn digit_by_digit(words: [Str], language: Language) -> Text? {
 fn expect_read_back(drawn: [Drawn], gap: Str, mode: Mode) {
   text = drawn.map(each => each.sign.written + each.digits()).join(gap) + "."
   for language in [english, hindi] {
-    style = Style { language: "any", rate: 60, mode }
-    sentences = speech.prepare(text, style, Map.of_pairs([("any", language)]))
+    sentences = speech.heard(text, language, mode)
     expect sentences.size == 1
-    var heard = sentences[0].words.trim_suffix(".").char_list()
+    var heard = sentences[0].trim_suffix(".").char_list()
     heard.retain(c => c is not '(' | ')' | '–' | '—' | '/')  // The voice says nothing for these.
     expect written_down(heard.map(c => "{c}").join(""), language) == drawn.map(each => each.meant())
   }

@@ -2,17 +2,27 @@ import unicode
 import ./language { Language, Phrase }
 import ./supplied { english, hindi }
 
+fn utterances_of(
+  text: Str,
+  language: Language = english,
+  mode: reading.Mode = :words,
+  rate: Rate = 60,
+) -> List<Utterance> {
+  prepare(text, Style { language: "any", rate, mode }, Map.of_pairs([("any", language)]))
+}
+
+// The words of each sentence that a message is spoken in.
+pub fn heard(text: Str, language: Language = english, mode: reading.Mode = :words) -> List<Text> {
+  utterances_of(text, language, mode).map(each => each.words)
+}
+
 test "a sentence is timed by its words, once its numbers are expanded" {
-  style = Style { language: "en", rate: 120 }
-  prepared = prepare("Sit. Count to 105.", style, Map.of_pairs([("en", english)]))
+  prepared = utterances_of("Sit. Count to 105.", rate: 120)
   expect prepared.map(each => each.words) == ["Sit.", "Count to one hundred five."]
   expect prepared.map(each => each.duration_ms(120)) == [500, 2500]
 }
 
-fn counting(count: Int) -> Utterance {
-  style = Style { language: "en", rate: 60 }
-  prepare("go ".repeat(count), style, Map.of_pairs([("en", english)]))[0]
-}
+fn counting(count: Int) -> Utterance { utterances_of("go ".repeat(count))[0] }
 
 // At this rate, a word takes 857 ms and a seventh.
 test "a sentence's time is rounded up once, and not for each word" {
@@ -33,17 +43,11 @@ test "at any rate, a word counts as heard within a millisecond after it has been
 
 // A sentence with no words would take no time, which an Utterance doesn't allow.
 test "any text can be prepared" (text: Text, mode: reading.Mode, rate: Rate) {
-  prepared = prepare(text, Style { language: "en", rate, mode }, Map.of_pairs([("en", english)]))
-  expect prepared.is_empty()
+  expect utterances_of(text, english, mode, rate).is_empty()
     == text.char_list().all(c => "{c}".is_blank() or unicode.is_default_ignorable(c))
 }
 
 expect heard("\u{200e}").is_empty()
-
-fn heard(text: Str, language: Language = english, mode: reading.Mode = :words) -> List<Text> {
-  style = Style { language: "any", rate: 60, mode }
-  prepare(text, style, Map.of_pairs([("any", language)])).map(each => each.words)
-}
 
 test "an invisible character doesn't change a number" {
   (written, spoken) = each(
@@ -93,11 +97,10 @@ const hyphen_contexts: List<(Meaning, Text)> = [
 test "a hyphen is heard as a minus sign just where it is one, however it's typed" {
   hyphen = each("-", "\u{2010}", "\u{2011}", "\u{fe63}", "\u{ff0d}", "–")
   many = Map.of("=×+<%°€½॰".char_list(), c => ("{c}", Phrase("sign")))
-  tables: Map<Text, Language> =
-    Map.of_pairs([("en", Language { ..english, symbols: each(Map(), many) })])
+  language = Language { ..english, symbols: each(Map(), many) }
   for (meaning, contexts) in hyphen_contexts {
     for before in contexts.split(' ') {
-      words = prepare("{before}{hyphen}7", Style { language: "en", rate: 60 }, tables)[0].words
+      words = heard("{before}{hyphen}7", language)[0]
       expect words.ends_with("minus seven") == (meaning is :minus)
       expect words.ends_with(" to seven") == (meaning is :range)
     }
@@ -119,8 +122,7 @@ test "after any letter's dot or ॰, a hyphen is heard as it is straight after t
 }
 
 test "a number in brackets isn't heard as part of the one before" {
-  style = Style { language: "en", rate: 60 }
-  expect prepare("Read line 100 (5) now.", style, Map.of_pairs([("en", english)]))
+  expect utterances_of("Read line 100 (5) now.")
     == [Utterance { words: "Read line one hundred, (five) now.", word_count: 6 }]
 }
 
@@ -149,11 +151,9 @@ const danda_neighbors: List<Text> = [
 ]
 
 fn expect_bar_is_danda(text: Str, mode: reading.Mode) {
-  tables: Map<Text, Language> = Map.of_pairs([("en", english), ("hi", hindi)])
-  for language in tables.keys() {
-    style = Style { language, rate: 60, mode }
-    expect prepare(text.replace("।", "|"), style, tables)
-      == prepare(text.replace("|", "।"), style, tables)
+  for language in [english, hindi] {
+    expect utterances_of(text.replace("।", "|"), language, mode)
+      == utterances_of(text.replace("|", "।"), language, mode)
         .map(each => { Utterance { ..each, words: each.words.replace("।", "|") } })
   }
 }
