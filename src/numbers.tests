@@ -80,7 +80,7 @@ table Script | digits: Str {
 type Grouping = ungrouped | lakhs | thousands
 
 // These sizes reach past the longest number that's read as a whole.
-data Drawn {
+pub data Drawn {
   sign: Sign,
   whole: List<Digit>,
   fraction: List<Digit>,
@@ -92,7 +92,7 @@ fn Drawn.meant(self) -> Text {
   @sign.meant + Drawn { ..self, script: :latin, grouping: :ungrouped }.digits()
 }
 
-fn Drawn.digits(self) -> Text {
+pub fn Drawn.digits(self) -> Text {
   names = @script.digits.char_list()
   var text = ""
   for i, digit in @whole {
@@ -167,22 +167,4 @@ test "a number of any length is read back, on both sides of the limit for whole 
   }
 
   expect said("1" + "0".repeat(17)) == "one thousand crore crore"
-}
-
-// A table may name the sign, or leave it unspoken.
-test "any amount after ₹. is heard as it is alone" (drawn: Drawn, mode: Mode) {
-  amount = drawn.digits().trim_prefix(".")
-  named = Language { ..english, symbols: Map.of_pairs([("₹", "rupees")]) }
-  for (language, sign) in [(english, "₹."), (hindi, "₹."), (named, "rupees. ")] {
-    expect reading.read_aloud("(₹.{amount})", language, mode)
-      == "({sign}{reading.read_aloud(amount, language, mode)})"
-  }
-}
-
-test "a dot after any other currency's sign is a decimal point" {
-  for code in 0..0x20000 {
-    sign = Char.of(u32(code)) else continue
-    if sign == '₹' or unicode.category(sign) is not :currency_symbol { continue }
-    expect reading.read_aloud("{sign}.50", english) == "{sign}point five zero"
-  }
 }

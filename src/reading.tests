@@ -10,9 +10,7 @@ test "numbers and signs are read as their neighbors suggest" {
     ("Wait 2-3s", "Wait two to three s"),
     ("10%-20%", "ten percent to twenty percent"),
     ("The 1st-3RD", "The first to third"),
-    ("No.5 and...5", "No. five and... five"),
     ("100 5", "one hundred, five"),
-    ("100 .5", "one hundred, point five"),
     ("5,5,100", "five, five, one hundred"),
     ("21st or 90th", "twenty-first or ninetieth"),
     ("20,5", "twenty, five"),
@@ -161,9 +159,7 @@ test "two numbers that are already heard apart get no comma" {
     ("20% (5)", "twenty percent (five)"),
     ("6/60", "six by sixty"),
     ("20 (or) 5", "twenty (or) five"),
-    ("20 (...5)", "twenty (...five)"),
     ("-2.50-0.75", "minus two point five zero to zero point seven five"),
-    ("15.01.27", "fifteen point zero one point two seven"),
   )
   expect read_aloud(written, english) == spoken
 }

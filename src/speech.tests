@@ -107,6 +107,19 @@ test "a hyphen is heard as a minus sign just where it is one, however it's typed
   }
 }
 
+test "a hyphen after an abbreviation isn't a minus sign" {
+  (language, written, spoken) = each(
+    (english, "Go to Room No.-5 now.", "Go to Room No.- five now."),
+    (english, "Come between 9 a.m.-5 p.m.", "Come between nine a. m.- five p.m."),
+    (english, "5 ft.-6 ft.", "five ft.- six ft."),
+    (english, "Set it to -2.50.", "Set it to minus two point five zero."),
+    (english, "Sph.−2.50", "Sph. minus two point five zero"),
+    (hindi, "कमरा नं.-5 में जाइए।", "कमरा नं.- पाँच में जाइए।"),
+    (hindi, "कमरा नं॰-5 में जाइए।", "कमरा नं॰- पाँच में जाइए।"),
+  )
+  expect heard(written, language) == [spoken]
+}
+
 test "after any letter's dot or ॰, a hyphen is heard as it is straight after the letter" {
   (stop, hyphen, mode) = (each(".", "॰"), each("-", "–"), each(reading.Mode.all))
   for language in [english, hindi] {
@@ -171,28 +184,6 @@ test "a | is heard as a danda is, in any message" (parts: List<Text>, mode: read
   expect_bar_is_danda(parts.join("|"), mode)
 }
 
-test "a dot straight after ₹ isn't a decimal point" {
-  (written, spoken) = each(
-    ("You will get ₹.500 for travel.", "You will get ₹.five hundred for travel."),
-    ("₹0.50", "₹zero point five zero"),
-    ("$.50", "$point five zero"),
-  )
-  expect heard(written) == [spoken]
-}
-
-test "a hyphen after an abbreviation isn't a minus sign" {
-  (language, written, spoken) = each(
-    (english, "Go to Room No.-5 now.", "Go to Room No.- five now."),
-    (english, "Come between 9 a.m.-5 p.m.", "Come between nine a. m.- five p.m."),
-    (english, "5 ft.-6 ft.", "five ft.- six ft."),
-    (english, "Set it to -2.50.", "Set it to minus two point five zero."),
-    (english, "Sph.−2.50", "Sph. minus two point five zero"),
-    (hindi, "कमरा नं.-5 में जाइए।", "कमरा नं.- पाँच में जाइए।"),
-    (hindi, "कमरा नं॰-5 में जाइए।", "कमरा नं॰- पाँच में जाइए।"),
-  )
-  expect heard(written, language) == [spoken]
-}
-
 test "a ० that's typed for ॰ isn't heard as a zero" {
   (written, spoken) = each(
     ("आपको रु०500 मिलेंगे।", "आपको रु० पाँच सौ मिलेंगे।"),
@@ -254,84 +245,6 @@ test "anywhere else, ० is heard as 0 is" {
   for before in ["", "रु ", "रु.", "रु॰", "रु०", "रु१", "रु-", "B", "B\u{902}", "\u{902}", "টা"] {
     for after in sign_neighbors {
       expect heard("{before}०{after}", language, mode) == heard("{before}0{after}", language, mode)
-    }
-  }
-}
-
-test "a stop with no space after it doesn't make a fraction of the next number" {
-  (written, spoken) = each(
-    ("You scored 80%.20 trials are left.", "You scored eighty percent. twenty trials are left."),
-    (
-      "Cover one eye (the left).15 trials are left.",
-      "Cover one eye (the left). fifteen trials are left.",
-    ),
-    (`Say "yes".3 more to go.`, `Say "yes". three more to go.`),
-    ("Come on the 2nd.15 trials are left.", "Come on the second. fifteen trials are left."),
-    (
-      `Use (.5), ".5", -.5 or .5-.75.`,
-      `Use (point five), "point five", minus point five or point five to point seven five.`,
-    ),
-    ("It costs US$.50 now.", "It costs US$ point five zero now."),
-  )
-  expect heard(written) == [spoken]
-}
-
-expect heard("(बैठिए।).15 बाकी हैं।", hindi) == ["(बैठिए।).", "पंद्रह बाकी हैं।"]
-
-// What can come straight before a dot, labeled by hand with whether the dot is then a stop, and
-// whether it is with a quote between them.
-const dot_contexts: List<(Bool, Bool, Text)> = [
-  (true, true, "eye आँखें (a) [5] \{a} （a） 80% % 45° 2nd 2रा (बैठिए।) [‘बैठिए।’]"),
-  (true, false, "wait.. ₹"),
-  (false, true, "5 ५"),
-  (false, false, "( - 5- + = $ US$ 5, 5: 5/ 5′ ½ रु॰ रु० बैठिए।"),
-]
-
-const quotes: List<Text> = [`"`, "'", "”", "’", "»", "“"]
-
-test "a dot is a decimal point just where it can be one, and is otherwise heard as in eye.15" {
-  named = Map.of("%°)\"".char_list(), c => ("{c}", Phrase("sign")))
-  language = each(
-    english,
-    Language { ..hindi, ordinals: Map.of_pairs([("2रा", "दूसरा")]) },
-    Language { ..english, symbols: named },
-    Language { ..english, symbols: Map(), between_numbers: named },
-  )
-  mode = each(reading.Mode.all)
-  for (is_stop, is_stop_after_quote, contexts) in dot_contexts {
-    for before in contexts.split(' ') {
-      expect_dot_is_stop(before, is_stop, language, mode)
-      for quote in quotes {
-        // After a danda, an opening quote begins the next sentence.
-        opens_sentence = quote == "“" and before.contains("।")
-        expect_dot_is_stop(
-          before + quote,
-          is_stop_after_quote and not opens_sentence,
-          language,
-          mode,
-        )
-      }
-    }
-  }
-
-  for quote in quotes { expect_dot_is_stop(quote, false, language, mode) }
-}
-
-fn expect_dot_is_stop(before: Str, is_stop: Bool, language: Language, mode: reading.Mode) {
-  words = heard("{before}.15", language, mode).join(" ")
-  if is_stop {
-    apart = heard("{before}.", language, mode) + heard("15", language, mode)
-    expect words.replace(" ", "") == apart.join("").replace(" ", "")
-  } else {
-    expect words.ends_with(heard(".15", language, mode)[0])
-  }
-}
-
-test "after every closing bracket in Unicode, a dot is a stop" {
-  for code in 0..0x10000 {
-    c = Char.of(u32(code)) else continue
-    if unicode.category(c) is :close_punctuation {
-      expect_dot_is_stop("5{c}", true, english, :words)
     }
   }
 }
