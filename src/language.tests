@@ -1,4 +1,5 @@
 import ./protocol
+import ./speech
 import ./supplied
 
 test "a table that would misread numbers is refused" {
@@ -66,4 +67,15 @@ test "two tags can't differ only in case" {
   }
 
   expect json.decode<Languages>(supplied.words_json.replace(`"hi":`, `"en-IN":`)).size == 2
+}
+
+test "a table loads with a letter or a longer key among its signs, and those are ignored" {
+  edited = supplied.words_json
+    .replace(`"+": "plus"`, `"Δ": "prism", "cm": "centimetres", "+": "plus"`)
+    .replace(`"/": "by"`, `"x": "by", "×": "by", "/": "by"`)
+  tables = json.decode<Languages>(edited)
+  english = tables.get("en") else panic("it has an English table")
+  (written, spoken) =
+    each(("5×3", "five by three"), ("5x3", "five x three"), ("5Δ", "five Δ"), ("5 cm", "five cm"))
+  expect speech.heard(written, english) == [spoken]
 }

@@ -10,11 +10,11 @@ pub const quick_hello = "HELLO booth en 120\n"
 
 const digits = ascii_set("0123456789")
 
-pub fn with_server(scenario: fn()) {
+pub fn with_server(tables: Str = supplied.words_json, scenario: fn()) {
   scenarios.run(
     main,
     settings: ["--listen", "127.0.0.1:8090"],
-    files: [("words.json", supplied.words_json.bytes)],
+    files: [("words.json", tables.bytes)],
     scenario,
   )
 }

@@ -248,3 +248,31 @@ test "anywhere else, ० is heard as 0 is" {
     }
   }
 }
+
+test "the notation that README.md warns of is misread as it says" {
+  (language, written, spoken) = each(
+    (english, "The lens is -½ D.", "The lens is -½ D."),
+    (english, "-₹500", "-₹five hundred"),
+    (english, "Time:-10 minutes.", "Time: minus ten minutes."),
+    (english, "50 %-60 %", "fifty percent minus sixty percent"),
+    (english, "₹500-₹600", "₹five hundred-₹, six hundred"),
+    (english, "6/6-2", "six by six to two"),
+    (english, "1-1/2 metres", "one to one by two metres"),
+    (english, "Rs .500", "Rs point five zero zero"),
+    (english, "25,50,100", "twenty-five lakh fifty thousand one hundred"),
+    (english, "101st", "one hundred one st"),
+    (hindi, "रु०.50", "रु० दशमलव पाँच शून्य"),
+  )
+  expect heard(written, language) == [spoken]
+}
+
+test "an abbreviation ends a sentence unless its language's table has it, in the same case" {
+  (language, written, first, second) = each(
+    (english, "Go to room no. 5 now.", "Go to room no.", "five now."),
+    (english, "Pay ₹. 500 now.", "Pay ₹.", "five hundred now."),
+    (english, "Sph. -2.50", "Sph.", "minus two point five zero"),
+    (hindi, "कमरा नं. 5 में जाइए।", "कमरा नं.", "पाँच में जाइए।"),
+    (hindi, "Dr. Rao आएँगे।", "Dr.", "Rao आएँगे।"),
+  )
+  expect heard(written, language) == [first, second]
+}

@@ -1,7 +1,9 @@
 // How programs join and close stations, and when the server ends a connection.
+import json
 import tasks
 import server/scenarios { checkpoint, send_sigterm, wait, write_bytes }
-import ../main { hello, send, with_server }
+import ../main { hello, quick_hello, read_final_transcript, send, time_in, with_server }
+import ../supplied
 
 test "a second program joins the station that the first opened" with scenarios {
   with_server(() => {
@@ -21,6 +23,27 @@ test "a program gets its first language that has a table, and the nearest rate" 
     expect send("a", "HELLO booth en 1\n").starts_with("OK language=en rate=60 ")
     expect send("a", "HELLO booth ta 150\n") == "ERR no_language\n"
     expect write_bytes("a", "QUIT\n", 1s).is_closed()
+  })
+}
+
+test "a tag falls back only to its first part" with scenarios {
+  tables = Map.of(["en", "hi", "hi-Latn", "ta-IN"], tag => (copy tag, supplied.english))
+  with_server(json.encode(tables), () => {
+    for (wanted, tag) in [("hi-latn", "hi-Latn"), ("hi-Latn-IN", "hi"), ("ta,en", "en")] {
+      expect send("a", "HELLO booth {wanted} 120\n").starts_with("OK language={tag} ")
+    }
+
+    expect send("a", "HELLO booth ta 120\n") == "ERR no_language\n"
+  })
+}
+
+test "a refused HELLO leaves a program at its station, with its rate and mode" with scenarios {
+  with_server(() => {
+    go = "INSTRUCTION\nGo.\n.\n"
+    hellos = "HELLO booth en 300\nSPELL ON\nHELLO other ta 120\n"
+    expect send("a", hellos + go + quick_hello + go).lines()[2] == "ERR no_language"
+    expect read_final_transcript()
+      == ["1 0 400 spoken instruction 1 1/1 G O.", "2 400 900 spoken instruction 2 1/1 Go."]
   })
 }
 
@@ -64,6 +87,18 @@ test "a station closes only when all is said, and then opens afresh" with scenar
     expect send("b", "STATUS\n") == "ERR no_station\n"
     expect send("a", hello + "REPEAT\n").ends_with("ERR nothing_to_repeat\n")
     expect send("b", "TRANSCRIPT\n") == "OK lines=0 remaining=0\n"
+  })
+}
+
+test "a program from before a CLOSE reaches the reopened station's trial" with scenarios {
+  with_server(() => {
+    _ = send("b", hello)
+    _ = send("a", hello + "CLOSE\n")
+    expect send("b", "FINISH 1\n") == "ERR no_station\n"
+    expect send("a", hello + "TRIAL 3000\n").ends_with("\nOK message=1\n")
+    reply = send("b", "FINISH 1\n")
+    at = time_in(reply)
+    expect reply == "OK trial=1 state=clean start=0 end={at} now={at}\n"
   })
 }
 

@@ -1,7 +1,10 @@
 // How messages are accepted, interrupted, held, spelled and repeated.
 import tasks
 import server/scenarios { close, wait, write_bytes }
-import ../main { hello, read_final_transcript, read_transcript, send, send_timed, with_server }
+import ../main {
+  hello, quick_hello, read_final_transcript, read_transcript, send, send_at, send_timed,
+  with_server,
+}
 
 test "programs that send at once are each heard whole, in the order accepted" with scenarios {
   with_server(() => {
@@ -58,6 +61,20 @@ test "a full queue refuses an instruction, but not an urgent notice" with scenar
     expect send("a", "URGENT\nStop.\n.\n") == "OK message=3 sentences=1\n"
     wait(2s)
     expect send("a", "INSTRUCTION\nSit.\n.\n") == "OK message=4 sentences=1\n"
+  })
+}
+
+// Each of these instructions counts as 8,000 bytes as written, and 64,000 as spoken.
+test "a queue counts a message both as written and as spoken" with scenarios {
+  with_server(() => {
+    _ = send("a", hello + "PAUSE\n")
+    signs = "INSTRUCTION\n{"%".repeat(8000)}\n.\n"
+    for number in 1..=14 {
+      expect send("a", signs) == "OK message={number} sentences=1\n"
+    }
+
+    expect send("a", signs) == "ERR queue_full\n"
+    expect send("a", "INSTRUCTION\nSit.\n.\n") == "OK message=15 sentences=1\n"
   })
 }
 
@@ -130,6 +147,19 @@ test "a silent period outlasts a RESUME and its own program, at its station only
   })
 }
 
+test "one SILENCE OFF ends a silent period that two programs asked for" with scenarios {
+  with_server(() => {
+    _ = send("a", quick_hello + "SILENCE ON\nINSTRUCTION\nLook up.\n.\n")
+    expect send("b", quick_hello + "SILENCE ON\n").ends_with("\nOK\n")
+    at = send_at(500, "SILENCE OFF\n")
+    expect read_final_transcript() == [
+      "1 0 0 silence on",
+      "2 {at} {at} silence off",
+      "3 {at} {at + 1000} spoken instruction 1 1/1 Look up.",
+    ]
+  })
+}
+
 test "an instruction that races a silent period is held, whichever comes first" with scenarios {
   with_server(() => {
     requests = ["INSTRUCTION\nLook at the chart.\n.\n", "SILENCE ON\n", "URGENT\nWait.\n.\n"]
@@ -187,5 +217,18 @@ test "only an instruction that has begun can be repeated" with scenarios {
   with_server(() => {
     reply = send("a", hello + "URGENT\nWait.\n.\nINSTRUCTION\nSit.\n.\nREPEAT\n")
     expect reply.ends_with("\nERR nothing_to_repeat\n")
+  })
+}
+
+test "REPEAT takes an instruction that has only just begun" with scenarios {
+  with_server(() => {
+    _ = send("a", quick_hello + "INSTRUCTION\nSit down.\n.\nINSTRUCTION\nLook up.\n.\n")
+    at = send_at(1050, "REPEAT\n")
+    expect read_final_transcript() == [
+      "1 0 1000 spoken instruction 1 1/1 Sit down.",
+      "2 {at} {at} repeat instruction 2 as 3",
+      "3 1000 2000 spoken instruction 2 1/1 Look up.",
+      "4 2000 3000 spoken instruction 3 1/1 Look up.",
+    ]
   })
 }
