@@ -2,6 +2,7 @@
 // with no reply. So all that could come to be needed without another check is counted in advance.
 import runtime
 import ./refusal { Refusal }
+import ./voice { Kind }
 
 // A connection's buffers, for a program that sends much and is slow to read, take about 170 KiB.
 pub const bytes_per_connection = 192 << 10
@@ -20,6 +21,7 @@ pub table Need | max_percent: Int {
   work         | 70
   connection   | 72
   notice       | 73
+  station      | 73  // A new one would be of no use if it couldn't take even a notice.
   hold         | 74
 }
 
@@ -45,7 +47,9 @@ pub fn Room.check(self, need: Need, added_bytes: Int = 0) {
 }
 
 // A long notice is refused sooner than a short one, so a flood of them leaves room for "Stop."
-pub fn Room.check_notice(self, text: Str) { @check(:notice, text.size * max_bytes_per_text_byte) }
+pub fn Room.check_message(self, kind: Kind, text: Str) {
+  if kind is :urgent { @check(:notice, text.size * max_bytes_per_text_byte) } else { @check(:work) }
+}
 
 pub fn Room.fits_connection(self) -> Bool {
   @connections < reserved_connections or @fits(:connection, bytes_per_connection)

@@ -5,7 +5,7 @@ import ./protocol { Hello, Request, TrialWait }
 import ./refusal { Refusal }
 import ./speech { Style }
 import ./state
-import ./station { Outlook, Receipt, Status }
+import ./station { Outlook, Receipt, Station, Status }
 import ./transcript { on_or_off }
 import ./trial { Stage }
 import ./voice { Kind }
@@ -26,38 +26,31 @@ pub fn negotiate(hello: Hello, languages: Languages) -> (Session, Text) {
 }
 
 pub fn Session.say(self, kind: Kind, text: Str, languages: Languages) -> Text {
-  accepted(state.add_to_station(@station, (station, room) => {
-    if kind is :urgent { room.check_notice(text) } else { room.check(:work) }
+  accepted(state.change_station(@station, (station, room) => {
+    room.check_message(kind, text)
     station.say(kind, text, @style, languages)
   }))
 }
 
 pub fn Session.answer(edit self, request: Request, languages: Languages) -> Text {
   match request {
-    :repeat => accepted(state.add_to_station(@station, (station, room) => {
-      room.check(:work)
-      station.repeat(@style, languages)
-    }))
+    :repeat => accepted(@add_work(station => station.repeat(@style, languages)))
     :rate(wanted) => {
       rate = speech.negotiate_rate(wanted)
-      state.add_to_station(@station, (station, room) => {
-        room.check(:work)
-        station.set_rate(rate)
-      })
-
+      @add_work(station => station.set_rate(rate))
       @style.rate = rate
       "OK rate={rate}\n"
     }
-    :trial(duration_ms) => state.add_to_station(@station, (station, room) => {
-      room.check(:work)
-      "OK message={station.add_trial(duration_ms)}\n"
-    })
-    :finish(number) => state.change_station(@station, station => {
+    :trial(duration_ms) => {
+      number = @add_work(station => station.add_trial(duration_ms))
+      "OK message={number}\n"
+    }
+    :finish(number) => state.change_station(@station, (station, _) => {
       station.finish_trial(number)
       trial_reply(number, station.stage_of(number), station.voice.now)
     })
     :hold(hold, is_on) => {
-      state.add_to_station(@station, (station, room) => {
+      state.change_station(@station, (station, room) => {
         // Ending a hold is never refused, since a station can't be closed until it has ended.
         if is_on and not station.voice.has_hold(hold) { room.check(:hold) }
         station.set_hold(hold, is_on)
@@ -73,13 +66,21 @@ pub fn Session.answer(edit self, request: Request, languages: Languages) -> Text
       state.close_station(@station)
       "OK\n"
     }
-    :status => state.change_station(@station, station => status_reply(station.status()))
+    :status => state.look_at_station(@station, station => status_reply(station.status()))
   }
+}
+
+// Makes a change that's among the first to be refused when memory is short.
+fn Session.add_work<R: Copy + Owned>(self, act: pure fn(edit Station) -> R fails Refusal) -> R {
+  state.change_station(@station, (station, room) => {
+    room.check(:work)
+    act(edit station)
+  })
 }
 
 // The page goes in small pieces, so that the connection never has to buffer a long line.
 pub fn Session.send_transcript(self, edit connection: listener.Connection, first: Size?) {
-  page = state.change_station(@station, station => station.transcript.page(first))
+  page = state.look_at_station(@station, station => station.transcript.page(first))
   connection.send("OK lines={page.line_count} remaining={page.remaining}\n")
   for excerpt in page.excerpts {
     for piece in excerpt.text().bytes.chunks(piece_bytes) { connection.send(piece) }

@@ -16,7 +16,7 @@ pub type State {
 
   // This isn't a Table, since that takes no new rows when memory is short.
   watches: Frozen<Map<Int, Watch>> = Frozen.of(Map()),
-  watch_count: Int = 0,
+  last_watch_id: Int = 0,
 }
 
 fn State.visit_tables(edit self, edit visitor: Visitor) { @stations.visit(edit visitor) }
@@ -26,7 +26,7 @@ pub fn new() -> SharedState<State> { shared_state.new(State {}, State.visit_tabl
 // A change copies its station. It gets a heap of its own, which is freed at once, since a
 // connection's would keep that memory for seconds, and many connections' could exhaust it.
 // The room is measured there too, so that no other change can take it first.
-fn change<R: Copy + Owned>(act: fn(edit State, edit Tx, Room) -> R fails Refusal) -> R {
+fn change_in_own_heap<R: Copy + Owned>(act: fn(edit State, edit Tx, Room) -> R fails Refusal) -> R {
   tasks.isolated(() => {
     room = measure_room()
     shared_state.change(Shared, (state, tx) => act(edit state, edit tx, room))

@@ -6,12 +6,10 @@ const station_changed = tasks.Notify.new()
 
 // Opens a station unless it's open already, and returns the time when it opened.
 pub fn open_station(name: Str) -> Moment {
-  change((state, _, room) => {
+  change_in_own_heap((state, _, room) => {
     if state.stations.get(name) is some(station) { return station.opened }
     if state.stations.size() >= max_stations { fail Refusal.too_many_stations }
-
-    // A new station would be of no use if it couldn't take even a notice.
-    room.check(:notice)
+    room.check(:station)
     opened = Clock.now()
     state.stations.put(name, Station(opened, Clock.monotonic()))
     opened
@@ -19,37 +17,35 @@ pub fn open_station(name: Str) -> Moment {
 }
 
 pub fn close_station(name: Str) {
-  change((state, _, _) => {
-    station = state.edit_station(name, station => Frozen.of(station))
+  change_in_own_heap((state, _, _) => {
+    station = state.catch_up_then(name, station => Frozen.of(station))
     if not station.can_close() { fail Refusal.busy }
-    state.edit_watches(name, (edit watch) => { watch.closed = station })
+    state.report_closing(name, station)
     state.stations.remove(name)
   })
 }
 
-// For a request that can be refused when memory is short.
-pub fn add_to_station<R: Copy + Owned>(
+// This refuses nothing for lack of memory. A request that needs some checks the room itself.
+pub fn change_station<R: Copy + Owned>(
   name: Str,
   act: pure fn(edit Station, Room) -> R fails Refusal,
 ) -> R {
-  change((state, tx, room) => {
+  change_in_own_heap((state, tx, room) => {
     tx.wake_all(changes_to(name))
-    state.edit_station(name, station => act(edit station, room))
+    state.catch_up_then(name, station => act(edit station, room))
   })
 }
 
-pub fn change_station<R: Copy + Owned>(
-  name: Str,
-  act: pure fn(edit Station) -> R fails Refusal,
-) -> R {
-  add_to_station(name, (station, _) => act(edit station))
+// Even a look is a change, since the station has to catch up with the clock first.
+pub fn look_at_station<R: Copy + Owned>(name: Str, view: pure fn(Station) -> R fails Refusal) -> R {
+  change_station(name, (station, _) => view(station))
 }
 
 pub fn changes_to(name: Str) -> tasks.Notify { station_changed.derive_from_text(name) }
 
 // Every request finds its station here, so that none sees a voice that's behind the clock, and no
 // quiet passes unnoticed.
-fn State.edit_station<R: Owned>(
+fn State.catch_up_then<R: Owned>(
   edit self,
   name: Str,
   act: fn(edit Station) -> R fails Refusal,
@@ -62,11 +58,6 @@ fn State.edit_station<R: Owned>(
   @owed_bytes += station.owed_bytes()
 
   quiet = earlier_quiet else if was_speaking { station.status_if_quiet() } else { none }
-  if quiet is not none {
-    @edit_watches(name, (edit watch) => {
-      if watch.quiet is none { watch.quiet = quiet }
-    })
-  }
-
+  if quiet is some(status) { @report_quiet(name, status) }
   result
 }

@@ -8,10 +8,10 @@ type Watch { station: Text, quiet: Status?, closed: Frozen<Station>? = none }
 pub unique type Watcher { id: Int } cleanup end_watch(id)
 
 pub fn watch_station(name: Str) -> Watcher {
-  id = change((state, _, _) => {
-    quiet = state.edit_station(name, station => station.status_if_quiet())
-    next = state.watch_count + 1
-    state.watch_count = next
+  id = change_in_own_heap((state, _, _) => {
+    quiet = state.catch_up_then(name, station => station.status_if_quiet())
+    next = state.last_watch_id + 1
+    state.last_watch_id = next
     state.watches.edit_value((edit watches) => { watches[next] = Watch { station: name, quiet } })
     next
   })
@@ -26,10 +26,10 @@ fn end_watch(id: Int) {
 }
 
 pub fn Watcher.look<R: Copy + Owned>(self, view: pure fn(Station) -> R fails Refusal) -> R {
-  change((state, _, _) => {
+  change_in_own_heap((state, _, _) => {
     watch = state.watch_of(self)
     if watch.closed is some(station) { return view(station) }
-    state.edit_station(watch.station, station => view(station))
+    state.catch_up_then(watch.station, station => view(station))
   })
 }
 
@@ -46,6 +46,16 @@ pub fn Watcher.has_news(self, outlook: Outlook) -> Bool {
 
 fn State.watch_of(self, watcher: Watcher) -> read Watch {
   @watches.get(watcher.id) else panic("a watch lasts as long as its watcher")
+}
+
+fn State.report_quiet(edit self, name: Str, status: Status) {
+  @edit_watches(name, (edit watch) => {
+    if watch.quiet is none { watch.quiet = status }
+  })
+}
+
+fn State.report_closing(edit self, name: Str, station: Frozen<Station>) {
+  @edit_watches(name, (edit watch) => { watch.closed = station })
 }
 
 // A watch whose station has closed is left alone, since the name may be a later participant's.
