@@ -1,9 +1,11 @@
 // Turns a written sentence into the words that the voice says.
 import unicode
-import ./characters { can_precede_point, is_joiner, is_letter_or_mark }
+import ./characters {
+  can_precede_point, is_dash_or_slash, is_letter_or_mark, is_pause, is_sign_of_number,
+  is_unread_number, starts_with_digit,
+}
 import ./language { Language }
 import ./numbers { Number }
-import ./sentences
 
 // A part of a written word. For example, "(6/60)" has five.
 type Piece =
@@ -15,20 +17,6 @@ type Piece =
   | punctuation(Text)  // as it was typed, so it may be a ० that stands for ॰
 
 pub type Mode = words | spelling
-
-// Removes what the writer couldn't see, such as the direction marks that come with pasted text.
-// Those could split a number, hide its sign or run two together. Hyphens all look alike, so
-// each becomes the plain one.
-pub fn as_seen(text: Str) -> Text {
-  var seen = "", follows_letter = false
-  for c in text.chars {
-    if unicode.is_default_ignorable(c) and not (follows_letter and is_joiner(c)) { continue }
-    seen.push_char(if is_hyphen(c) { '-' } else { c })
-    follows_letter = is_letter_or_mark(c)
-  }
-
-  seen
-}
 
 // A sentence's reading so far. `number_end` is where a number's words end, if nothing has been
 // spoken since.
@@ -92,8 +80,6 @@ fn Reading.keep_numbers_apart(edit self) {
   space = end + (@spoken[end..].find(' ') else panic("a space comes before a number's words"))
   if not @spoken[..space].ends_with(",") { @spoken.insert(space, ",") }
 }
-
-fn is_pause(c: Char) -> Bool { c is ',' | ':' | ';' | '،' | '؛' or sentences.is_stop(c) }
 
 // An Indian script is spelled by its syllables, since a vowel sign can't be said alone.
 fn spell(letters: Str, language: Language) -> Text {
@@ -160,17 +146,9 @@ fn is_separator(sign: Str, before: [Piece], after: Str) -> Bool {
     and starts_with_digit(after_second)
 }
 
-fn is_hyphen(c: Char) -> Bool { c is '-' | '\u{2010}' | '\u{2011}' | '\u{fe63}' | '\u{ff0d}' }
-
-fn is_dash_or_slash(c: Char) -> Bool { c == '/' or unicode.category(c) is :dash_punctuation }
-
 fn has_number_at(word: Str, at: Size) -> Bool {
   after_dot = word[at..].strip_prefix(".") else return starts_with_digit(word[at..])
   starts_with_digit(after_dot) and can_precede_point(word[..at])
-}
-
-fn starts_with_digit(text: Str) -> Bool {
-  text.bytes.decode_char(0) is some((c, _)) and unicode.is_digit(c)
 }
 
 // What a sign is called depends on its neighbors, as with the hyphens in "-2", "2-3" and "B-2".
@@ -196,17 +174,6 @@ fn ends_with_number(pieces: [Piece]) -> Bool {
   }
 
   false
-}
-
-// Such as ½ or ², which have no digits to read.
-fn is_unread_number(mark: Str) -> Bool {
-  mark.char_list().all(c => unicode.category(c) is :other_number)
-}
-
-// Quotes stand for feet and inches.
-fn is_sign_of_number(c: Char) -> Bool {
-  c is '%' | '‰' | '\'' | '"' | '’' | '”' | '\u{2032}' | '\u{2033}'
-    or unicode.category(c) is :currency_symbol | :other_symbol
 }
 
 fn can_precede_minus(pieces: [Piece]) -> Bool {

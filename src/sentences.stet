@@ -1,6 +1,9 @@
 // Splits a message into sentences.
 import unicode
-import ./characters { can_precede_point, is_quote, with_abbreviation_signs }
+import ./characters {
+  can_precede_point, can_trail_stop, is_capital, is_danda, is_quote_or_bracket, is_stop,
+  with_abbreviation_signs,
+}
 import ./language { Language }
 
 // A sentence ends at a stop or a blank line.
@@ -63,11 +66,9 @@ fn space_dandas(text: Str) -> Text {
 
 // Whether this character belongs to the sentence before it. The point of .5 doesn't.
 fn is_closing_mark(before: Str, c: Char, next: Char?) -> Bool {
-  match c {
-    '.' => not (next is some(digit) and unicode.is_digit(digit) and can_precede_point(before))
-    '"' | '\'' | ',' => true
-    else => is_stop(c) or unicode.category(c) is :close_punctuation | :final_punctuation
-  }
+  is_point =
+    c == '.' and next is some(digit) and unicode.is_digit(digit) and can_precede_point(before)
+  can_trail_stop(c) and not is_point
 }
 
 // Whether a letter or a digit comes before the next space or danda.
@@ -102,20 +103,7 @@ fn is_initial(word: Str, language: Language) -> Bool {
   is_capital(composed) or language.letters.any((_, name) => unicode.nfc(name) == composed)
 }
 
-fn is_capital(text: Str) -> Bool {
-  text.char_list() is [c] and unicode.category(c) is :uppercase_letter
-}
-
 fn unquoted(word: Str) -> Str { unicode.trim_where(word, is_quote_or_bracket) }
 
 // Hindi is often typed with a space before the danda.
 fn is_stray_stop(word: Str) -> Bool { word.char_list().all(is_stop) }
-
-pub fn is_stop(c: Char) -> Bool { c is '.' | '!' | '?' | '۔' | '؟' or is_danda(c) }
-
-// Many people type | for the danda.
-fn is_danda(c: Char) -> Bool { c is '।' | '॥' | '|' }
-
-fn is_quote_or_bracket(c: Char) -> Bool {
-  is_quote(c) or unicode.category(c) is :open_punctuation | :close_punctuation
-}

@@ -1,4 +1,5 @@
 // Prepares a message for the voice, in the way that its sender wants it spoken.
+import ./characters
 import ./language { Languages }
 import ./reading
 import ./sentences
@@ -20,7 +21,7 @@ pub data Utterance { words: Text, word_count: u32 } where word_count > 0
 
 pub fn prepare(text: Str, style: Style, languages: Languages) -> List<Utterance> {
   words_table = languages.get(style.language) else panic("the language was negotiated")
-  sentences.split(reading.as_seen(text), words_table).map(sentence => {
+  sentences.split(characters.as_seen(text), words_table).map(sentence => {
     words = reading.read_aloud(sentence, words_table, style.mode)
     Utterance { words, word_count: u32(words.words().count()) }
   })
