@@ -33,7 +33,7 @@ pub fn with_abbreviation_signs(word: Str) -> Text {
 // Whether a dot after this text can be a decimal point. Those in "No.5", "wait...5", "₹.500",
 // "80%.20" and `"yes".3` can't.
 pub fn can_precede_point(text: Str) -> Bool {
-  match text.last_bytes(8).char_list() {  // Any two characters fit in eight bytes.
+  match last_chars(text) {
     [] => true
     [.., '.' | '₹'] => false
     [.., c, last] if is_quote(last) => not (can_end_phrase(c) or unicode.is_digit(c))
@@ -44,6 +44,21 @@ pub fn can_precede_point(text: Str) -> Bool {
 fn can_end_phrase(c: Char) -> Bool {
   is_letter_or_mark(c) or c is '%' | '°' or is_closing_bracket(c)
 }
+
+// Whether a hyphen after this text can be a minus sign, if no number comes before it. Those in
+// "B-2", "No.-5", "नं॰-5", "wait--5" and "(5)-2" can't, though the last two can if the table has a
+// name for the sign before them.
+pub fn can_precede_minus(text: Str, is_last_named: Bool) -> Bool {
+  match last_chars(text) {
+    [] => true
+    [.., '॰'] => false
+    [.., c] if c == '-' or is_closing_bracket(c) => is_last_named
+    [.., c, '.'] | [.., c] => not is_letter_or_mark(c)
+  }
+}
+
+// At least two, if the text has them, since any two fit in eight bytes.
+fn last_chars(text: Str) -> List<Char> { text.last_bytes(8).char_list() }
 
 pub fn is_letter_or_mark(c: Char) -> Bool { unicode.is_letter(c) or is_mark(c) }
 

@@ -1,8 +1,8 @@
 // Turns a written sentence into the words that the voice says.
 import unicode
 import ./characters {
-  can_precede_point, is_dash_or_slash, is_letter_or_mark, is_pause, is_sign_of_number,
-  is_unread_number, starts_with_digit,
+  can_precede_minus, can_precede_point, is_dash_or_slash, is_letter_or_mark, is_pause,
+  is_sign_of_number, is_unread_number, starts_with_digit,
 }
 import ./language { Language }
 import ./numbers { Number }
@@ -128,7 +128,7 @@ fn next_piece(
   (_, size) = text.bytes.decode_char(0) else panic("the text is empty")
   (sign, after_sign) = (text[..size], text[size..])
   if is_separator(sign, before, after_sign) { return (:separator(sign), after_sign) }
-  name = name_sign(sign, before, has_number_at(word, at + size), language)
+  name = name_sign(sign, word[..at], before, has_number_at(word, at + size), language)
     else return (:punctuation(sign), after_sign)
   (:sign(sign, name), after_sign)
 }
@@ -152,13 +152,20 @@ fn has_number_at(word: Str, at: Size) -> Bool {
 }
 
 // What a sign is called depends on its neighbors, as with the hyphens in "-2", "2-3" and "B-2".
-fn name_sign(sign: Str, before: [Piece], precedes_number: Bool, language: Language) -> Text? {
+fn name_sign(
+  sign: Str,
+  text_before: Str,
+  before: [Piece],
+  precedes_number: Bool,
+  language: Language,
+) -> Text? {
   if sign == "−" { return language.minus }
   if precedes_number {
     if ends_with_number(before) {
       if language.between_numbers.get(sign) is some(name) { return name }
-    } else if sign is "-" | "–" and can_precede_minus(before) {
-      return language.minus
+    } else if sign is "-" | "–" and not ends_with_ordinals_dot(text_before, before) {
+      is_last_named = before is [.., :sign(_, _)]
+      if can_precede_minus(text_before, is_last_named) { return language.minus }
     }
   }
 
@@ -176,12 +183,7 @@ fn ends_with_number(pieces: [Piece]) -> Bool {
   false
 }
 
-fn can_precede_minus(pieces: [Piece]) -> Bool {
-  match pieces {
-    [.., :letters(_) | :punctuation("-" | "॰" | "०") | :sign("॰", _)] => false
-    [.., :letters(_) | :ordinal(_), :punctuation(".") | :sign(".", _)] => false
-    [.., :punctuation(mark)] =>
-      mark.char_list().all(c => unicode.category(c) is not :close_punctuation)
-    else => true
-  }
+// It counts as a letter's dot, even if the table has an ordinal with no letters.
+fn ends_with_ordinals_dot(text: Str, pieces: [Piece]) -> Bool {
+  pieces is [.., :ordinal(_), _] and text.ends_with(".")
 }

@@ -107,6 +107,16 @@ test "a hyphen is heard as a minus sign just where it is one, however it's typed
   }
 }
 
+test "a hyphen is a minus sign after a bracket or a hyphen that the table names" {
+  named = Language { ..english, symbols: Map.of_pairs([(")", "close"), ("-", "dash")]) }
+  expect heard("(5)-2 B--2", named) == ["(five close minus two B dash minus two"]
+}
+
+test "a hyphen isn't a minus sign after an ordinal's dot, even if the ordinal has no letters" {
+  language = Language { ..english, ordinals: Map.of_pairs([("1", "first")]) }
+  expect heard("1.-2", language) == ["first.- two"]
+}
+
 test "a hyphen after an abbreviation isn't a minus sign" {
   (language, written, spoken) = each(
     (english, "Go to Room No.-5 now.", "Go to Room No.- five now."),
