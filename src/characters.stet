@@ -15,9 +15,23 @@ pub fn as_seen(text: Str) -> Text {
   seen
 }
 
-// Puts ॰ for each ० that follows a Devanagari letter or its marks, since people type one for the
-// other. Both take three bytes, so the result lines up with the word.
-pub fn with_abbreviation_signs(word: Str) -> Text {
+// People type the digit ० for the abbreviation sign ॰. Rules go by what was meant, and the
+// transcript shows what was typed. Both signs take three bytes, so a place in one text is the same
+// in the other.
+pub type WrittenWord { pub readonly typed: Str, pub readonly meant: Text }
+
+pub fn WrittenWord.new(typed: Str) -> WrittenWord {
+  WrittenWord { typed, meant: with_abbreviation_signs(typed) }
+}
+
+// A table's words may be typed with ० too.
+pub fn WrittenWord.is_in(self, list: [Text]) -> Bool {
+  list.has(@meant)
+    or (@meant.contains("॰") and list.any(each => with_abbreviation_signs(each) == @meant))
+}
+
+// Puts ॰ for each ० that follows a Devanagari letter or its marks.
+fn with_abbreviation_signs(word: Str) -> Text {
   if not word.contains("०") { return word }
   var meant = "", follows_devanagari = false
   for c in word.chars {

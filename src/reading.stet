@@ -1,7 +1,7 @@
 // Turns a written sentence into the words that the voice says.
 import unicode
 import ./characters {
-  can_precede_minus, can_precede_point, is_dash_or_slash, is_letter_or_mark, is_pause,
+  WrittenWord, can_precede_minus, can_precede_point, is_dash_or_slash, is_letter_or_mark, is_pause,
   is_sign_of_number, is_unread_number, starts_with_digit,
 }
 import ./language { Language }
@@ -14,7 +14,7 @@ type Piece =
   | ordinal(words: Text)
   | sign(Text, words: Text)
   | separator(Text)    // an unspoken sign in a date or a code
-  | punctuation(Text)  // as it was typed, so it may be a ० that stands for ॰
+  | punctuation(Text)  // any other unspoken sign, as it was typed
 
 pub type Mode = words | spelling
 
@@ -39,7 +39,7 @@ pub fn read_aloud(sentence: Str, language: Language, mode: Mode = :words) -> Tex
 
 // Punctuation stays beside a word, so that it takes none of the voice's time.
 fn Reading.add_word(edit self, word: Str, language: Language, mode: Mode) {
-  pieces = split_pieces(word, language, mode)
+  pieces = split_pieces(WrittenWord(word), language, mode)
   is_plain = mode is :words and pieces.all(piece => piece is :letters(_) | :punctuation(_))
   var needs_space = false
   for at, piece in pieces {
@@ -89,14 +89,12 @@ fn spell(letters: Str, language: Language) -> Text {
 
 fn name_letter(letter: Str, language: Language) -> Text { language.letters.get(letter) else letter }
 
-fn split_pieces(word: Str, language: Language, mode: Mode) -> List<Piece> {
-  meant = characters.with_abbreviation_signs(word)
+fn split_pieces(word: WrittenWord, language: Language, mode: Mode) -> List<Piece> {
   var pieces = List<Piece>(), at = 0
-  while at < meant.size {
-    (piece, after) = next_piece(meant, at, pieces, language, mode)
-    end = meant.size - after.size
-    pieces.push(if piece is :punctuation(_) { :punctuation(word[at..end]) } else { piece })
-    at = end
+  while at < word.meant.size {
+    (piece, after) = next_piece(word, at, pieces, language, mode)
+    pieces.push(piece)
+    at = word.meant.size - after.size
   }
 
   pieces
@@ -104,7 +102,7 @@ fn split_pieces(word: Str, language: Language, mode: Mode) -> List<Piece> {
 
 // Returns the piece that begins at this place in a word, and the text after it.
 fn next_piece(
-  word: Str,
+  word: WrittenWord,
   at: Size,
   before: [Piece],
   language: Language,
@@ -112,9 +110,10 @@ fn next_piece(
 ) -> (Piece, Str) {
   from word
 
-  text = word[at..]
+  text = word.meant[at..]
   is_in_list = before is [.., :number(_), :punctuation(",")]
-  if has_number_at(word, at) and numbers.split_number(text, is_in_list) is some((number, rest)) {
+  if has_number_at(word.meant, at)
+      and numbers.split_number(text, is_in_list) is some((number, rest)) {
     if mode is :spelling { return (:number(number), rest) }
     (_, after_ending) = unicode.split_prefix_where(rest, is_letter_or_mark)
     with_ending = unicode.lower(text[..text.size - after_ending.size])
@@ -128,8 +127,8 @@ fn next_piece(
   (_, size) = text.bytes.decode_char(0) else panic("the text is empty")
   (sign, after_sign) = (text[..size], text[size..])
   if is_separator(sign, before, after_sign) { return (:separator(sign), after_sign) }
-  name = name_sign(sign, word[..at], before, has_number_at(word, at + size), language)
-    else return (:punctuation(sign), after_sign)
+  name = name_sign(sign, word.meant[..at], before, has_number_at(word.meant, at + size), language)
+    else return (:punctuation(word.typed[at..at + size]), after_sign)
   (:sign(sign, name), after_sign)
 }
 

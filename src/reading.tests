@@ -59,8 +59,8 @@ test "a range that's much like a date is still a range" {
 }
 
 test "no digit is left for the voice to guess at" (text: Text, mode: Mode) {
-  spoken = characters.with_abbreviation_signs(read_aloud(text, english, mode))
-  expect not spoken.char_list().any(unicode.is_digit)
+  spoken = read_aloud(text, english, mode)
+  expect not WrittenWord(spoken).meant.char_list().any(unicode.is_digit)
 }
 
 test "spelling names each letter and digit, and keeps a number's sign and point" {

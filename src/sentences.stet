@@ -1,8 +1,8 @@
 // Splits a message into sentences.
 import unicode
 import ./characters {
-  can_precede_point, can_trail_stop, is_capital, is_danda, is_quote_or_bracket, is_stop,
-  with_abbreviation_signs,
+  WrittenWord, can_precede_point, can_trail_stop, is_capital, is_danda, is_quote_or_bracket,
+  is_stop,
 }
 import ./language { Language }
 
@@ -21,9 +21,9 @@ pub fn split(text: Str, language: Language) -> List<Text> {
       }
 
       // An initial counts only after an abbreviation or another such initial, as in Dr. A. K. Rao.
-      bare = with_abbreviation_signs(unquoted(word))
+      bare = WrittenWord(unquoted(word))
       is_abbreviated =
-        is_listed(bare, language.abbreviations) or (is_abbreviated and is_initial(bare, language))
+        bare.is_in(language.abbreviations) or (is_abbreviated and is_initial(bare.meant, language))
       if not is_abbreviated and ends_sentence(bare, words.get(at + 1), language) { is_open = false }
     }
   }
@@ -81,19 +81,16 @@ fn begins_word(chars: [Char]) -> Bool {
   false
 }
 
-fn ends_sentence(word: Str, next_word: Str?, language: Language) -> Bool {
-  if word.char_list().any(is_danda) { return true }
-  if word.ends_with(".") and next_word is some(next) and unquoted(next).char_list() is [first, ..] {
+fn ends_sentence(word: WrittenWord, next_word: Str?, language: Language) -> Bool {
+  if word.meant.char_list().any(is_danda) { return true }
+  if word.meant.ends_with(".")
+      and next_word is some(next)
+      and unquoted(next).char_list() is [first, ..] {
     if unicode.category(first) is :lowercase_letter { return false }
-    if unicode.is_digit(first) and is_listed(word, language.before_numbers) { return false }
+    if unicode.is_digit(first) and word.is_in(language.before_numbers) { return false }
   }
 
-  word.char_list().last() is some(last) and is_stop(last)
-}
-
-// A table may have ० for ॰ too.
-fn is_listed(word: Str, list: [Text]) -> Bool {
-  list.has(word) or (word.contains("॰") and list.any(each => with_abbreviation_signs(each) == word))
+  word.meant.char_list().last() is some(last) and is_stop(last)
 }
 
 // Keyboards differ in whether a letter such as É or ज़ is one character or two.
