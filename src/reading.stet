@@ -37,11 +37,22 @@ pub fn read_aloud(sentence: Str, language: Language, mode: Mode = :words) -> Tex
   reading.spoken
 }
 
-// Punctuation stays beside a word, so that it takes none of the voice's time.
+// A word that has nothing to put into words is spoken as it's written. Dividing it would make two
+// words of "Don't" or "left-hand".
 fn Reading.add_word(edit self, word: Str, language: Language, mode: Mode) {
   pieces = split_pieces(WrittenWord(word), language, mode)
-  is_plain = mode is :words and pieces.all(piece => piece is :letters(_) | :punctuation(_))
-  var needs_space = false
+  if mode is :words and pieces.all(piece => piece is :letters(_) | :punctuation(_)) {
+    @spoken.add(word)
+    if pieces.any(piece => piece is :letters(_)) { @number_end = none }
+  } else {
+    @add_pieces(pieces, language, mode)
+  }
+}
+
+// A space divides each spoken piece from the one before, so "B12" is "B twelve". Punctuation gets
+// no space of its own, or it would be a word, and take the voice's time.
+fn Reading.add_pieces(edit self, pieces: [Piece], language: Language, mode: Mode) {
+  var has_spoken_piece = false
   for at, piece in pieces {
     words: Text = match piece {
       :letters(text) if mode is :spelling => spell(text, language)
@@ -54,12 +65,12 @@ fn Reading.add_word(edit self, word: Str, language: Language, mode: Mode) {
       }
       :punctuation(mark) => {
         @spoken.add(mark)
-        if is_unread_number(mark) { needs_space = true }
+        if is_unread_number(mark) { has_spoken_piece = true }  // So "½m" is "½ m".
         continue
       }
     }
 
-    if needs_space and not is_plain { @spoken.add(" ") }
+    if has_spoken_piece { @spoken.add(" ") }
 
     // The "point" of the last number in 15.01.27 already divides it from the one before.
     if piece is :number(_) | :ordinal(_) and pieces[..at] is not [.., :number(_)] {
@@ -68,7 +79,7 @@ fn Reading.add_word(edit self, word: Str, language: Language, mode: Mode) {
 
     @spoken.add(words)
     @number_end = if piece is :number(_) { @spoken.size } else { none }
-    needs_space = true
+    has_spoken_piece = true
   }
 }
 
