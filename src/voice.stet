@@ -102,6 +102,14 @@ fn Queues.remove_first(edit self, kind: Kind) -> Sentence {
   }
 }
 
+// Cuts off any sentence under way, and begins whatever is next. An urgent notice is never cut off.
+fn Queues.interrupt(edit self, edit turn: Turn?, now: Int, is_held: Bool) -> List<Entry> {
+  if turn?.kind == :urgent { return [] }
+  entries = if turn is some(under_way) { @cut(under_way, now) } else { List<Entry>() }
+  turn = @begin_next(now, is_held)
+  entries
+}
+
 // Stops a sentence partway. If a newer update was only waiting for it to end, it's dropped.
 fn Queues.cut(edit self, turn: Turn, now: Int) -> List<Entry> {
   sentence = @of_kind(turn.kind)[0]
@@ -245,6 +253,9 @@ pub fn Voice.has_hold(self, hold: Hold) -> Bool {
   if hold is :pause { @is_paused } else { @is_silent }
 }
 
+// A method can't call another partway through a change, while the claims on Voice don't hold. So
+// each asks this first, takes its steps through Queues, and adds to `history` itself. `set_hold`
+// has to write this out, since it needs the answer after its own change.
 fn Voice.is_held(self) -> Bool { @is_paused or @is_silent }
 
 // Speaks, and runs trials, until the given time.
@@ -400,10 +411,7 @@ pub fn Voice.add(edit self, kind: Kind, message: [Sentence]) -> List<Entry> {
     :urgent => {
       @queues.urgent.extend(message)
       @queues.spoil_trial()
-      if @turn is some(turn) and turn.kind is not :urgent {
-        entries = @queues.cut(turn, @now)
-        @turn = none
-      }
+      entries = @queues.interrupt(edit @turn, @now, is_held)
     }
     :instruction => @queues.instructions.extend(message)
     :progress => {
@@ -459,11 +467,12 @@ pub fn Voice.add_repeat(edit self, repeat: [Sentence]) -> List<Entry> {
     @turn == Turn { kind: :instruction, start: @now }
   }
 
+  is_held = @is_held()
   original = repeat[0].source.message
   later = @queues.instructions.split_off(place_for_repeat(@queues.instructions, original))
   @queues.instructions.extend(repeat)
   @queues.instructions.append(later)
-  if @turn is none { @turn = @queues.begin_next(@now, @is_paused or @is_silent) }
+  if @turn is none { @turn = @queues.begin_next(@now, is_held) }
   entries: List<Entry> = [instant(@now, :repeat(repeat[0].message, original))]
   @newest_number = proof_only(repeat[0].message)
   @history = proof_only(@history + entries)
@@ -481,9 +490,10 @@ pub fn Voice.add_trial(edit self, added: Trial) {
   claim @keeps_speech(old self) and @history == old @history
   claim @keeps_running(old @queues.running, is_disturbed: false)
 
+  is_held = @is_held()
   @queues.trials.push(added)
   @newest_number = proof_only(added.number)
-  if @turn is none { @turn = @queues.begin_next(@now, @is_paused or @is_silent) }
+  if @turn is none { @turn = @queues.begin_next(@now, is_held) }
 }
 
 // Ends a running trial at once, or cancels a waiting one. Any other number changes nothing.
@@ -493,10 +503,11 @@ pub fn Voice.finish_trial(edit self, number: Int) -> List<Entry> {
     if run.number == number { result == [ending(run, @now)] } else { @queues.running == run }
   }
 
+  is_held = @is_held()
   var entries = List<Entry>()
   if @queues.running?.number == number {
     entries.push(@queues.end_trial(@now))
-    if @turn is none { @turn = @queues.begin_next(@now, @is_paused or @is_silent) }
+    if @turn is none { @turn = @queues.begin_next(@now, is_held) }
   } else if @queues.trials.find_where(waiting => waiting.number == number) is some(place) {
     _ = @queues.trials.remove(place)
     entries.push(instant(@now, :trial(number, :cancelled)))
@@ -531,13 +542,7 @@ pub fn Voice.set_hold(edit self, hold: Hold, is_on: Bool) -> List<Entry> {
   flag = is_on
   if hold is :pause and is_on { @queues.spoil_trial() }
 
-  var entries = List<Entry>()
-  if @turn is some(turn) and turn.kind is not :urgent {
-    entries = @queues.cut(turn, @now)
-    @turn = none
-  }
-
-  if @turn is none { @turn = @queues.begin_next(@now, @is_paused or @is_silent) }
+  var entries = @queues.interrupt(edit @turn, @now, is_held: @is_paused or @is_silent)
   entries.push(instant(@now, :hold(hold, is_on)))
   @history = proof_only(@history + entries)
   entries
@@ -573,17 +578,16 @@ pub fn Voice.set_rate(edit self, rate: Rate) -> List<Entry> {
   claim result
     == (if is_cut { (old self).interruption() } else { [] }) + [instant(@now, :rate(rate))]
 
+  is_held = @is_held()
   var entries = List<Entry>()
-  if @turn is some(turn) and turn.kind is not :urgent {
+  if @turn is some(turn) {
     sentence = @queues.of_kind(turn.kind)[0]
     if sentence.utterance.duration_ms(rate) != sentence.duration_ms() {
-      entries = @queues.cut(turn, @now)
-      @turn = none
+      entries = @queues.interrupt(edit @turn, @now, is_held)
     }
   }
 
   @queues.set_rate(rate)
-  if @turn is none { @turn = @queues.begin_next(@now, @is_paused or @is_silent) }
   entries.push(instant(@now, :rate(rate)))
   @history = proof_only(@history + entries)
   entries
