@@ -80,7 +80,7 @@ fn Session.add_work<R: Copy + Owned>(self, act: pure fn(edit Station) -> R fails
 
 // The page goes in small pieces, so that the connection never has to buffer a long line.
 pub fn Session.send_transcript(self, edit connection: listener.Connection, first: Size?) {
-  page = state.look_at_station(@station, station => station.transcript.page(first))
+  page = state.look_at_station(@station, station => station.past.transcript.page(first))
   connection.send("OK lines={page.line_count} remaining={page.remaining}\n")
   for excerpt in page.excerpts {
     for piece in excerpt.text().bytes.chunks(piece_bytes) { connection.send(piece) }

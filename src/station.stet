@@ -3,8 +3,8 @@ import ./language { Languages }
 import ./refusal { Refusal }
 import ./speech { Rate, Style, Utterance }
 import ./transcript { Transcript }
-import ./trial { Length, Stage, Trial }
-import ./voice { Hold, Kind, Sentence, Source, Voice }
+import ./trial { Ended, Length, Stage, Trial }
+import ./voice { Entry, Hold, Kind, Sentence, Source, Voice }
 
 // Each kind has this much room to itself, so instructions can't crowd out an urgent notice. Every
 // request copies its station's queues, which at these sizes takes about 100 microseconds.
@@ -14,15 +14,20 @@ const max_waiting_bytes = 1 << 20
 // This counts the one that's running.
 const max_trials = 1000
 
+const max_ended_trials = 1000
+
+// A trial's place among the remembered ones, whose list grows by doubling.
+const bytes_per_ended_trial = 64
+
 pub type Station {
   pub readonly opened: Moment,
   pub readonly voice: Voice = Voice(),
-  pub readonly transcript: Transcript = Transcript(),
+  pub readonly past: Past = Past {},
   time_zero: MonotonicTime,
-  message_count: Int = 0,
+  last_number: Int = 0,  // the last that was given to a message or a trial
 }
   // Messages and trials are numbered as they arrive, so the voice can tell the newer by its number.
-  claim @voice.newest_update <= @message_count and @voice.newest_number <= @message_count
+  claim @voice.newest_update <= @last_number and @voice.newest_number <= @last_number
 
   // **Silence.** No message, repeat, trial, new rate or passing of time ends a hold.
   claim every method except [set_hold] {
@@ -30,7 +35,29 @@ pub type Station {
   }
 
   // **Transcript.** It's given every entry of the voice's, once and in order, and no others.
-  claim @transcript.recorded == @voice.history
+  claim @past.transcript.recorded == @voice.history
+
+// What has happened at a station. The transcript discards its oldest lines, so what REPEAT, FINISH
+// and a WAIT for a trial need is kept beside it.
+pub type Past {
+  pub readonly transcript: Transcript = Transcript(),
+  last_instruction: Frozen<Source>? = none,  // the last to have a sentence end or be cut off
+  ended_trials: Deque<Ended> = Deque(),
+}
+
+fn Past.record(edit self, entries: [Entry]) {
+  @transcript.record(entries)
+  for entry in entries {
+    if entry.event is :spoken(:instruction, sentence) | :cut(:instruction, sentence) {
+      @last_instruction = sentence.source
+    }
+
+    if entry.event is :trial(number, outcome) {
+      if @ended_trials.size == max_ended_trials { _ = @ended_trials.pop_front() }
+      @ended_trials.push_back(Ended { number, start: entry.start, end: entry.end, outcome })
+    }
+  }
+}
 
 // An accepted message's number, and how many sentences it has.
 pub data Receipt { message: Int, sentences: Size }
@@ -66,15 +93,19 @@ pub fn Station.catch_up(edit self, now: MonotonicTime) -> ignorable Status? {
 
   time = (now - @time_zero).ms()
   var quiet: Status? = none
+
+  // Go a sentence at a time, since a quiet can begin only as one ends.
   while @voice.sentence_end() is some(end) {
     invariant if old @voice.turn is not none and @voice.turn is none { quiet is not none }
 
-    @transcript.record(@voice.advance(min(end, time)))
+    @past.record(@voice.advance(min(end, time)))
     quiet = @status_if_quiet()
     if end >= time { return quiet }
   }
 
-  @transcript.record(@voice.advance(time))
+  // The voice is quiet, but a trial may yet end and more speech follow. Only the first quiet
+  // matters, so the rest takes one step.
+  @past.record(@voice.advance(time))
   quiet
 }
 
@@ -102,11 +133,11 @@ pub fn Station.say(
   claim if kind is not :urgent { @voice.queues.urgent == before.urgent }
   claim if fails { identical(self, old self) }
 
-  source = Frozen.of(Source { message: @message_count + 1, text, language: style.language })
+  source = Frozen.of(Source { message: @last_number + 1, text, language: style.language })
   utterances = speech.prepare(text, style_for(kind, style), languages)
   message = @admit(kind, source, utterances, style.rate)
-  @transcript.record(@voice.add(kind, message))
-  Receipt { message: @message_count, sentences: message.size }
+  @past.record(@voice.add(kind, message))
+  Receipt { message: @last_number, sentences: message.size }
 }
 
 // A notice to leave the room mustn't come a letter at a time.
@@ -147,34 +178,32 @@ pub fn Station.repeat(edit self, style: Style, languages: Languages) -> Receipt 
   source = @latest_instruction() else fail Refusal.nothing_to_repeat
   utterances = speech.prepare(source.text, Style { ..style, language: source.language }, languages)
   message = @admit(:instruction, source, utterances, style.rate)
-  @transcript.record(@voice.add_repeat(message))
-  Receipt { message: @message_count, sentences: message.size }
+  @past.record(@voice.add_repeat(message))
+  Receipt { message: @last_number, sentences: message.size }
 }
 
 fn Station.latest_instruction(self) -> Frozen<Source>? {
   if @voice.turn?.kind == :instruction { return @voice.queues.instructions[0].source }
-  @transcript.last_instruction
+  @past.last_instruction
 }
 
 // Returns the trial's number.
 pub fn Station.add_trial(edit self, duration_ms: Length) -> Int {
   claim fails == ((old @voice.queues).trial_count() >= max_trials)
-  claim if fails { identical(self, old self) } else { result == old @message_count + 1 }
+  claim if fails { identical(self, old self) } else { result == old @last_number + 1 }
 
   if @voice.queues.trial_count() >= max_trials { fail Refusal.queue_full }
-  @message_count += 1
-  @voice.add_trial(Trial { number: @message_count, duration_ms })
-  @message_count
+  @last_number += 1
+  @voice.add_trial(Trial { number: @last_number, duration_ms })
+  @last_number
 }
 
-pub fn Station.finish_trial(edit self, number: Int) {
-  @transcript.record(@voice.finish_trial(number))
-}
+pub fn Station.finish_trial(edit self, number: Int) { @past.record(@voice.finish_trial(number)) }
 
 pub fn Station.stage_of(self, number: Int) -> Stage {
   if @voice.queues.running is some(run) and run.number == number { return :running(run) }
   if @voice.queues.trials.any(waiting => waiting.number == number) { return :waiting }
-  for ended in @transcript.ended_trials {
+  for ended in @past.ended_trials {
     if ended.number == number { return :over(ended) }
   }
 
@@ -204,7 +233,7 @@ pub fn Station.outlook(self) -> Outlook {
   Outlook {
     next_end: @voice.next_end(),
     running_trial: @voice.queues.running?.number,
-    last_ended_trial: @transcript.ended_trials.last()?.number,
+    last_ended_trial: @past.ended_trials.last()?.number,
   }
 }
 
@@ -212,14 +241,14 @@ pub fn Station.set_hold(edit self, hold: Hold, is_on: Bool) {
   claim @voice.is_paused == if hold is :pause { is_on } else { old @voice.is_paused }
   claim @voice.is_silent == if hold is :silence { is_on } else { old @voice.is_silent }
 
-  @transcript.record(@voice.set_hold(hold, is_on))
+  @past.record(@voice.set_hold(hold, is_on))
 }
 
 pub fn Station.set_rate(edit self, rate: Rate) {
   // **Nothing is dropped.** Every instruction keeps its words and its place.
   claim voice.is_at_rate(@voice.queues.instructions, old @voice.queues.instructions, rate, from: 0)
 
-  @transcript.record(@voice.set_rate(rate))
+  @past.record(@voice.set_rate(rate))
 }
 
 // Closing a station mustn't be a way to drop a message, or to get around a silent period.
@@ -244,7 +273,7 @@ pub fn Station.owed_bytes(self) -> Int {
     word_bytes += queue.sum(sentence => sentence.utterance.words.size)
   }
 
-  transcript.bytes_to_record(lines, word_bytes, trials)
+  transcript.bytes_to_record(lines, word_bytes) + trials * bytes_per_ended_trial
 }
 
 // Numbers a message's sentences, if there's room for all of them.
@@ -257,7 +286,7 @@ fn Station.admit(
 ) -> List<Sentence> {
   if utterances.is_empty() { fail Refusal.empty }
   message = List.filled_by(utterances.size, i => Sentence {
-    message: @message_count + 1,
+    message: @last_number + 1,
     number: u32(i + 1),
     count: u32(utterances.size),
     utterance: Frozen.of(utterances[i]),
@@ -270,7 +299,7 @@ fn Station.admit(
     fail Refusal.queue_full
   }
 
-  @message_count += 1
+  @last_number += 1
   message
 }
 

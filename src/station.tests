@@ -254,12 +254,12 @@ fn expect_models_transcript(steps: [Step]) {
   }
 
   expect model.pending.is_empty() and model.running is none
-  expect all_lines(station.transcript) == model.transcript
+  expect all_lines(station.past.transcript) == model.transcript
   expect station.owed_bytes() == 0
 }
 
 fn bytes_taken(station: Station) -> Int {
-  all_lines(station.transcript).sum(line => line.size) + 32 * station.transcript.ended_trials.size
+  all_lines(station.past.transcript).sum(line => line.size) + 32 * station.past.ended_trials.size
 }
 
 fn expect_models_stage(station: Station, model: Model, id: Int) {
@@ -339,7 +339,7 @@ test "a queue is limited by its bytes too" {
 
 test "the longest line takes no more memory than was set aside for it" {
   start = Clock.monotonic()
-  var station = Station { ..Station(Clock.now(), start), message_count: 1_000_000_000 }
+  var station = Station { ..Station(Clock.now(), start), last_number: 1_000_000_000 }
   station.catch_up(start + 87_600h)
   _ = station.say(:instruction, "%".repeat(8191), Style { language: "en", rate: 60 }, languages)
   owed = station.owed_bytes()

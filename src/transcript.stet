@@ -1,7 +1,6 @@
 // A station's numbered record of what was spoken.
 import ./refusal { Refusal }
-import ./trial { Ended }
-import ./voice { Entry, Kind, Sentence, Source }
+import ./voice { Entry, Kind, Sentence }
 
 // This holds about a day of unbroken speech. Past it the oldest lines go, since a full
 // transcript mustn't keep an urgent notice from being spoken.
@@ -13,13 +12,8 @@ const page_bytes = 32 << 10
 // So does a block.
 const block_bytes = 8 << 10
 
-const max_ended_trials = 1000
-
 // A line takes no more than this, besides a sentence's words.
 const max_bytes_besides_words = 80
-
-// A trial's place among the remembered ones, whose list grows by doubling.
-const bytes_per_ended_trial = 64
 
 // A run of lines. Those before `start` are discarded, and the one there has this number.
 type Block { first_number: Int, text: Frozen<Text>, start: Size = 0 }
@@ -31,8 +25,6 @@ pub type Transcript {
   blocks: List<Block> = [],
   next_number: Int = 1,
   bytes: Int = 0,
-  pub readonly last_instruction: Frozen<Source>? = none,  // kept even if its lines are discarded
-  pub readonly ended_trials: Deque<Ended> = Deque(),      // as are the latest of these
   pub readonly recorded: ProofOnly<List<Entry>> = proof_only([]),
 }
 
@@ -53,14 +45,6 @@ pub fn Transcript.record(edit self, entries: [Entry], max_bytes: Size = max_tran
   @recorded = proof_only(@recorded + entries)
   for entry in entries {
     @add_line("{@next_number} {entry.start} {entry.end} {describe(entry)}\n")
-    if entry.event is :spoken(:instruction, sentence) | :cut(:instruction, sentence) {
-      @last_instruction = sentence.source
-    }
-
-    if entry.event is :trial(number, outcome) {
-      if @ended_trials.size == max_ended_trials { _ = @ended_trials.pop_front() }
-      @ended_trials.push_back(Ended { number, start: entry.start, end: entry.end, outcome })
-    }
   }
 
   while @bytes > max_bytes { @discard_oldest_line() }
@@ -116,10 +100,10 @@ pub fn Transcript.page(self, first: Size?) -> Page {
   Page { excerpts, line_count, remaining: @next_number - number - line_count }
 }
 
-// The most memory that it can take to record these many lines, with these words and trials among
-// them. The allocator may round a block up by a quarter.
-pub fn bytes_to_record(lines: Int, word_bytes: Int, trials: Int) -> Int {
-  (lines * max_bytes_besides_words + word_bytes) * 5 / 4 + trials * bytes_per_ended_trial
+// The most memory that it can take to record this many lines, with these words among them.
+// The allocator may round a block up by a quarter.
+pub fn bytes_to_record(lines: Int, word_bytes: Int) -> Int {
+  (lines * max_bytes_besides_words + word_bytes) * 5 / 4
 }
 
 fn describe(entry: Entry) -> Text {
