@@ -21,9 +21,8 @@ None.
 
 ### Connections
 - Queues and transcripts outlast a lost connection, but not a restart of the server. A program can tell by the `opened` time that `HELLO` returns.
-- `HELLO` turns spelling off, and doesn't change what's already queued. A tag such as `hi-IN` falls back to `hi`.
+- `HELLO` turns spelling off, and doesn't change what's already queued.
 - A connection may be quiet for a minute before `HELLO`, and for any time after it. A program that has only finished sending still gets its replies.
-- A connection whose station was closed can use it again once anyone reopens it.
 - A rate or a trial's number has to be from 1 to 2^56. A number that's missing or out of range gets `ERR bad_command`, which closes the connection.
 
 ### Memory
@@ -63,9 +62,9 @@ None.
 
 ### Numbers
 - Digits of any script are read. Fractions, numbers with a leading zero and those of over 18 digits are read digit by digit.
-- Commas are part of a number where they group it as in 1,00,000 or 100,000. So a list such as 100, 200 needs its spaces.
+- Commas are part of a number where they group it as in 1,00,000 or 100,000.
 - In every language and mode, two numbers in a sentence are heard with a comma if only spaces and unspoken signs divide them, unless one of those is a comma, a colon, a semicolon or a stop. Urdu's comma and semicolon count too. An ordinal counts as the second number, but not as the first. The comma goes just before the first space after the first number's words, so it takes no time, and the signs stay as written.
-- A sign or an ordinal that isn't in the table is spoken as written, apart from its digits. A date's month isn't named, and times of day get no reading of their own.
+- A sign that isn't in the table stays as written. A date's month isn't named, and times of day get no reading of their own.
 
 ### Dots and hyphens before a number
 - Besides the places that README.md lists, a dot isn't a decimal point straight after an ordinal or another dot. After any currency's sign but ₹, as in $.50, it is one.

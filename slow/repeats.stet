@@ -1,5 +1,5 @@
 // Speaks as many repeats of a real instruction as the least memory has room for. It takes minutes.
-// Run it in an empty folder, with PROGRAM and PORT set.
+// README.md says how to run it.
 import ../test/client { little_memory }
 import ../test/memory_backlog { speak_repeats }
 

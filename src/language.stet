@@ -9,6 +9,9 @@ pub data Scale { value: Int, word: Phrase }
 
 pub type Scales = List<Scale> where is_rising_from_hundred(it), "must rise from 100"
 
+// `symbols` and `between_numbers` use only keys that are one character and not a letter. They
+// ignore others, such as "x", "Δ" and "cm". An ordinal matches only its own digits, so "2रा"
+// doesn't cover "२रा".
 pub data Language is Json {
   numbers: [Phrase; 100],  // Many Indian languages have a word of its own for each of 0 to 99.
   scales: Scales,
@@ -27,7 +30,8 @@ pub type Languages = Map<Text, Language>
   where can_ask_for_each(it.keys()),
     "needs a table, and tags that have no space or comma and differ in more than case"
 
-// Returns the tag of the first wanted language that has a table. "hi-IN" falls back to "hi".
+// Returns the tag of the first wanted language that has a table. A tag falls back only to its first
+// part, so "hi-Latn-IN" gets "hi" and never "hi-Latn".
 pub fn negotiate(wanted: [Text], languages: Languages) -> Text? {
   tags = languages.keys()
   for tag in wanted {
