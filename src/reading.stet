@@ -65,7 +65,7 @@ fn Reading.add_pieces(edit self, pieces: [Piece], language: Language, mode: Mode
       }
       :punctuation(mark) => {
         @spoken.add(mark)
-        if is_unread_number(mark) { has_spoken_piece = true }  // So "½m" is "½ m".
+        if is_unread_number(mark) { has_spoken_piece = true }  // As in "½ to three".
         continue
       }
     }
