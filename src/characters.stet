@@ -47,12 +47,13 @@ fn with_abbreviation_signs(word: Str) -> Text {
 // Whether a dot after this text can be a decimal point. Those in "No.5", "wait...5", "₹.500",
 // "80%.20" and `"yes".3` can't.
 pub fn can_precede_point(text: Str) -> Bool {
-  match last_chars(text) {
-    [] => true
-    [.., '.' | '₹'] => false
-    [.., c, last] if is_quote(last) => not (can_end_phrase(c) or unicode.is_digit(c))
-    [.., c] => not can_end_phrase(c)
+  var chars = text.chars
+  last = chars.next_back() else return true
+  if is_quote(last) and chars.next_back() is some(c) {
+    return not (can_end_phrase(c) or unicode.is_digit(c))
   }
+
+  not (last is '.' | '₹' or can_end_phrase(last))
 }
 
 fn can_end_phrase(c: Char) -> Bool {
@@ -63,16 +64,12 @@ fn can_end_phrase(c: Char) -> Bool {
 // "B-2", "No.-5", "नं॰-5", "wait--5" and "(5)-2" can't, though the last two can if the table has a
 // name for the sign before them.
 pub fn can_precede_minus(text: Str, is_last_named: Bool) -> Bool {
-  match last_chars(text) {
-    [] => true
-    [.., '॰'] => false
-    [.., c] if c == '-' or is_closing_bracket(c) => is_last_named
-    [.., c, '.'] | [.., c] => not is_letter_or_mark(c)
-  }
+  var chars = text.chars
+  last = chars.next_back() else return true
+  if last == '.' and chars.next_back() is some(c) { return not is_letter_or_mark(c) }
+  if last == '-' or is_closing_bracket(last) { return is_last_named }
+  not (last == '॰' or is_letter_or_mark(last))
 }
-
-// At least two, if the text has them, since any two fit in eight bytes.
-fn last_chars(text: Str) -> List<Char> { text.last_bytes(8).char_list() }
 
 pub fn is_letter_or_mark(c: Char) -> Bool { unicode.is_letter(c) or is_mark(c) }
 
